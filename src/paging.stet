@@ -1,0 +1,5 @@
+// What every list's query has. `from` is the previous page's `next`.
+import server/http
+
+pub type PageSize = Int where 1 <= it <= 1_000
+pub data Wanted is http.Query { from: Text = "", limit: PageSize = 200 }
