@@ -1,0 +1,69 @@
+// Sets of moments, kept as spans that don't overlap, so that no moment is counted twice.
+
+// Microseconds since 1970. The range is that of a Moment.
+pub type Instant = Int where -(1 << 59) <= it <= 1 << 59
+
+// The moments from `start` up to, but not including, `end`.
+pub data Span { start: Instant, end: Instant } where start < end
+
+pub spec fn Span.has(self, moment: Int) -> Bool { @start <= moment < @end }
+
+pub fn Span.length(self) -> Int { @end - @start }
+
+// How many moments are in both spans.
+fn Span.overlap(self, other: Span) -> Int {
+  max(min(@end, other.end) - max(@start, other.start), 0)
+}
+
+pub type Timeline { pub readonly spans: List<Span> = [] }
+  // The spans are in order, with a gap between each two.
+  claim every later in 0..@spans.size {
+    every earlier in 0..later { @spans[earlier].end < @spans[later].start }
+  }
+
+pub spec fn covers(spans: [Span], moment: Int) -> Bool {
+  any span in spans { span.has(moment) }
+}
+
+// The moments that are in any of the spans, which may overlap and be in any order.
+pub fn union_of(take spans: List<Span>) -> Timeline {
+  claim every moment: Int { covers(result.spans, moment) == covers(old spans, moment) }
+
+  spans.sort_by_int(span => span.start)
+  var merged = List<Span>()
+  for at, span in spans {
+    invariant every moment: Int { covers(merged, moment) == covers(spans[..at], moment) }
+    invariant every later in 0..merged.size {
+      every earlier in 0..later { merged[earlier].end < merged[later].start }
+    }
+
+    invariant if merged.size > 0 {
+      at > 0 and merged[merged.size - 1].start <= spans[at - 1].start
+    }
+
+    if merged.last() is some(last) and span.start <= last.end {
+      merged[merged.size - 1] = Span { start: last.start, end: max(last.end, span.end) }
+    } else {
+      merged.push(span)
+    }
+  }
+
+  Timeline { spans: merged }
+}
+
+// How many moments the timeline covers.
+pub fn Timeline.length(self) -> Int {
+  claim result == @spans.sum(span => span.end - span.start)
+
+  @spans.sum(span => span.length())
+}
+
+// How many of the period's moments the timeline covers.
+pub fn Timeline.length_within(self, period: Span) -> Int {
+  claim result
+    == @spans.sum(span => max(min(span.end, period.end) - max(span.start, period.start), 0))
+
+  first = @spans.partition_point(span => span.end <= period.start)
+  past_last = @spans.partition_point(span => span.start < period.end)
+  @spans[first..past_last].sum(span => span.overlap(period))
+}
