@@ -2,9 +2,9 @@
 import tasks
 import server/access_test { Customer }
 import server/request_search
-import server/scenarios { anonymous, kill, start }
+import server/scenarios { anonymous, day, kill, move_clock, power_loss, start }
 import server/two_worlds
-import ./scenes { log_in, register, sign_up }
+import ./scenes { batch, log_in, register, sign_up }
 
 with scenarios
 
@@ -32,11 +32,72 @@ test "when two requests register one release differently, only one succeeds" {
   })
 }
 
+test "a resent batch never changes a hit count, even a year and a power failure later" {
+  with_server(() => {
+    ann = sign_up("ann")
+    first = batch("1", "v1", 1h, 2h, [("f", 2)])
+    expect ann.post("/batches", first).status() == 201
+    expect ann.post("/batches", batch("2", "v1", 0h, 1h, [("f", 3)])).status() == 201
+    power_loss()
+    move_clock(day * 365)
+    start([])
+
+    later = log_in("ann")
+    expect later.post("/batches", first).body == `{"resent":true}`
+    expect later.post("/batches", batch("1", "v1", 1h, 2h, [("f", 9)])).status() == 409
+    expect later.get("/markers/f").int_at("hits") == 5
+    expect later.get("/markers/f").text_at("last_hit") == "2027-01-01T02:00:00.000Z"
+
+    // Another server's ids are its own.
+    expect later.post("/batches", first.replace(`"web"`, `"cron"`)).status() == 201
+    expect later.get("/markers/f").int_at("hits") == 7
+  })
+}
+
+test "a batch that makes no sense is refused whole" {
+  with_server(() => {
+    ann = sign_up("ann")
+    bad = [
+      batch("1", "v1", 0h, 25h, [("f", 1)]),
+      batch("1", "v1", day * 60, day * 61, [("f", 1)]),
+      batch("1", "v1", 0h, 1h, [("f", 1), ("g", -1)]),
+      batch("1", "v1", 0h, 1h, [("f", 1), ("g", 0)]).replace(`"g"`, `"f"`),
+      batch("1", "v1", 0h, 1h, [("f", 1)]).replace(`"hits"`, `"hit"`),
+    ]
+
+    for body in bad { expect ann.post("/batches", body).status() == 400 }
+
+    expect ann.post("/batches", batch("1", "v1", 0h, 1h, [("f", 4)])).status() == 201
+    expect ann.get("/markers/f").int_at("hits") == 4
+  })
+}
+
+// This runs many times, each with a different fault inside `simulate`: a crash, a power loss, a
+// full disk or a failed sync, at each write and sync in turn.
+test "whatever fails, an acknowledged batch is kept and a resent one counts once" {
+  with_server(() => {
+    ann = sign_up("ann")
+    expect ann.post("/batches", batch("0", "v1", 0h, 1h, [("f", 100)])).status() == 201
+    one = batch("1", "v1", 1h, 2h, [("f", 1)])
+    bodies = [one, one, batch("2", "v1", 2h, 3h, [("f", 10)])]
+    replies = simulate(() => tasks.map_index(3, i => ann.post("/batches", bodies[i])))
+
+    for i, reply in replies {
+      status = ann.post("/batches", bodies[i]).status()
+      expect status == 200 or (status == 201 and reply.end is not :status(200 | 201))
+    }
+
+    expect ann.get("/markers/f").int_at("hits") == 111
+  })
+}
+
 // The tests below find each route by themselves. If one of them can't make a request work, send
 // that route one here.
 fn set_up_customer(name: Str) -> Customer {
   (owner, spare) = (sign_up(name), log_in(name))
   _ = register(owner, "{name}-1", ["{name}.old", "{name}.rare"])
+  _ = owner.post("/batches", batch("1", "{name}-1", 0h, 24h, [("{name}.rare", 1)]))
+  _ = owner.get("/markers/{name}.rare")
   Customer { people: [owner], leavers: [(spare, spare.new_request("POST", "/logout", ""))] }
 }
 

@@ -14,3 +14,27 @@ pub fn log_in(name: Str) -> TestClient {
 pub fn register(client: TestClient, release: Str, markers: List<Text>) -> Reply {
   client.put("/releases/{release}", json.object().put("markers", markers).finish())
 }
+
+// Midnight UTC on 2027-01-01. A scene begins on the morning of March 1.
+pub const new_year = Moment.from_seconds(1_798_761_600)
+
+// A batch from the server "web". Its times are counted from the new year.
+pub fn batch(
+  id: Str,
+  release: Str,
+  from: Duration,
+  to: Duration,
+  hits: [(Text, Int)] = [],
+) -> Text {
+  var counts = json.object()
+  for (marker, count) in hits { counts = counts.put(marker, count) }
+
+  json.object()
+    .put("server", "web")
+    .put("id", id)
+    .put("release", release)
+    .put("from", "{new_year + from}")
+    .put("to", "{new_year + to}")
+    .object("hits", counts)
+    .finish()
+}

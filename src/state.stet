@@ -3,15 +3,28 @@
 import server/private_rows { Private }
 import server/saved_state { Tx }
 import server/store
+import ./access
 import ./names { FunctionName }
 
 // The functions that have a marker in one release, sorted and without repeats.
 pub data Release { markers: List<FunctionName> }
 
+// What's kept of a batch, so that it's recognized however late it's resent.
+pub data Receipt { digest: [u8; 32] }
+
+// A marker has this row once it has been hit. `latest` is the end of the latest batch with a hit.
+pub data Hits { count: Int, latest: Moment } where count > 0
+
 pub type State {
   // By account and name.
   pub releases: store.Table<(Text, Text), Private<Release>, store.InMemory, ReleaseIndexes> =
     store.Table(),
+
+  // By account, server and the batch's id. There's one for every heartbeat, so they're on disk.
+  pub receipts: store.Table<(Text, Text, Text), Private<Receipt>, store.OnDisk> = store.Table(),
+
+  // By account and marker.
+  pub hits: store.Table<(Text, Text), Private<Hits>> = store.Table(),
 }
 
 pub State is store.Tables
@@ -32,12 +45,15 @@ pub State is saved_state.Stored {
   // This runs after every change, whichever route made it. If a rule is broken, nothing is saved.
   fn rules(before: State, after: State, edit tx: Tx) {
     // A new table won't compile until it's listed here.
-    State { releases } = after
+    State { releases, receipts, hits } = after
 
-    only_own_rows =
-      releases.all_changes(before.releases, (key, _, row) => is_own(tx.user_id, key.0, row))
+    user = tx.user_id
+    only_own_rows = releases.all_changes(before.releases, (key, _, row) => is_own(user, key.0, row))
+      and receipts.all_changes(before.receipts, (key, _, row) => is_own(user, key.0, row))
+      and hits.all_changes(before.hits, (key, _, row) => is_own(user, key.0, row))
 
     tx.guard_rule("an account changes only its own rows", only_own_rows)
+    if not only_own_rows { return }  // The rules below open rows as the user.
 
     // Otherwise a marker that's added today would be credited with the release's whole past.
     releases_fixed = releases.all_changes(before.releases, (_, old_row, new_row) => {
@@ -46,10 +62,31 @@ pub State is saved_state.Stored {
 
     tx.guard_rule("a release's markers are never edited", releases_fixed)
 
+    // Together, these two keep a resent batch from counting, since it has its receipt already.
+    tx.guard_rule("a receipt is kept for ever", receipts.all_old_rows(before.receipts, _ => false))
+    has_new_receipt = not receipts.all_changes(before.receipts, (_, _, _) => false)
+    tx.guard_rule(
+      "evidence only comes with a new batch",
+      has_new_receipt or hits.all_changes(before.hits, (_, _, _) => false),
+    )
+
+    viewer = access.writer_for(tx)
+    hits_kept = hits.all_changes(before.hits, (_, old_row, new_row) => {
+      earlier = old_row else return true
+      new_row is some(later) and viewer.open(later).count >= viewer.open(earlier).count
+    })
+
+    tx.guard_rule("a hit is never forgotten", hits_kept)
+
+    tx.guard_rule(
+      "an account's batches are within its quota",
+      receipts.count_under(user) <= 100_000_000 and hits.count_under(user) <= 100_000,
+      message: "An account has at most 100,000,000 batches, with hits on 100,000 markers.",
+    )
+
     tx.guard_rule(
       "an account's releases are within its quota",
-      releases.count_under(tx.user_id) <= 10_000
-        and releases.sum_by(it => it.markers, tx.user_id) <= 2_000_000,
+      releases.count_under(user) <= 10_000 and releases.sum_by(it => it.markers, user) <= 2_000_000,
       message: "An account has at most 10,000 releases, with 2,000,000 markers among them.",
     )
   }

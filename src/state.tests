@@ -6,6 +6,8 @@
 fn is_allowed(user_id: Str, make_edit: fn(edit State)) -> Bool {
   var before = State {}
   put_release(edit before, "v1", 1)
+  put_receipt(edit before, "1")
+  put_hits(edit before, "f", 2)
   var after = copy before, tx = saved_state.fake_tx(user_id, Moment.epoch())
   make_edit(edit after)
   saved_state.run_rules(before, after, edit tx)
@@ -17,10 +19,27 @@ fn put_release(edit state: State, name: Str, marker_count: Size) {
   state.releases.put(("ann", name), Private("ann", Release { markers }))
 }
 
+fn put_receipt(edit state: State, id: Str) {
+  state.receipts.put(("ann", "web", id), Private("ann", Receipt { digest: [0; 32] }))
+}
+
+fn put_hits(edit state: State, marker: Str, count: Int) {
+  state.hits.put(("ann", marker), Private("ann", Hits { count, latest: Moment.epoch() }))
+}
+
+// Whether Ann may make this edit along with a new batch's receipt.
+fn is_allowed_with_batch(make_edit: fn(edit State)) -> Bool {
+  is_allowed("ann", state => {
+    put_receipt(edit state, "2")
+    make_edit(edit state)
+  })
+}
+
 test "an account changes only its own rows" {
   expect is_allowed("ann", state => put_release(edit state, "v2", 1))
   expect not is_allowed("bo", state => put_release(edit state, "v2", 1))
   expect not is_allowed("bo", state => state.releases.remove(("ann", "v1")))
+  expect not is_allowed("bo", state => put_receipt(edit state, "2"))
 
   for_ann = Private("ann", Release { markers: [] })
   expect not is_allowed("bo", state => state.releases.put(("bo", "v1"), for_ann))
@@ -35,4 +54,23 @@ test "an account's releases are within its quota" {
   expect not is_allowed("ann", state => for i in 0..10_000 { put_release(edit state, "{i}", 0) })
   expect is_allowed("ann", state => put_release(edit state, "v2", 1_999_999))
   expect not is_allowed("ann", state => put_release(edit state, "v2", 2_000_000))
+}
+
+test "a receipt is kept for ever" {
+  expect not is_allowed("ann", state => state.receipts.remove(("ann", "web", "1")))
+}
+
+test "evidence only comes with a new batch" {
+  expect is_allowed_with_batch(state => put_hits(edit state, "f", 3))
+  expect not is_allowed("ann", state => put_hits(edit state, "f", 3))
+}
+
+test "a hit is never forgotten" {
+  expect not is_allowed_with_batch(state => put_hits(edit state, "f", 1))
+  expect not is_allowed_with_batch(state => state.hits.remove(("ann", "f")))
+}
+
+test "an account has hits on at most 100,000 markers" {
+  expect is_allowed_with_batch(state => for i in 1..100_000 { put_hits(edit state, "{i}", 1) })
+  expect not is_allowed_with_batch(state => for i in 0..100_000 { put_hits(edit state, "{i}", 1) })
 }

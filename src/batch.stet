@@ -1,0 +1,40 @@
+// What a server sends: "I ran this release for this period, and these are all the hits that I saw."
+// A heartbeat is a batch without hits. The period and its hits travel together, so a batch that's
+// lost leaves a gap, and never a silence.
+import json { Json }
+import sha256
+import ./names { FunctionName, Label }
+
+// Even if every batch that an account may send had this many, the total would fit in an Int.
+pub type HitCount = Int where 0 <= it <= 10_000_000_000
+pub type HitCounts = Map<FunctionName, HitCount> where it.size <= 20_000
+
+// `server` and `id` together name the batch.
+pub data Batch is Json {
+  server: Label,
+  id: Label,
+  release: Label,
+  from: Moment,
+  to: Moment,
+  hits: HitCounts = Map(),
+}
+
+pub type BadPeriod = ends_before_start | too_long | in_the_future | too_old
+
+const year_2000 = Moment.from_seconds(946_684_800)
+
+// A wrong clock, or a `from` that was never set, could otherwise make up years of silence.
+pub fn Batch.refusal(self, now: Moment) -> BadPeriod? {
+  claim (result is none) == (year_2000 <= @from <= @to <= now + 5m and @to - @from <= 24h)
+
+  if @to < @from { return :ends_before_start }
+  if @from < year_2000 { return :too_old }
+  if @to > now + 5m { return :in_the_future }
+  if @to - @from > 24h { :too_long } else { none }
+}
+
+// Tells a resent batch from another with the same name, however its JSON was laid out.
+pub fn Batch.digest(self) -> [u8; 32] {
+  hits = @hits.map((marker, count) => (marker, count)).sorted()
+  sha256.sha256(json.encode((@release, @from.micros(), @to.micros(), hits)))
+}

@@ -1,0 +1,26 @@
+const noon = Moment.from_seconds(1_800_014_400)
+
+fn batch_for(from: Moment, to: Moment) -> Batch {
+  Batch { server: "web", id: "1", release: "v1", from, to }
+}
+
+expect batch_for(noon - 24h, noon).refusal(noon) is none
+expect batch_for(noon + 5m, noon + 5m).refusal(noon) is none
+expect batch_for(noon - 24h - 1us, noon).refusal(noon) == :too_long
+expect batch_for(noon, noon - 1us).refusal(noon) == :ends_before_start
+expect batch_for(noon, noon + 5m + 1us).refusal(noon) == :in_the_future
+expect batch_for(Moment.epoch(), Moment.epoch() + 1m).refusal(noon) == :too_old
+
+test "a digest ignores the order of the hits, and nothing else" {
+  batch = Batch { ..batch_for(noon - 1m, noon), hits: Map.of_pairs([("a", 1), ("b", 2)]) }
+  expect Batch { ..batch, hits: Map.of_pairs([("b", 2), ("a", 1)]) }.digest() == batch.digest()
+
+  others = [
+    Batch { ..batch, hits: Map.of_pairs([("a", 2), ("b", 1)]) },
+    Batch { ..batch, release: "v2" },
+    Batch { ..batch, from: noon - 2m },
+    Batch { ..batch, to: noon + 1us },
+  ]
+
+  expect others.all(other => other.digest() != batch.digest())
+}

@@ -1,0 +1,73 @@
+// The route to which servers send their batches.
+import error
+import json { Json }
+import server/http { Request, Response, SignedIn }
+import server/private_rows { Private }
+import server/verbs { Verbs }
+import ./access { Viewer }
+import ./batch { BadPeriod, Batch }
+import ./state { database, Hits, Receipt, State }
+
+pub fn add_routes(edit router: http.Router<Text>) {
+  router.with(http.Options { max_body: 8 << 20 }, group => group.write("POST /batches", receive))
+}
+
+data Received is Json { resent: Bool }
+
+fn receive(caller: SignedIn<Text>, request: Request, batch: Batch) -> Response {
+  digest = batch.digest()
+  database.write(request, caller, (state, tx) => {
+    if batch.refusal(tx.now) is some(reason) { fail refuse(reason) }
+
+    match record(edit state, access.writer_for(tx), batch, digest) {
+      :recorded => http.json_of(201, Received { resent: false })
+      :resent => http.json_of(200, Received { resent: true })
+      :name_taken => fail error.conflict(
+        "this server has sent another batch with this id",
+        code: "batch_differs",
+      )
+    }
+  })
+}
+
+fn refuse(reason: BadPeriod) -> error.Error {
+  match reason {
+    :ends_before_start => error.bad_request("`to` is before `from`", code: "ends_before_start")
+    :too_long => error.bad_request("a batch covers at most 24 hours", code: "too_long")
+    :in_the_future => error.bad_request("`to` is over 5 minutes from now", code: "in_the_future")
+    :too_old => error.bad_request("`from` is before the year 2000", code: "too_old")
+  }
+}
+
+type Outcome = recorded | resent | name_taken
+
+fn record(edit state: State, viewer: Viewer, batch: Batch, digest: [u8; 32]) -> Outcome {
+  // A batch is recorded the first time that its name is seen, and after that changes nothing.
+  spec name = (viewer.account(), batch.server, batch.id)
+  claim (result is :recorded) == ((old state).receipts.row(name) is none)
+  claim state.receipts.row(name) is not none
+  claim if result is not :recorded { identical(state, old state) }
+
+  key: (Text, Text, Text) = (viewer.account(), batch.server, batch.id)
+  if state.receipts.get(key) is some(stored) {
+    return if viewer.open(stored).digest == digest { :resent } else { :name_taken }
+  }
+
+  state.receipts.insert(key, Private(viewer.account(), Receipt { digest }))
+  for marker, count in batch.hits {
+    if count > 0 {
+      add_hits(edit state, viewer, marker, Hits { count, latest: batch.to })
+    }
+  }
+
+  :recorded
+}
+
+fn add_hits(edit state: State, viewer: Viewer, marker: Str, take hits: Hits) {
+  if state.hits.get(viewer.key(marker)) is some(stored) {
+    earlier = viewer.open(stored)
+    hits = Hits { count: earlier.count + hits.count, latest: max(earlier.latest, hits.latest) }
+  }
+
+  state.hits.put(viewer.key(marker), Private(viewer.account(), hits))
+}
