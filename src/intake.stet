@@ -1,12 +1,14 @@
 // The route to which servers send their batches.
 import error
 import json { Json }
+import time
 import server/http { Request, Response, SignedIn }
 import server/private_rows { Private }
 import server/verbs { Verbs }
 import ./access { Viewer }
 import ./batch { BadPeriod, Batch }
-import ./state { database, Hits, Receipt, State }
+import ./state { database, Hits, Receipt, State, Uptime }
+import ./timeline
 
 pub fn add_routes(edit router: http.Router<Text>) {
   router.with(http.Options { max_body: 8 << 20 }, group => group.write("POST /batches", receive))
@@ -60,6 +62,7 @@ fn record(edit state: State, viewer: Viewer, batch: Batch, digest: [u8; 32]) -> 
     }
   }
 
+  add_uptime(edit state, viewer, batch)
   :recorded
 }
 
@@ -70,4 +73,18 @@ fn add_hits(edit state: State, viewer: Viewer, marker: Str, take hits: Hits) {
   }
 
   state.hits.put(viewer.key(marker), Private(viewer.account(), hits))
+}
+
+fn add_uptime(edit state: State, viewer: Viewer, batch: Batch) {
+  period = timeline.between(batch.from, batch.to) else return
+  key: (Text, Text, time.Date) = (viewer.account(), batch.release, time.date(batch.from))
+  var periods = if state.uptime.get(key) is some(stored) {
+    copy viewer.open(stored).periods
+  } else {
+    []
+  }
+
+  periods.push(period)
+  merged = Uptime { periods: timeline.union_of(periods).spans }
+  state.uptime.put(key, Private(viewer.account(), merged))
 }

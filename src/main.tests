@@ -54,6 +54,33 @@ test "a resent batch never changes a hit count, even a year and a power failure 
   })
 }
 
+test "time counts once, and only for the markers of the release that reported it" {
+  with_server(() => {
+    ann = sign_up("ann")
+    _ = register(ann, "v1", ["old", "both"])
+    sent = [
+      batch("1", "v1", 0h, 1h),
+      batch("2", "v1", 30m, 2h),   // This overlaps the first.
+      batch("3", "v1", 23h, 25h),  // This follows a gap, and crosses midnight.
+      batch("4", "v1", 24h, 26h),
+      batch("5", "v2", 25h, 29h),
+      batch("6", "v2", 40h, 40h, [("new", 1)]),  // This has a hit, and no time.
+    ]
+
+    for body in sent { expect ann.post("/batches", body).status() == 201 }
+
+    expect ann.get("/markers/both").int_at("watched_seconds") == 5 * 3600
+
+    // A release's time counts from when it ran, and not from when it was registered.
+    _ = register(ann, "v2", ["both", "new"])
+    expect ann.get("/markers/old").int_at("watched_seconds") == 5 * 3600
+    expect ann.get("/markers/both").int_at("watched_seconds") == 8 * 3600
+    expect ann.get("/markers/new").int_at("watched_seconds") == 4 * 3600
+    expect ann.get("/markers/new").int_at("hits") == 1
+    expect ann.get("/markers/other").status() == 404
+  })
+}
+
 test "a batch that makes no sense is refused whole" {
   with_server(() => {
     ann = sign_up("ann")
@@ -77,17 +104,22 @@ test "a batch that makes no sense is refused whole" {
 test "whatever fails, an acknowledged batch is kept and a resent one counts once" {
   with_server(() => {
     ann = sign_up("ann")
-    expect ann.post("/batches", batch("0", "v1", 0h, 1h, [("f", 100)])).status() == 201
+    _ = register(ann, "v1", ["f"])
     one = batch("1", "v1", 1h, 2h, [("f", 1)])
     bodies = [one, one, batch("2", "v1", 2h, 3h, [("f", 10)])]
     replies = simulate(() => tasks.map_index(3, i => ann.post("/batches", bodies[i])))
+
+    // A batch's hour never counts without its hits.
+    marker = ann.get("/markers/f")
+    saved = (marker.int_at("hits"), marker.int_at("watched_seconds"))
+    expect saved is (0, 0) | (1, 3600) | (10, 3600) | (11, 7200)
 
     for i, reply in replies {
       status = ann.post("/batches", bodies[i]).status()
       expect status == 200 or (status == 201 and reply.end is not :status(200 | 201))
     }
 
-    expect ann.get("/markers/f").int_at("hits") == 111
+    expect ann.get("/markers/f").int_at("hits") == 11
   })
 }
 
@@ -96,7 +128,10 @@ test "whatever fails, an acknowledged batch is kept and a resent one counts once
 fn set_up_customer(name: Str) -> Customer {
   (owner, spare) = (sign_up(name), log_in(name))
   _ = register(owner, "{name}-1", ["{name}.old", "{name}.rare"])
-  _ = owner.post("/batches", batch("1", "{name}-1", 0h, 24h, [("{name}.rare", 1)]))
+  _ = owner.post("/batches", batch("1", "{name}-1", 0h, 24h, [
+    ("{name}.rare", 1),
+    ("{name}.busy", 99),
+  ]))
   _ = owner.get("/markers/{name}.rare")
   Customer { people: [owner], leavers: [(spare, spare.new_request("POST", "/logout", ""))] }
 }

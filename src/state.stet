@@ -1,10 +1,12 @@
 // The stored data, and the rules that it follows. An account watches one codebase, so every key
 // begins with the account's id, and every row is `Private` to it.
+import time { Date }
 import server/private_rows { Private }
 import server/saved_state { Tx }
 import server/store
 import ./access
 import ./names { FunctionName }
+import ./timeline { Span }
 
 // The functions that have a marker in one release, sorted and without repeats.
 pub data Release { markers: List<FunctionName> }
@@ -14,6 +16,9 @@ pub data Receipt { digest: [u8; 32] }
 
 // A marker has this row once it has been hit. `latest` is the end of the latest batch with a hit.
 pub data Hits { count: Int, latest: Moment } where count > 0
+
+// The periods that servers reported for one release, merged where they touch.
+pub data Uptime { periods: List<Span> }
 
 pub type State {
   // By account and name.
@@ -25,6 +30,11 @@ pub type State {
 
   // By account and marker.
   pub hits: store.Table<(Text, Text), Private<Hits>> = store.Table(),
+
+  // By account, release and the UTC date on which the periods began, so that a heartbeat rewrites
+  // one small row. The release needn't be registered yet.
+  pub uptime: store.Table<(Text, Text, Date), Private<Uptime>, store.InMemory, UptimeIndexes> =
+    store.Table(),
 }
 
 pub State is store.Tables
@@ -39,18 +49,27 @@ ReleaseIndexes is store.Indexes<(Text, Text), Private<Release>> {
   }
 }
 
+pub data UptimeIndexes { periods: store.Index<Text> }
+
+UptimeIndexes is store.Indexes<(Text, Text, Date), Private<Uptime>> {
+  fn add_keys(edit self, key: (Text, Text, Date), stored: Private<Uptime>) {
+    @periods.add_amount(key.0, stored.read_for_index(@periods).periods.size)
+  }
+}
+
 pub State is saved_state.Stored {
   keeps_members = true
 
   // This runs after every change, whichever route made it. If a rule is broken, nothing is saved.
   fn rules(before: State, after: State, edit tx: Tx) {
     // A new table won't compile until it's listed here.
-    State { releases, receipts, hits } = after
+    State { releases, receipts, hits, uptime } = after
 
     user = tx.user_id
     only_own_rows = releases.all_changes(before.releases, (key, _, row) => is_own(user, key.0, row))
       and receipts.all_changes(before.receipts, (key, _, row) => is_own(user, key.0, row))
       and hits.all_changes(before.hits, (key, _, row) => is_own(user, key.0, row))
+      and uptime.all_changes(before.uptime, (key, _, row) => is_own(user, key.0, row))
 
     tx.guard_rule("an account changes only its own rows", only_own_rows)
     if not only_own_rows { return }  // The rules below open rows as the user.
@@ -65,10 +84,10 @@ pub State is saved_state.Stored {
     // Together, these two keep a resent batch from counting, since it has its receipt already.
     tx.guard_rule("a receipt is kept for ever", receipts.all_old_rows(before.receipts, _ => false))
     has_new_receipt = not receipts.all_changes(before.receipts, (_, _, _) => false)
-    tx.guard_rule(
-      "evidence only comes with a new batch",
-      has_new_receipt or hits.all_changes(before.hits, (_, _, _) => false),
-    )
+    same_evidence = hits.all_changes(before.hits, (_, _, _) => false)
+      and uptime.all_changes(before.uptime, (_, _, _) => false)
+
+    tx.guard_rule("evidence only comes with a new batch", has_new_receipt or same_evidence)
 
     viewer = access.writer_for(tx)
     hits_kept = hits.all_changes(before.hits, (_, old_row, new_row) => {
@@ -82,6 +101,17 @@ pub State is saved_state.Stored {
       "an account's batches are within its quota",
       receipts.count_under(user) <= 100_000_000 and hits.count_under(user) <= 100_000,
       message: "An account has at most 100,000,000 batches, with hits on 100,000 markers.",
+    )
+
+    days_are_small = uptime.all_new_values(
+      before.uptime,
+      row => viewer.open(row).periods.size,
+      count => count <= 20_000,
+    )
+    tx.guard_rule(
+      "an account's periods are within its quota",
+      days_are_small and uptime.sum_by(it => it.periods, user) <= 500_000,
+      message: "There are too many gaps between batches. Begin each where the last one ended.",
     )
 
     tx.guard_rule(

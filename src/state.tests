@@ -27,6 +27,11 @@ fn put_hits(edit state: State, marker: Str, count: Int) {
   state.hits.put(("ann", marker), Private("ann", Hits { count, latest: Moment.epoch() }))
 }
 
+fn put_uptime(edit state: State, release: Str, period_count: Size) {
+  periods = List.filled(period_count, Span { start: 0, end: 1 })
+  state.uptime.put(("ann", release, time.date(Moment.epoch())), Private("ann", Uptime { periods }))
+}
+
 // Whether Ann may make this edit along with a new batch's receipt.
 fn is_allowed_with_batch(make_edit: fn(edit State)) -> Bool {
   is_allowed("ann", state => {
@@ -63,6 +68,7 @@ test "a receipt is kept for ever" {
 test "evidence only comes with a new batch" {
   expect is_allowed_with_batch(state => put_hits(edit state, "f", 3))
   expect not is_allowed("ann", state => put_hits(edit state, "f", 3))
+  expect not is_allowed("ann", state => put_uptime(edit state, "v1", 1))
 }
 
 test "a hit is never forgotten" {
@@ -73,4 +79,12 @@ test "a hit is never forgotten" {
 test "an account has hits on at most 100,000 markers" {
   expect is_allowed_with_batch(state => for i in 1..100_000 { put_hits(edit state, "{i}", 1) })
   expect not is_allowed_with_batch(state => for i in 0..100_000 { put_hits(edit state, "{i}", 1) })
+}
+
+test "an account's periods are within its quota" {
+  expect is_allowed_with_batch(state => for i in 0..25 { put_uptime(edit state, "{i}", 20_000) })
+  expect not is_allowed_with_batch(
+    state => for i in 0..26 { put_uptime(edit state, "{i}", 20_000) }
+  )
+  expect not is_allowed_with_batch(state => put_uptime(edit state, "v1", 20_001))
 }

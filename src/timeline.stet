@@ -6,6 +6,14 @@ pub type Instant = Int where -(1 << 59) <= it <= 1 << 59
 // The moments from `start` up to, but not including, `end`.
 pub data Span { start: Instant, end: Instant } where start < end
 
+// The span between two times, or none if it would be empty.
+pub fn between(from: Moment, to: Moment) -> Span? {
+  if from < to { Span { start: from.micros(), end: to.micros() } } else { none }
+}
+
+// Rounds a length down to whole seconds, so that a total is never overstated.
+pub fn whole_seconds(length: Int) -> Int { length / 1_000_000 }
+
 pub spec fn Span.has(self, moment: Int) -> Bool { @start <= moment < @end }
 
 pub fn Span.length(self) -> Int { @end - @start }
