@@ -16,6 +16,7 @@ import ./access
 import ./accounts
 import ./intake
 import ./markers
+import ./policies
 import ./releases
 import ./state { database }
 
@@ -28,6 +29,7 @@ fn add_routes(edit router: http.Router<Text>) {
   releases.add_routes(edit router)
   intake.add_routes(edit router)
   markers.add_routes(edit router)
+  policies.add_routes(edit router)
   router.health("/healthz", () => true)
 }
 

@@ -123,6 +123,21 @@ test "whatever fails, an acknowledged batch is kept and a resent one counts once
   })
 }
 
+test "a policy is replaced whole, and a bad one changes nothing" {
+  with_server(() => {
+    ann = sign_up("ann")
+    expect ann.get("/policy").int_at("days") == 90
+    expect ann.put("/policy", `{"days":7,"month_ends":0}`).status() == 200
+    expect ann.put("/policy", `{"days":30,"time_zone":"Asia/Tokyo"}`).status() == 200
+    expect ann.put("/policy", `{"days":0}`).status() == 400
+    expect ann.put("/policy", `{"time_zone":"Tokyo"}`).text_at("error") == "unknown_zone"
+    expect ann.put("/policy", `{"dates":[{"name":"audit","date":"2027-02-29"}]}`).status() == 400
+
+    saved = ann.get("/policy")
+    expect saved.int_at("days") == 30 and saved.int_at("month_ends") == 2
+  })
+}
+
 // The tests below find each route by themselves. If one of them can't make a request work, send
 // that route one here.
 fn set_up_customer(name: Str) -> Customer {
@@ -132,6 +147,13 @@ fn set_up_customer(name: Str) -> Customer {
     ("{name}.rare", 1),
     ("{name}.busy", 99),
   ]))
+  _ = owner.put(
+    "/policy",
+    """
+      \{"days":1,"month_ends":0,"dates":[\{"name":"{name}'s audit","date":"2027-01-01"}]}
+      """,
+  )
+
   _ = owner.get("/markers/{name}.rare")
   Customer { people: [owner], leavers: [(spare, spare.new_request("POST", "/logout", ""))] }
 }

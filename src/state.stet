@@ -6,6 +6,7 @@ import server/saved_state { Tx }
 import server/store
 import ./access
 import ./names { FunctionName }
+import ./policy { Policy }
 import ./timeline { Span }
 
 // The functions that have a marker in one release, sorted and without repeats.
@@ -35,6 +36,9 @@ pub type State {
   // one small row. The release needn't be registered yet.
   pub uptime: store.Table<(Text, Text, Date), Private<Uptime>, store.InMemory, UptimeIndexes> =
     store.Table(),
+
+  // By account.
+  pub policies: store.Table<Text, Private<Policy>> = store.Table(),
 }
 
 pub State is store.Tables
@@ -63,13 +67,14 @@ pub State is saved_state.Stored {
   // This runs after every change, whichever route made it. If a rule is broken, nothing is saved.
   fn rules(before: State, after: State, edit tx: Tx) {
     // A new table won't compile until it's listed here.
-    State { releases, receipts, hits, uptime } = after
+    State { releases, receipts, hits, uptime, policies } = after
 
     user = tx.user_id
     only_own_rows = releases.all_changes(before.releases, (key, _, row) => is_own(user, key.0, row))
       and receipts.all_changes(before.receipts, (key, _, row) => is_own(user, key.0, row))
       and hits.all_changes(before.hits, (key, _, row) => is_own(user, key.0, row))
       and uptime.all_changes(before.uptime, (key, _, row) => is_own(user, key.0, row))
+      and policies.all_changes(before.policies, (key, _, row) => is_own(user, key, row))
 
     tx.guard_rule("an account changes only its own rows", only_own_rows)
     if not only_own_rows { return }  // The rules below open rows as the user.

@@ -45,6 +45,7 @@ test "an account changes only its own rows" {
   expect not is_allowed("bo", state => put_release(edit state, "v2", 1))
   expect not is_allowed("bo", state => state.releases.remove(("ann", "v1")))
   expect not is_allowed("bo", state => put_receipt(edit state, "2"))
+  expect not is_allowed("bo", state => state.policies.put("ann", Private("ann", Policy {})))
 
   for_ann = Private("ann", Release { markers: [] })
   expect not is_allowed("bo", state => state.releases.put(("bo", "v1"), for_ann))

@@ -1,0 +1,56 @@
+// How much silence the client wants to see before a function is removed.
+import json { Json }
+import time { Date }
+import tzdata
+import zone
+import ./names { Label }
+import ./timeline { Span }
+
+pub type Days = Int where 1 <= it <= 3_660
+pub type MonthEnds = Int where 0 <= it <= 120
+pub type GapSeconds = Int where 0 <= it <= 3_600
+pub type RareHits = Int where it >= 0
+
+pub data NamedDate { name: Label, date: Date }
+pub type NamedDates = List<NamedDate> where it.size <= 366
+
+pub data Policy is Json {
+  days: Days = 90,
+  month_ends: MonthEnds = 2,
+  dates: NamedDates = [],
+  time_zone: Label = "UTC",
+  allowed_gap_seconds: GapSeconds = 0,  // How much of a month end or a named date may be missed.
+  rare_hits: RareHits = 10,             // The most hits that a rare caller has.
+}
+
+// A date, and its moments in the client's time zone.
+pub data Day { date: Date, span: Span }
+
+pub data Calendar { month_ends: List<Day>, named: List<Day> }
+
+pub type BadPolicy = unknown_zone | no_such_day
+
+// The days that the policy asks about. Month ends run from 2000, before which no batch is accepted,
+// through `last_year`.
+pub fn Policy.calendar(self, last_year: time.Year) -> Calendar {
+  claim if succeeds {
+    result.named.map(day => day.date) == @dates.map(named => named.date)
+  }
+
+  client_zone = tzdata.load(@time_zone) else fail BadPolicy.unknown_zone
+  var named = List<Day>()
+  for each_date in @dates {
+    named.push(day_in(client_zone, each_date.date) else fail BadPolicy.no_such_day)
+  }
+
+  months =
+    time.YearMonth { year: 2000, month: 1 }.through(time.YearMonth { year: last_year, month: 12 })
+  Calendar { month_ends: months.filter_map(month => day_in(client_zone, month.last_day())), named }
+}
+
+// Returns none for the calendar's very last date, and for one that the zone skipped.
+fn day_in(client_zone: zone.Zone, date: Date) -> Day? {
+  next = try date.plus_days(1)
+  span = try timeline.between(client_zone.start_of_day(date), client_zone.start_of_day(next))
+  Day { date, span }
+}
