@@ -1,12 +1,24 @@
-// Gathers an account's evidence from its rows.
+// Gathers an account's evidence from its rows, and works out what it says about each marker.
+import time
 import ./access { Viewer }
+import ./observation { Observation, Status }
+import ./policies
+import ./policy { Calendar, Policy }
 import ./state { Hits, State }
 import ./timeline { Span }
 import ./watches { Watches }
 
-pub type Evidence { pub readonly watches: Watches, pub readonly hits: Map<Text, Hits> }
+pub type Evidence {
+  pub readonly watches: Watches,
+  pub readonly policy: Policy,
+  pub readonly calendar: Calendar,
+  hits: Map<Text, Hits>,
 
-pub fn gather(state: State, viewer: Viewer) -> Evidence {
+  // By the releases that contain a marker. Markers are planted in bulk, so many share an entry.
+  observed: Map<List<Int>, Observation> = Map(),
+}
+
+pub fn gather(state: State, viewer: Viewer, now: Moment) -> Evidence {
   var watches = Watches.new(), hits = Map<Text, Hits>()
   for row in state.releases.all().under(viewer.account()) {
     stored = row.value()
@@ -18,7 +30,14 @@ pub fn gather(state: State, viewer: Viewer) -> Evidence {
     hits[row.key().1] = viewer.open(stored)
   }
 
-  Evidence { watches, hits }
+  policy = policies.policy_of(state, viewer)
+
+  // The client's year may already be the next one.
+  calendar = policy.calendar(time.date(now + 24h).year) catch _ {
+    panic("a policy is checked before it's saved")
+  }
+
+  Evidence { watches, policy, calendar, hits }
 }
 
 // When servers reported that they ran the release. The periods may overlap.
@@ -35,4 +54,33 @@ pub fn reported_periods(state: State, viewer: Viewer, release: Str) -> List<Span
 // Whether a release contains the marker, or a server has reported a hit on it.
 pub fn Evidence.has_marker(self, marker: Str) -> Bool {
   @hits.has(marker) or not @watches.releases_with(marker).is_empty()
+}
+
+// Every such marker, in order.
+pub fn Evidence.markers(self) -> List<Text> {
+  var names = @watches.markers() + @hits.keys()
+  names.sort()
+  names.dedup()
+  names
+}
+
+pub data Finding { status: Status, hits: Int, last_hit: Moment?, observed: Observation }
+
+pub fn Evidence.finding(edit self, function: Str) -> Finding {
+  claim if result.status is :silent { not @hits.has(function) }
+
+  releases = @watches.releases_with(function)
+  observed = @observed.get(releases)
+    else observation.observe(@watches.timeline_of(function), @calendar, @policy.allowed_gap_seconds)
+  @observed[releases] = observed
+
+  hits = @hits.get(function)
+  count = hits?.count else 0
+  status: Status = if @has_marker(function) {
+    observation.status_of(count, observed, @policy)
+  } else {
+    :unmarked
+  }
+
+  Finding { status, hits: count, last_hit: hits?.latest, observed }
 }

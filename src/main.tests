@@ -138,6 +138,33 @@ test "a policy is replaced whole, and a bad one changes nothing" {
   })
 }
 
+test "a marker shows its month ends and named dates, and what it still lacks" {
+  with_server(() => {
+    ann = sign_up("ann")
+    _ = register(ann, "v1", ["a", "b", "c"])
+    _ = ann.put("/policy", `{"days":1,"dates":[{"name":"payroll","date":"2027-02-28"}]}`)
+    _ = ann.post("/batches", batch("1", "v1", day * 30, day * 31, [("b", 1), ("c", 0), ("d", 11)]))
+    _ = ann.post("/batches", batch("2", "v1", day * 58, day * 58 + 12h))
+
+    waiting = ann.get("/markers/a")
+    expect waiting.json_at("lacks") == `["month_ends","dates"]`
+    expect waiting.json_at("month_ends.0")
+      == `{"date":"2027-01-31","watched_seconds":86400,"counts":true}`
+    expect waiting.json_at("dates")
+      == `[{"date":"2027-02-28","watched_seconds":43200,"counts":false}]`
+    expect waiting.text_at("status") == "watching" and waiting.int_at("month_ends.size") == 2
+
+    _ = ann.post("/batches", batch("3", "v1", day * 58 + 12h, day * 59))
+    first = ann.get("/markers?limit=3")
+    expect [0, 1, 2].map(i => first.text_at("markers.{i}.status")) == ["silent", "rare", "silent"]
+    expect first.int_at("markers.size") == 3 and first.int_at("markers.0.month_ends_watched") == 2
+
+    // No release lists this marker, but its hits still count.
+    rest = ann.get("/markers?limit=3&from={first.text_at("next")}")
+    expect rest.text_at("markers.0.status") == "busy" and not rest.contains(`"next"`)
+  })
+}
+
 // The tests below find each route by themselves. If one of them can't make a request work, send
 // that route one here.
 fn set_up_customer(name: Str) -> Customer {

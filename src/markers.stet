@@ -1,28 +1,91 @@
 // The routes that show the evidence for each marker.
 import error
+import format
 import json { Json }
+import time { Date }
 import server/http { Request, SignedIn, WithSlashes }
 import server/verbs { Verbs }
 import ./access
-import ./evidence
+import ./evidence { Evidence }
+import ./observation { Requirement, Status }
+import ./paging { Wanted }
+import ./policy { Day, GapSeconds }
 import ./state { database }
-import ./timeline
+import ./timeline { Timeline }
 
-pub fn add_routes(edit router: http.Router<Text>) { router.read("GET /markers/:function*", show) }
+pub fn add_routes(edit router: http.Router<Text>) {
+  router.read("GET /markers", list)
+  router.read("GET /markers/:function*", show)
+}
 
-data MarkerView is Json { function: Text, hits: Int, last_hit: Moment?, watched_seconds: Int }
+data Summary is Json {
+  function: Text,
+  status: Status,
+  hits: Int,
+  last_hit: Moment?,
+  watched_seconds: Int,
+  month_ends_watched: Int,
+  dates_watched: Int,
+  lacks: List<Requirement>,
+}
 
-fn show(caller: SignedIn<Text>, request: Request, function: WithSlashes) -> MarkerView {
+fn summarize(edit found: Evidence, function: Str) -> Summary {
+  finding = found.finding(function)
+  Summary {
+    function,
+    status: finding.status,
+    hits: finding.hits,
+    last_hit: finding.last_hit,
+    watched_seconds: timeline.whole_seconds(finding.observed.length),
+    month_ends_watched: finding.observed.month_ends,
+    dates_watched: finding.observed.named_dates,
+    lacks: finding.observed.lacks(found.policy),
+  }
+}
+
+data Markers is Json { markers: List<Summary>, next: Text? }
+
+// A page's cursor is the name of its first marker.
+fn list(caller: SignedIn<Text>, request: Request, wanted: Wanted) -> Markers {
+  now = Clock.now()
   database.read(request, state => {
-    found = evidence.gather(state, access.viewer_for(caller))
+    var found = evidence.gather(state, access.viewer_for(caller), now)
+    names = found.markers().filter(name => name >= wanted.from)
+    markers = names.first_items(wanted.limit).map(name => summarize(edit found, name))
+    Markers { markers, next: names.get(wanted.limit) }
+  })
+}
+
+data DayView { date: Date, watched_seconds: Int, counts: Bool }
+
+fn view_day(day: Day, watched: Timeline, allowed_gap: GapSeconds) -> DayView {
+  DayView {
+    date: day.date,
+    watched_seconds: timeline.whole_seconds(watched.length_within(day.span)),
+    counts: observation.is_watched(day, watched, allowed_gap),
+  }
+}
+
+// This has each named date, and each month end of which any part was watched.
+data Detail is Json {
+  summary: format.Flat<Summary>,
+  month_ends: List<DayView>,
+  dates: List<DayView>,
+}
+
+fn show(caller: SignedIn<Text>, request: Request, function: WithSlashes) -> Detail {
+  now = Clock.now()
+  database.read(request, state => {
+    var found = evidence.gather(state, access.viewer_for(caller), now)
     if not found.has_marker(function.text) { fail error.not_found() }
 
-    hits = found.hits.get(function.text)
-    MarkerView {
-      function: function.text,
-      hits: hits?.count else 0,
-      last_hit: hits?.latest,
-      watched_seconds: timeline.whole_seconds(found.watches.timeline_of(function.text).length()),
+    summary = summarize(edit found, function.text)
+    (watched, gap) = (found.watches.timeline_of(function.text), found.policy.allowed_gap_seconds)
+    month_ends = found.calendar.month_ends.filter(day => watched.length_within(day.span) > 0)
+    Detail {
+      summary: format.Flat { value: summary },
+      month_ends: month_ends.map(day => view_day(day, watched, gap)),
+      dates: found.calendar.named.map(day => view_day(day, watched, gap)),
     }
   })
 }

@@ -66,12 +66,34 @@ pub fn Timeline.length(self) -> Int {
   @spans.sum(span => span.length())
 }
 
+pub spec fn in_both(a: Span, b: Span) -> Int { max(min(a.end, b.end) - max(a.start, b.start), 0) }
+
 // How many of the period's moments the timeline covers.
 pub fn Timeline.length_within(self, period: Span) -> Int {
-  claim result
-    == @spans.sum(span => max(min(span.end, period.end) - max(span.start, period.start), 0))
+  claim result == @spans.sum(span => in_both(span, period))
 
   first = @spans.partition_point(span => span.end <= period.start)
   past_last = @spans.partition_point(span => span.start < period.end)
   @spans[first..past_last].sum(span => span.overlap(period))
+}
+
+// If a timeline misses one of a period's moments, its total for that period shows it.
+pub proof fn gap_shows(watched: Timeline, period: Span, missed: Int) {
+  claim if period.has(missed) and not covers(watched.spans, missed) {
+    watched.spans.sum(span => in_both(span, period)) < period.end - period.start
+  }
+
+  gap_shows_in_first(watched, period, missed, watched.spans.size)
+}
+
+// The first `count` spans can't cover more than the part of the period that they reach.
+proof fn gap_shows_in_first(watched: Timeline, period: Span, missed: Int, count: Int) {
+  require 0 <= count <= watched.spans.size
+  claim if count > 0 and period.has(missed) and not covers(watched.spans, missed) {
+    reach = min(watched.spans[count - 1].end, period.end)
+    watched.spans[..count].sum(span => in_both(span, period))
+      <= max(reach - period.start, 0) - if missed < reach { 1 } else { 0 }
+  }
+
+  if count > 0 { gap_shows_in_first(watched, period, missed, count - 1) }
 }

@@ -39,6 +39,8 @@ pub fn Watches.add_release(edit self, markers: [FunctionName], take periods: Lis
   for marker in markers { @releases_of.get_or_insert(marker, []).push(release) }
 }
 
+pub fn Watches.markers(self) -> List<Text> { @releases_of.map((marker, _) => Text(marker)) }
+
 // The numbers of the releases that contain the marker. Markers with equal lists have equal
 // timelines.
 pub fn Watches.releases_with(self, marker: Str) -> List<Int> { @releases_of.get(marker) else [] }

@@ -1,0 +1,75 @@
+// Measures a marker's time under observation against the client's policy.
+import ./policy { Calendar, Day, GapSeconds, Policy }
+import ./timeline { covers, Timeline }
+
+const second = 1_000_000
+
+// Whether the day was watched from end to end, apart from the gap that the client allows.
+pub fn is_watched(day: Day, watched: Timeline, allowed_gap: GapSeconds) -> Bool {
+  claim result
+    == (day.span.end - day.span.start - watched.length_within(day.span) <= allowed_gap * 1_000_000)
+
+  // Unless a gap is allowed, there's no moment of the day at which a job could have run unseen.
+  claim if result and allowed_gap == 0 {
+    every moment in day.span.start..day.span.end { covers(watched.spans, moment) }
+  }
+
+  prove every moment in day.span.start..day.span.end {
+    covers(watched.spans, moment) or watched.length_within(day.span) < day.span.length()
+  } by {
+    timeline.gap_shows(watched, day.span, moment)
+  }
+
+  day.span.length() - watched.length_within(day.span) <= allowed_gap * second
+}
+
+// `length` is in microseconds, and the other two count the days that were watched.
+pub data Observation { length: Int, month_ends: Int, named_dates: Int }
+
+pub fn observe(watched: Timeline, calendar: Calendar, allowed_gap: GapSeconds) -> Observation {
+  claim result.length == watched.length()
+  claim result.month_ends == calendar.month_ends.count(day => is_watched(day, watched, allowed_gap))
+  claim if result.named_dates == calendar.named.size {
+    every day in calendar.named { is_watched(day, watched, allowed_gap) }
+  }
+
+  Observation {
+    length: watched.length(),
+    month_ends: calendar.month_ends.count(day => is_watched(day, watched, allowed_gap)),
+    named_dates: calendar.named.count(day => is_watched(day, watched, allowed_gap)),
+  }
+}
+
+// The parts of a policy that an observation can fall short of.
+pub type Requirement = days | month_ends | dates
+
+pub fn Observation.lacks(self, policy: Policy) -> List<Requirement> {
+  var lacking = List<Requirement>()
+  if @length < policy.days * 86_400 * second { lacking.push(:days) }
+  if @month_ends < policy.month_ends { lacking.push(:month_ends) }
+  if @named_dates != policy.dates.size { lacking.push(:dates) }
+  lacking
+}
+
+// What's known about a function. Only a silent one can be proposed for removal.
+pub type Status =
+  | unmarked
+  | watching  // It hasn't been hit, but hasn't been watched for long enough.
+  | silent
+  | rare
+  | busy
+
+pub fn status_of(hits: Int, observed: Observation, policy: Policy) -> Status {
+  claim (result is :silent)
+    == (hits <= 0
+      and observed.length >= policy.days * 86_400_000_000
+      and observed.month_ends >= policy.month_ends
+      and observed.named_dates == policy.dates.size)
+
+  // Under no policy is a function silent once it has run, or before it has been watched for a day.
+  claim if result is :silent { hits <= 0 and observed.length >= 86_400_000_000 }
+
+  if hits > policy.rare_hits { return :busy }
+  if hits > 0 { return :rare }
+  if observed.lacks(policy).is_empty() { :silent } else { :watching }
+}
