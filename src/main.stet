@@ -14,6 +14,7 @@ import server/saved_state
 import server/saved_state_disk
 import ./access
 import ./accounts
+import ./calls
 import ./intake
 import ./markers
 import ./policies
@@ -30,6 +31,7 @@ fn add_routes(edit router: http.Router<Text>) {
   intake.add_routes(edit router)
   markers.add_routes(edit router)
   policies.add_routes(edit router)
+  calls.add_routes(edit router)
   router.health("/healthz", () => true)
 }
 

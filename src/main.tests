@@ -4,7 +4,7 @@ import server/access_test { Customer }
 import server/request_search
 import server/scenarios { anonymous, day, kill, move_clock, power_loss, start }
 import server/two_worlds
-import ./scenes { batch, log_in, register, sign_up }
+import ./scenes { batch, log_in, register, sign_up, upload_calls }
 
 with scenarios
 
@@ -165,6 +165,17 @@ test "a marker shows its month ends and named dates, and what it still lacks" {
   })
 }
 
+test "a call list replaces the last one" {
+  with_server(() => {
+    ann = sign_up("ann")
+    expect ann.get("/calls").status() == 404
+    expect upload_calls(ann, ["main a b", "a b"]).status() == 204
+    expect upload_calls(ann, ["main a"]).status() == 204
+    expect ann.put("/calls", `{"functions":[{"name":"main","call":["b"]}]}`).status() == 400
+    expect ann.get("/calls").body == `{"functions":[{"name":"main","calls":["a"]}]}`
+  })
+}
+
 // The tests below find each route by themselves. If one of them can't make a request work, send
 // that route one here.
 fn set_up_customer(name: Str) -> Customer {
@@ -181,6 +192,11 @@ fn set_up_customer(name: Str) -> Customer {
       """,
   )
 
+  _ = upload_calls(owner, [
+    "{name}.busy {name}.rare {name}.log",
+    "{name}.rare {name}.helper",
+    "{name}.old",
+  ])
   _ = owner.get("/markers/{name}.rare")
   Customer { people: [owner], leavers: [(spare, spare.new_request("POST", "/logout", ""))] }
 }

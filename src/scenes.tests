@@ -38,3 +38,13 @@ pub fn batch(
     .object("hits", counts)
     .finish()
 }
+
+// Uploads a call list whose entries are written as "caller callee callee".
+pub fn upload_calls(client: TestClient, lines: [Text]) -> Reply {
+  entries = lines.map(line => {
+    words = line.words().map(word => Text(word))
+    json.object().put("name", words[0]).put("calls", copy words[1..]).finish()
+  })
+
+  client.put("/calls", "\{\"functions\":[{entries.join(",")}]}")
+}

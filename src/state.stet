@@ -5,6 +5,7 @@ import server/private_rows { Private }
 import server/saved_state { Tx }
 import server/store
 import ./access
+import ./call_graph { Entry }
 import ./names { FunctionName }
 import ./policy { Policy }
 import ./timeline { Span }
@@ -20,6 +21,8 @@ pub data Hits { count: Int, latest: Moment } where count > 0
 
 // The periods that servers reported for one release, merged where they touch.
 pub data Uptime { periods: List<Span> }
+
+pub data CallList { entries: List<Entry>, uploaded_at: Moment }
 
 pub type State {
   // By account and name.
@@ -39,6 +42,7 @@ pub type State {
 
   // By account.
   pub policies: store.Table<Text, Private<Policy>> = store.Table(),
+  pub call_lists: store.Table<Text, Private<CallList>> = store.Table(),
 }
 
 pub State is store.Tables
@@ -67,7 +71,7 @@ pub State is saved_state.Stored {
   // This runs after every change, whichever route made it. If a rule is broken, nothing is saved.
   fn rules(before: State, after: State, edit tx: Tx) {
     // A new table won't compile until it's listed here.
-    State { releases, receipts, hits, uptime, policies } = after
+    State { releases, receipts, hits, uptime, policies, call_lists } = after
 
     user = tx.user_id
     only_own_rows = releases.all_changes(before.releases, (key, _, row) => is_own(user, key.0, row))
@@ -75,6 +79,7 @@ pub State is saved_state.Stored {
       and hits.all_changes(before.hits, (key, _, row) => is_own(user, key.0, row))
       and uptime.all_changes(before.uptime, (key, _, row) => is_own(user, key.0, row))
       and policies.all_changes(before.policies, (key, _, row) => is_own(user, key, row))
+      and call_lists.all_changes(before.call_lists, (key, _, row) => is_own(user, key, row))
 
     tx.guard_rule("an account changes only its own rows", only_own_rows)
     if not only_own_rows { return }  // The rules below open rows as the user.

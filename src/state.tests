@@ -47,6 +47,9 @@ test "an account changes only its own rows" {
   expect not is_allowed("bo", state => put_receipt(edit state, "2"))
   expect not is_allowed("bo", state => state.policies.put("ann", Private("ann", Policy {})))
 
+  no_calls = Private("ann", CallList { entries: [], uploaded_at: Moment.epoch() })
+  expect not is_allowed("bo", state => state.call_lists.put("ann", no_calls))
+
   for_ann = Private("ann", Release { markers: [] })
   expect not is_allowed("bo", state => state.releases.put(("bo", "v1"), for_ann))
 }
