@@ -84,3 +84,17 @@ pub fn Evidence.finding(edit self, function: Str) -> Finding {
 
   Finding { status, hits: count, last_hit: hits?.latest, observed }
 }
+
+// By marker, in order.
+pub type Findings = Map<Text, Finding>
+
+pub fn Evidence.findings(edit self) -> Findings {
+  claim every marker, finding in result {
+    if finding.status is :silent { not @hits.has(marker) }
+  }
+
+  var all = Findings()
+  for marker in @markers() { all[marker] = @finding(marker) }
+
+  all
+}

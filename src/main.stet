@@ -19,6 +19,7 @@ import ./intake
 import ./markers
 import ./policies
 import ./releases
+import ./report
 import ./state { database }
 
 // A saved row can only be read for its owner, once they've signed in or in a change that's made for
@@ -32,6 +33,7 @@ fn add_routes(edit router: http.Router<Text>) {
   markers.add_routes(edit router)
   policies.add_routes(edit router)
   calls.add_routes(edit router)
+  report.add_routes(edit router)
   router.health("/healthz", () => true)
 }
 

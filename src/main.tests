@@ -176,6 +176,33 @@ test "a call list replaces the last one" {
   })
 }
 
+test "the report proposes a group once it's watched enough, and takes it back for a late hit" {
+  with_server(() => {
+    ann = sign_up("ann")
+    expect ann.get("/report").text_at("error") == "no_call_list"
+    _ = ann.put("/policy", `{"days":2,"month_ends":1}`)
+    _ = register(ann, "v1", ["fax", "dial", "vat", "typo"])
+    _ = register(ann, "v0", ["dial"])
+    _ = upload_calls(ann, ["main vat", "fax dial vat", "dial fax"])
+    _ = ann.post("/batches", batch("1", "v0", 0h, 1h))
+    _ = ann.post("/batches", batch("2", "v1", day * 29, day * 30))
+    expect ann.get("/report").json_at("removable") == "[]"
+
+    _ = ann.post("/batches", batch("3", "v1", day * 30, day * 31))
+    ready = ann.get("/report")
+    expect ready.json_at("removable") == `[{"functions":["dial","fax"],"watched_seconds":172800}]`
+    expect ready.json_at("held")
+      == `[{"function":"vat","callers":[{"function":"main","status":"unmarked","hits":0}]}]`
+    expect ready.json_at("unlisted") == `["typo"]`
+
+    // A hit counts even from a release that nobody registered.
+    _ = ann.post("/batches", batch("4", "hotfix", 1h, 2h, [("fax", 1)]))
+    later = ann.get("/report")
+    expect later.json_at("removable") == "[]"
+    expect later.text_at("held.0.function") == "dial" and later.int_at("held.0.callers.0.hits") == 1
+  })
+}
+
 // The tests below find each route by themselves. If one of them can't make a request work, send
 // that route one here.
 fn set_up_customer(name: Str) -> Customer {

@@ -1,0 +1,99 @@
+// The route that says what could be removed, and what's in the way of the rest.
+import error
+import json { Json }
+import server/http { Request, SignedIn }
+import server/verbs { Verbs }
+import ./access
+import ./call_graph { CallGraph }
+import ./calls
+import ./evidence { Findings }
+import ./observation { Status }
+import ./removal
+import ./state { CallList, database }
+import ./timeline
+
+pub fn add_routes(edit router: http.Router<Text>) { router.read("GET /report", show) }
+
+data Report is Json {
+  calls_uploaded_at: Moment,
+  removable: List<Group>,
+  held: List<Held>,
+  unlisted: List<Text>,  // Silent functions that the call list doesn't name.
+}
+
+// `watched_seconds` is that of the function that was watched least.
+data Group { functions: List<Text>, watched_seconds: Int }
+
+// A silent function that can't go, and its callers that stay.
+data Held { function: Text, callers: List<Caller> }
+
+data Caller { function: Text, status: Status, hits: Int, last_hit: Moment? }
+
+fn show(caller: SignedIn<Text>, request: Request) -> Report {
+  now = Clock.now()
+  database.read(request, state => {
+    viewer = access.viewer_for(caller)
+    list = calls.list_of(state, viewer)
+      else fail error.conflict("upload a call list first", code: "no_call_list")
+    var found = evidence.gather(state, viewer, now)
+    report_on(list, found.findings())
+  })
+}
+
+fn report_on(list: CallList, found: Findings) -> Report {
+  claim every group in result.removable {
+    every function in group.functions { found.get(function)?.status == some(Status.silent) }
+  }
+
+  // No entry of the uploaded list is left calling a function whose group has been removed.
+  claim every group in result.removable {
+    every entry in list.entries {
+      every callee in entry.calls {
+        if group.functions.has(callee) { group.functions.has(entry.name) }
+      }
+    }
+  }
+
+  calls_among = CallGraph(list.entries)
+  silent = with_status(found, :silent)
+  groups = removal.removable_groups(calls_among, silent)
+  going = Set.of(groups.flat_map(group => group))
+  staying = silent.difference(going).keys()
+
+  Report {
+    calls_uploaded_at: list.uploaded_at,
+    removable: groups.map(functions => Group {
+      functions,
+      watched_seconds: least_watched(functions, found),
+    }),
+    held: staying.filter(function => calls_among.functions.has(function)).map(function => {
+      callers = calls_among.callers_of(function).filter(name => not going.has(name))
+      Held { function, callers: callers.sorted().map(name => describe(name, found)) }
+    }),
+    unlisted: staying.filter(function => not calls_among.functions.has(function)),
+  }
+}
+
+fn with_status(found: Findings, status: Status) -> Set<Text> {
+  claim every function in result { found.get(function)?.status == some(status) }
+
+  var chosen = Set<Text>()
+  for function, finding in found {
+    if finding.status == status { chosen.add(function) }
+  }
+
+  chosen
+}
+
+fn least_watched(functions: [Text], found: Findings) -> Int {
+  lengths = functions.map(
+    function => found.get(function)?.observed.length else panic("a silent function has a marker")
+  )
+  timeline.whole_seconds(lengths.min() else panic("a group has a function"))
+}
+
+fn describe(function: Str, found: Findings) -> Caller {
+  finding = found.get(function)
+    else return Caller { function, status: :unmarked, hits: 0, last_hit: none }
+  Caller { function, status: finding.status, hits: finding.hits, last_hit: finding.last_hit }
+}
