@@ -200,6 +200,12 @@ test "the report proposes a group once it's watched enough, and takes it back fo
     later = ann.get("/report")
     expect later.json_at("removable") == "[]"
     expect later.text_at("held.0.function") == "dial" and later.int_at("held.0.callers.0.hits") == 1
+    expect later.text_at("rare_callers.0.callers.0.function") == "fax"
+    expect later.json_at("rare_callers.0.keep_alive.0")
+      == `{"function":"dial","status":"silent","hits":0}`
+
+    _ = ann.post("/batches", batch("5", "v1", 2h, 3h, [("fax", 10)]))
+    expect ann.get("/report").json_at("rare_callers") == "[]"
   })
 }
 

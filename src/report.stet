@@ -8,6 +8,7 @@ import ./call_graph { CallGraph }
 import ./calls
 import ./evidence { Findings }
 import ./observation { Status }
+import ./rare_callers
 import ./removal
 import ./state { CallList, database }
 import ./timeline
@@ -18,6 +19,7 @@ data Report is Json {
   calls_uploaded_at: Moment,
   removable: List<Group>,
   held: List<Held>,
+  rare_callers: List<Lead>,
   unlisted: List<Text>,  // Silent functions that the call list doesn't name.
 }
 
@@ -25,9 +27,11 @@ data Report is Json {
 data Group { functions: List<Text>, watched_seconds: Int }
 
 // A silent function that can't go, and its callers that stay.
-data Held { function: Text, callers: List<Caller> }
+data Held { function: Text, callers: List<FunctionView> }
 
-data Caller { function: Text, status: Status, hits: Int, last_hit: Moment? }
+data Lead { callers: List<FunctionView>, keep_alive: List<FunctionView> }
+
+data FunctionView { function: Text, status: Status, hits: Int, last_hit: Moment? }
 
 fn show(caller: SignedIn<Text>, request: Request) -> Report {
   now = Clock.now()
@@ -59,6 +63,8 @@ fn report_on(list: CallList, found: Findings) -> Report {
   groups = removal.removable_groups(calls_among, silent)
   going = Set.of(groups.flat_map(group => group))
   staying = silent.difference(going).keys()
+  leads =
+    rare_callers.find(calls_among, with_status(found, :rare), with_status(found, :busy), going)
 
   Report {
     calls_uploaded_at: list.uploaded_at,
@@ -69,6 +75,10 @@ fn report_on(list: CallList, found: Findings) -> Report {
     held: staying.filter(function => calls_among.functions.has(function)).map(function => {
       callers = calls_among.callers_of(function).filter(name => not going.has(name))
       Held { function, callers: callers.sorted().map(name => describe(name, found)) }
+    }),
+    rare_callers: leads.map(lead => Lead {
+      callers: lead.callers.map(name => describe(name, found)),
+      keep_alive: lead.kept_alive.map(name => describe(name, found)),
     }),
     unlisted: staying.filter(function => not calls_among.functions.has(function)),
   }
@@ -92,8 +102,8 @@ fn least_watched(functions: [Text], found: Findings) -> Int {
   timeline.whole_seconds(lengths.min() else panic("a group has a function"))
 }
 
-fn describe(function: Str, found: Findings) -> Caller {
+fn describe(function: Str, found: Findings) -> FunctionView {
   finding = found.get(function)
-    else return Caller { function, status: :unmarked, hits: 0, last_hit: none }
-  Caller { function, status: finding.status, hits: finding.hits, last_hit: finding.last_hit }
+    else return FunctionView { function, status: :unmarked, hits: 0, last_hit: none }
+  FunctionView { function, status: finding.status, hits: finding.hits, last_hit: finding.last_hit }
 }

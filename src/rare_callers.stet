@@ -1,0 +1,37 @@
+// Finds the code that's needed only because something rare calls it. These are leads for the
+// freelancer to take to the client, and never proposals.
+import ./call_graph { CallGraph }
+
+// If the callers were retired, nothing that stays would call the functions that they keep alive.
+// A rare function in the middle of a chain is in both lists.
+pub data Dependents { callers: List<Text>, kept_alive: List<Text> }
+
+// `going` is the functions that are proposed for removal, whose calls keep nothing alive.
+pub fn find(
+  calls: CallGraph,
+  rare: Set<Text>,
+  busy: Set<Text>,
+  going: Set<Text>,
+) -> List<Dependents> {
+  below_rare = calls.reach(rare.keys())
+
+  // A busy function is needed whoever calls it, and so is one that no rare function leads to.
+  others = calls.functions.difference(below_rare).difference(going)
+  needed = calls.reach(others.union(busy).keys(), barred: rare)
+  rarely_needed = below_rare.difference(needed)
+
+  kept_alive = rarely_needed.filter(function => {
+    callers =
+      calls.callers_of(function).filter(caller => caller != function and not going.has(caller))
+    not callers.is_empty() and callers.all(caller => rarely_needed.has(caller))
+  })
+
+  keepers = rare.filter(function => {
+    calls.callees_of(function).any(callee => callee != function and kept_alive.has(callee))
+  })
+
+  calls.groups(keepers.union(kept_alive)).map(group => Dependents {
+    callers: group.filter(function => keepers.has(function)),
+    kept_alive: group.filter(function => kept_alive.has(function)),
+  })
+}
