@@ -11,7 +11,10 @@ import ./state { database, Hits, Receipt, State, Uptime }
 import ./timeline
 
 pub fn add_routes(edit router: http.Router<Text>) {
-  router.with(http.Options { max_body: 8 << 20 }, group => group.write("POST /batches", receive))
+  // This is the only route that a server's key works on. A server may not wait for the reply, so a
+  // batch is saved even if its sender has gone.
+  options = http.Options { max_body: 8 << 20, caller_kinds: ["_", "key"], slow: :finish }
+  router.with(options, group => group.write("POST /batches", receive))
 }
 
 data Received is Json { resent: Bool }

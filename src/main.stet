@@ -20,6 +20,7 @@ import ./markers
 import ./policies
 import ./releases
 import ./report
+import ./server_keys
 import ./state { database }
 
 // A saved row can only be read for its owner, once they've signed in or in a change that's made for
@@ -28,6 +29,7 @@ claim never uses private_rows.read_as except [access.viewer_for, access.writer_f
 
 fn add_routes(edit router: http.Router<Text>) {
   accounts.add_routes(edit router)
+  server_keys.add_routes(edit router)
   releases.add_routes(edit router)
   intake.add_routes(edit router)
   markers.add_routes(edit router)

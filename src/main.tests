@@ -4,7 +4,7 @@ import server/access_test { Customer }
 import server/request_search
 import server/scenarios { anonymous, day, kill, move_clock, power_loss, start }
 import server/two_worlds
-import ./scenes { batch, log_in, register, sign_up, upload_calls }
+import ./scenes { batch, log_in, new_server, register, sign_up, upload_calls }
 
 with scenarios
 
@@ -209,6 +209,26 @@ test "the report proposes a group once it's watched enough, and takes it back fo
   })
 }
 
+test "a server's key sends batches until it's revoked" {
+  with_server(() => {
+    ann = sign_up("ann")
+    expect ann.post("/keys", `{"label":"web"}`).status() == 403
+    (server, key_id) = new_server(ann)
+    first = batch("1", "v1", 0h, 1h, [("f", 1)])
+    expect server.post("/batches", first).status() == 201
+    expect server.get("/markers/f").status() == 401
+    expect register(server, "v1", ["g"]).status() == 401
+
+    expect sign_up("bo").delete("/keys/{key_id}").status() == 404
+    expect ann.delete("/keys/{key_id}").status() == 204
+    expect server.post("/batches", batch("2", "v1", 1h, 2h, [("f", 1)])).status() == 401
+
+    // A batch is recognized whichever key resends it.
+    expect new_server(ann).0.post("/batches", first).status() == 200
+    expect ann.get("/markers/f").int_at("hits") == 1
+  })
+}
+
 // The tests below find each route by themselves. If one of them can't make a request work, send
 // that route one here.
 fn set_up_customer(name: Str) -> Customer {
@@ -231,7 +251,12 @@ fn set_up_customer(name: Str) -> Customer {
     "{name}.old",
   ])
   _ = owner.get("/markers/{name}.rare")
-  Customer { people: [owner], leavers: [(spare, spare.new_request("POST", "/logout", ""))] }
+  (server, _) = new_server(owner)
+  Customer {
+    people: [owner, server],
+    refused: [(server, "/* except /batches /join /login /healthz")],
+    leavers: [(spare, spare.new_request("POST", "/logout", ""))],
+  }
 }
 
 test "each route keeps customers apart" {

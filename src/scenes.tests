@@ -48,3 +48,11 @@ pub fn upload_calls(client: TestClient, lines: [Text]) -> Reply {
 
   client.put("/calls", "\{\"functions\":[{entries.join(",")}]}")
 }
+
+// A server that has a key of this account's, and the key's id.
+pub fn new_server(owner: TestClient) -> (TestClient, Text) {
+  made = owner.post("/keys", "label={owner.name}&password={owner.name}+password", :form)
+  server =
+    as_user("{owner.name}-server").with_header("authorization", "Bearer {made.text_at("key")}")
+  (server, made.text_at("id"))
+}
