@@ -209,6 +209,27 @@ test "the report proposes a group once it's watched enough, and takes it back fo
   })
 }
 
+test "withdrawing a release takes back its time, but not its hits" {
+  with_server(() => {
+    ann = sign_up("ann")
+    _ = ann.put("/policy", `{"days":1,"month_ends":0}`)
+    _ = upload_calls(ann, ["a", "b", "c"])
+    _ = register(ann, "v1", ["a", "b", "c"])
+    _ = ann.post("/batches", batch("1", "v1", 0h, 24h, [("c", 1)]))
+    expect ann.get("/report").int_at("removable.size") == 2
+
+    expect ann.delete("/releases/v1").status() == 204
+    expect ann.delete("/releases/v1").status() == 404
+    expect ann.get("/report").json_at("removable") == "[]"
+    expect ann.get("/report").json_at("unregistered_releases") == `["v1"]`
+
+    _ = register(ann, "v1", ["a", "c"])
+    corrected = ann.get("/report")
+    expect corrected.json_at("removable") == `[{"functions":["a"],"watched_seconds":86400}]`
+    expect corrected.json_at("unregistered_releases") == "[]"
+  })
+}
+
 test "a server's key sends batches until it's revoked" {
   with_server(() => {
     ann = sign_up("ann")

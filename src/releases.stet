@@ -4,13 +4,14 @@ import json { Json }
 import server/http { Request, Response, SignedIn, WithSlashes }
 import server/private_rows { Private }
 import server/verbs { Verbs }
-import ./access
+import ./access { Viewer }
 import ./names { FunctionName, Label }
 import ./paging { Wanted }
-import ./state { database, Release }
+import ./state { database, Release, State }
 
 pub fn add_routes(edit router: http.Router<Text>) {
   router.read("GET /releases", list)
+  router.write("DELETE /releases/:name*", withdraw)
   router.with(
     http.Options { max_body: 8 << 20 },
     group => group.write("PUT /releases/:name*", register),
@@ -62,4 +63,23 @@ fn list(caller: SignedIn<Text>, request: Request, wanted: Wanted) -> Releases {
 
     Releases { releases: page.items, next: page.next }
   })
+}
+
+// This is how a wrong list of markers is put right. The release's batches are kept, but its time
+// counts for no marker until it's registered again.
+fn withdraw(caller: SignedIn<Text>, request: Request, name: WithSlashes) -> Response {
+  database.write(request, caller, (state, tx) => {
+    key = access.writer_for(tx).key(name.text)
+    if not state.releases.has(key) { fail error.not_found() }
+    state.releases.remove(key)
+    http.empty(204)
+  })
+}
+
+// The releases whose time counts for nothing, since servers reported it but their markers aren't
+// known.
+pub fn unregistered(state: State, viewer: Viewer) -> List<Text> {
+  var reported = state.uptime.all().under(viewer.account()).keys().map(key => key.1)
+  reported.dedup()
+  reported.filter(release => not state.releases.has(viewer.key(release)))
 }

@@ -9,6 +9,7 @@ import ./calls
 import ./evidence { Findings }
 import ./observation { Status }
 import ./rare_callers
+import ./releases
 import ./removal
 import ./state { CallList, database }
 import ./timeline
@@ -21,6 +22,7 @@ data Report is Json {
   held: List<Held>,
   rare_callers: List<Lead>,
   unlisted: List<Text>,  // Silent functions that the call list doesn't name.
+  unregistered_releases: List<Text>,
 }
 
 // `watched_seconds` is that of the function that was watched least.
@@ -40,11 +42,11 @@ fn show(caller: SignedIn<Text>, request: Request) -> Report {
     list = calls.list_of(state, viewer)
       else fail error.conflict("upload a call list first", code: "no_call_list")
     var found = evidence.gather(state, viewer, now)
-    report_on(list, found.findings())
+    report_on(list, found.findings(), releases.unregistered(state, viewer))
   })
 }
 
-fn report_on(list: CallList, found: Findings) -> Report {
+fn report_on(list: CallList, found: Findings, take unregistered_releases: List<Text>) -> Report {
   claim every group in result.removable {
     every function in group.functions { found.get(function)?.status == some(Status.silent) }
   }
@@ -81,6 +83,7 @@ fn report_on(list: CallList, found: Findings) -> Report {
       keep_alive: lead.kept_alive.map(name => describe(name, found)),
     }),
     unlisted: staying.filter(function => not calls_among.functions.has(function)),
+    unregistered_releases,
   }
 }
 
