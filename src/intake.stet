@@ -7,7 +7,7 @@ import server/private_rows { Private }
 import server/verbs { Verbs }
 import ./access { Viewer }
 import ./batch { BadPeriod, Batch }
-import ./state { database, Hits, Receipt, State, Uptime }
+import ./state { database, Hits, LastReport, Receipt, State, Uptime }
 import ./timeline
 
 pub fn add_routes(edit router: http.Router<Text>) {
@@ -66,6 +66,7 @@ fn record(edit state: State, viewer: Viewer, batch: Batch, digest: [u8; 32]) -> 
   }
 
   add_uptime(edit state, viewer, batch)
+  note_server(edit state, viewer, batch)
   :recorded
 }
 
@@ -90,4 +91,13 @@ fn add_uptime(edit state: State, viewer: Viewer, batch: Batch) {
   periods.push(period)
   merged = Uptime { periods: timeline.union_of(periods).spans }
   state.uptime.put(key, Private(viewer.account(), merged))
+}
+
+fn note_server(edit state: State, viewer: Viewer, batch: Batch) {
+  key = viewer.key(batch.server)
+  if state.servers.get(key) is some(stored) and viewer.open(stored).until > batch.to { return }
+  state.servers.put(key, Private(viewer.account(), LastReport {
+    release: batch.release,
+    until: batch.to,
+  }))
 }

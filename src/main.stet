@@ -21,6 +21,7 @@ import ./policies
 import ./releases
 import ./report
 import ./server_keys
+import ./servers
 import ./state { database }
 
 // A saved row can only be read for its owner, once they've signed in or in a change that's made for
@@ -32,6 +33,7 @@ fn add_routes(edit router: http.Router<Text>) {
   server_keys.add_routes(edit router)
   releases.add_routes(edit router)
   intake.add_routes(edit router)
+  servers.add_routes(edit router)
   markers.add_routes(edit router)
   policies.add_routes(edit router)
   calls.add_routes(edit router)

@@ -230,6 +230,18 @@ test "withdrawing a release takes back its time, but not its hits" {
   })
 }
 
+test "a server is listed with its latest batch, whichever arrived last" {
+  with_server(() => {
+    ann = sign_up("ann")
+    for body in [batch("1", "v1", 0h, 1h), batch("3", "v2", 2h, 3h), batch("2", "v1", 1h, 2h)] {
+      _ = ann.post("/batches", body)
+    }
+
+    expect ann.get("/servers").json_at("servers")
+      == `[{"server":"web","release":"v2","reported_until":"2027-01-01T03:00:00.000Z"}]`
+  })
+}
+
 test "a server's key sends batches until it's revoked" {
   with_server(() => {
     ann = sign_up("ann")

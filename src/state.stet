@@ -22,6 +22,9 @@ pub data Hits { count: Int, latest: Moment } where count > 0
 // The periods that servers reported for one release, merged where they touch.
 pub data Uptime { periods: List<Span> }
 
+// The release and the end of a server's latest batch.
+pub data LastReport { release: Text, until: Moment }
+
 pub data CallList { entries: List<Entry>, uploaded_at: Moment }
 
 pub type State {
@@ -39,6 +42,9 @@ pub type State {
   // one small row. The release needn't be registered yet.
   pub uptime: store.Table<(Text, Text, Date), Private<Uptime>, store.InMemory, UptimeIndexes> =
     store.Table(),
+
+  // By account and server.
+  pub servers: store.Table<(Text, Text), Private<LastReport>> = store.Table(),
 
   // By account.
   pub policies: store.Table<Text, Private<Policy>> = store.Table(),
@@ -71,13 +77,14 @@ pub State is saved_state.Stored {
   // This runs after every change, whichever route made it. If a rule is broken, nothing is saved.
   fn rules(before: State, after: State, edit tx: Tx) {
     // A new table won't compile until it's listed here.
-    State { releases, receipts, hits, uptime, policies, call_lists } = after
+    State { releases, receipts, hits, uptime, servers, policies, call_lists } = after
 
     user = tx.user_id
     only_own_rows = releases.all_changes(before.releases, (key, _, row) => is_own(user, key.0, row))
       and receipts.all_changes(before.receipts, (key, _, row) => is_own(user, key.0, row))
       and hits.all_changes(before.hits, (key, _, row) => is_own(user, key.0, row))
       and uptime.all_changes(before.uptime, (key, _, row) => is_own(user, key.0, row))
+      and servers.all_changes(before.servers, (key, _, row) => is_own(user, key.0, row))
       and policies.all_changes(before.policies, (key, _, row) => is_own(user, key, row))
       and call_lists.all_changes(before.call_lists, (key, _, row) => is_own(user, key, row))
 
@@ -109,8 +116,10 @@ pub State is saved_state.Stored {
 
     tx.guard_rule(
       "an account's batches are within its quota",
-      receipts.count_under(user) <= 100_000_000 and hits.count_under(user) <= 100_000,
-      message: "An account has at most 100,000,000 batches, with hits on 100,000 markers.",
+      receipts.count_under(user) <= 100_000_000
+        and hits.count_under(user) <= 100_000
+        and servers.count_under(user) <= 1_000_000,
+      message: "An account has at most 100,000,000 batches, 1,000,000 servers and 100,000 hit markers.",
     )
 
     days_are_small = uptime.all_new_values(

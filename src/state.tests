@@ -47,6 +47,9 @@ test "an account changes only its own rows" {
   expect not is_allowed("bo", state => put_receipt(edit state, "2"))
   expect not is_allowed("bo", state => state.policies.put("ann", Private("ann", Policy {})))
 
+  report = Private("ann", LastReport { release: "v1", until: Moment.epoch() })
+  expect not is_allowed("bo", state => state.servers.put(("ann", "web"), report))
+
   no_calls = Private("ann", CallList { entries: [], uploaded_at: Moment.epoch() })
   expect not is_allowed("bo", state => state.call_lists.put("ann", no_calls))
 

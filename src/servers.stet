@@ -1,0 +1,26 @@
+// The route that shows what each server last reported. Any one server's batches count as
+// observation, so this is where the freelancer notices that another has gone quiet.
+import json { Json }
+import server/http { Request, SignedIn }
+import server/verbs { Verbs }
+import ./access
+import ./paging { Wanted }
+import ./state { database }
+
+pub fn add_routes(edit router: http.Router<Text>) { router.read("GET /servers", list) }
+
+data ServerView { server: Text, release: Text, reported_until: Moment }
+data Servers is Json { servers: List<ServerView>, next: Text? }
+
+fn list(caller: SignedIn<Text>, request: Request, wanted: Wanted) -> Servers {
+  database.read(request, state => {
+    viewer = access.viewer_for(caller)
+    rows = state.servers.all().under(viewer.account())
+    page = rows.page(wanted.from, wanted.limit, ((_, server), stored) => {
+      latest = viewer.open(stored)
+      ServerView { server, release: latest.release, reported_until: latest.until }
+    })
+
+    Servers { servers: page.items, next: page.next }
+  })
+}
