@@ -1,9 +1,11 @@
 // These tests run the real server on a simulated network, disk and clock.
+import json { Json }
 import tasks
 import server/access_test { Customer }
 import server/request_search
-import server/scenarios { anonymous, day, kill, move_clock, power_loss, start }
+import server/scenarios { TestClient, anonymous, day, kill, move_clock, power_loss, start }
 import server/two_worlds
+import ./model { Function, Model, Release, Sent, Wishes }
 import ./scenes { batch, log_in, new_server, register, sign_up, upload_calls }
 
 with scenarios
@@ -259,6 +261,104 @@ test "a server's key sends batches until it's revoked" {
     // A batch is recognized whichever key resends it.
     expect new_server(ann).0.post("/batches", first).status() == 200
     expect ann.get("/markers/f").int_at("hits") == 1
+  })
+}
+
+type FewCalls = List<(Function, Function)> where it.size <= 3
+
+type Action =
+  | send(Sent)
+  | resend_all
+  | leave_out(Release, Function)  // Registers the release afresh, with every other marker.
+  | withdraw(Release)
+  | crash
+
+type Actions = List<Action> where it.size <= 12
+
+data Proposal is Json { removable: List<ProposedGroup> }
+data ProposedGroup { functions: List<Function> }
+
+fn send_to_both(client: TestClient, edit model: Model, sent: Sent) {
+  from = day * 30 + 12h * sent.start
+  hits: List<(Text, Int)> = if sent.hit is some(function) { [(function.name, 1)] } else { [] }
+  body = batch("{sent.id}", sent.release.name, from, from + 12h * sent.length, hits)
+  expect client.post("/batches", body).status() == model.send(sent)
+}
+
+fn register_in_both(
+  client: TestClient,
+  edit model: Model,
+  release: Release,
+  markers: List<Function>,
+) {
+  _ = client.delete("/releases/{release.name}")
+  expect register(client, release.name, markers.map(marker => Text(marker.name))).status() == 201
+  model.releases[release] = markers
+}
+
+fn expect_agreement(client: TestClient, model: Model) {
+  groups = json.decode<Proposal>(client.get("/report").body).removable.map(group => group.functions)
+  for function in Function.all {
+    expect groups.count(group => group.has(function)) == if model.can_go(function) { 1 } else { 0 }
+
+    marker = client.get("/markers/{function.name}")
+    shown = if marker.status() == 404 {
+      (0, 0)
+    } else {
+      (marker.int_at("hits"), marker.int_at("watched_seconds"))
+    }
+
+    expect shown == (model.hits(function), model.watched(function).size * 12 * 3600)
+  }
+
+  for (caller, callee) in model.calls {
+    expect groups.all(group => group.has(caller) or not group.has(callee))
+  }
+}
+
+test "the server agrees with a plain model" (wishes: Wishes, pairs: FewCalls, actions: Actions) {
+  with_server(() => {
+    ann = sign_up("ann")
+    var model = Model { wishes, calls: pairs }
+    dates = if wishes.named_date { `[{"name":"audit","date":"2027-02-01"}]` } else { "[]" }
+    month_ends = if wishes.month_end { 1 } else { 0 }
+    _ = ann.put("/policy", "\{\"days\":1,\"month_ends\":{month_ends},\"dates\":{dates}}")
+    lines = pairs.map(((caller, callee)) => "{caller.name} {callee.name}")
+    _ = upload_calls(ann, lines + Function.all.map(function => Text(function.name)))
+    register_in_both(ann, edit model, :v1, [:a, :b, :c])
+    register_in_both(ann, edit model, :v2, [:a, :b])
+
+    for action in actions {
+      match action {
+        :send(sent) => send_to_both(ann, edit model, sent)
+        :resend_all => for sent in copy model.batches { send_to_both(ann, edit model, sent) }
+        :leave_out(release, left) =>
+          register_in_both(ann, edit model, release, Function.all.filter(other => other != left))
+        :withdraw(release) => {
+          _ = ann.delete("/releases/{release.name}")
+          _ = model.releases.swap_remove(release)
+        }
+        :crash => {
+          power_loss()
+          start([])
+        }
+      }
+
+      expect_agreement(ann, model)
+    }
+
+    // Few sequences watch both days by chance, so each ends by doing that.
+    for id in 0..2 {
+      send_to_both(ann, edit model, Sent {
+        id: 8 + id,
+        release: :v1,
+        start: 2 * id,
+        length: 2,
+        hit: none,
+      })
+
+      expect_agreement(ann, model)
+    }
   })
 }
 
