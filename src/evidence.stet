@@ -1,5 +1,6 @@
 // Gathers an account's evidence from its rows, and works out what it says about each marker.
 import time
+import server/http
 import ./access { Viewer }
 import ./observation { Observation, Status }
 import ./policies
@@ -7,6 +8,9 @@ import ./policy { Calendar, Policy }
 import ./state { Hits, State }
 import ./timeline { Span }
 import ./watches { Watches }
+
+// For the routes that gather evidence. An account near its quotas needs more than the defaults.
+pub const route_options = http.Options { memory: 2 << 30, cpu: 2s, time_limit: 5m }
 
 pub type Evidence {
   pub readonly watches: Watches,

@@ -14,8 +14,10 @@ import ./state { database }
 import ./timeline { Timeline }
 
 pub fn add_routes(edit router: http.Router<Text>) {
-  router.read("GET /markers", list)
-  router.read("GET /markers/:function*", show)
+  router.with(evidence.route_options, group => {
+    group.read("GET /markers", list)
+    group.read("GET /markers/:function*", show)
+  })
 }
 
 data Summary is Json {

@@ -14,7 +14,9 @@ import ./removal
 import ./state { CallList, database }
 import ./timeline
 
-pub fn add_routes(edit router: http.Router<Text>) { router.read("GET /report", show) }
+pub fn add_routes(edit router: http.Router<Text>) {
+  router.with(evidence.route_options, group => group.read("GET /report", show))
+}
 
 data Report is Json {
   calls_uploaded_at: Moment,

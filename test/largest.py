@@ -1,0 +1,117 @@
+#!/usr/bin/env python3
+"""Sends the built server the largest request of each kind, kills it, and checks its report.
+
+With --full, the account is also filled to its quotas, which takes minutes.
+"""
+import http.client
+import json
+import os
+import subprocess
+import sys
+import time
+from concurrent.futures import ThreadPoolExecutor
+from datetime import datetime, timedelta, timezone
+
+FULL = "--full" in sys.argv
+MARKERS = 20_000
+RELEASES = 100 if FULL else 3
+GAPS = 499_000 if FULL else 1_000
+START = datetime(2020, 1, 1, tzinfo=timezone.utc)
+LOGIN = {"name": "ann", "password": "a long password"}
+
+
+def start():
+    server = subprocess.Popen([os.environ["PROGRAM"]], stdout=subprocess.PIPE, stderr=open("log", "a"))
+    assert server.stdout.readline(), "the server didn't start"
+    return server
+
+
+def connect():
+    return http.client.HTTPConnection("127.0.0.1", int(os.environ["PORT"]), timeout=120)
+
+
+def call(token, method, path, body=None, status=200, connection=None):
+    link, began = connection or connect(), time.monotonic()
+    headers = {"content-type": "application/json"}
+    if token:
+        headers["authorization"] = f"Bearer {token}"
+    link.request(method, path, body and json.dumps(body, separators=(",", ":")), headers)
+    reply = link.getresponse()
+    text = reply.read()
+    assert reply.status == status, (method, path, reply.status, text[:300])
+    if not connection:
+        print(f"{time.monotonic() - began:6.2f} s {len(text):>11,} bytes  {method} {path[:30]}", flush=True)
+    return text and json.loads(text)
+
+
+def batch(batch_id, release, begin, length, hits=()):
+    return {"server": "web", "id": batch_id, "release": release, "from": begin.isoformat(),
+            "to": (begin + length).isoformat(), "hits": dict(hits)}
+
+
+def name(number):
+    return f"f{number:05}".ljust(300, "x")
+
+
+def send_gaps(key, numbers):
+    """Sends heartbeats that don't touch, so that each is stored as a period of its own."""
+    link = connect()
+    for n in numbers:
+        body = batch(f"gap{n}", f"v{n % RELEASES}", START + timedelta(days=100, minutes=n), timedelta(seconds=59))
+        call(key, "POST", "/batches", body, 201, link)
+
+
+def fill(token, key):
+    dates = [{"name": "audit", "date": f"{START.date() + timedelta(days=n % 90)}"} for n in range(366)]
+    call(token, "PUT", "/policy", {"dates": dates})
+
+    # Release r lacks the markers whose number has bit r, up to 10, so there are many timelines.
+    link = connect()
+    for r in range(RELEASES):
+        markers = [name(n) for n in range(MARKERS) if not (1 <= r <= 10 and n >> r & 1)]
+        call(token, "PUT", f"/releases/v{r}", {"markers": markers}, 201, link if r else None)
+    for day in range(90):
+        call(key, "POST", "/batches", batch(f"day{day}", "v0", START + timedelta(days=day), timedelta(days=1)), 201, link)
+    with ThreadPoolExecutor(8) as pool:
+        list(pool.map(lambda first: send_gaps(key, range(first, GAPS, 8)), range(8)))
+
+    # Only marker 10,000 is hit. The markers form one chain, so it keeps the second half alive.
+    hits = batch("hits", "v0", START, timedelta(0), ((name(n), int(n == 10_000)) for n in range(MARKERS)))
+    call(key, "POST", "/batches", hits, 201)
+    others = batch("others", "v0", START, timedelta(0), ((name(MARKERS + n), 10**10) for n in range(MARKERS)))
+    call(key, "POST", "/batches", others, 201)
+    chain = [{"name": name(n), "calls": [name(n + 1)]} for n in range(MARKERS - 1)]
+    rest = 500_000 - 2 * len(chain) - 1
+    call(token, "PUT", "/calls", {"functions": chain + [{"name": name(10_000), "calls": [f"{n:x}" for n in range(rest)]}]}, 204)
+    return hits, rest
+
+
+def main():
+    server = start()
+    try:
+        token = call(None, "POST", "/join", LOGIN)["token"]
+        key = call(token, "POST", "/keys", {"label": "web", "password": LOGIN["password"]}, 201)["key"]
+        hits, unmarked = fill(token, key)
+
+        server.kill()
+        server.wait()
+        server = start()
+        call(key, "POST", "/batches", hits, 200)
+        assert call(token, "GET", f"/markers/{name(10_000)}")["hits"] == 1
+        assert call(token, "GET", f"/markers/{name(0)}")["watched_seconds"] == 90 * 86_400 + GAPS * 59
+        assert len(call(token, "GET", "/markers?limit=1000")["markers"]) == 1_000
+        assert len(call(token, "GET", "/releases?limit=1000")["releases"]) == RELEASES
+        assert len(call(token, "GET", "/calls")["functions"]) == MARKERS
+
+        report = call(token, "GET", "/report")
+        assert [group["functions"] for group in report["removable"]] == [[name(n) for n in range(10_000)]]
+        assert len(report["held"]) == 9_999
+        assert [len(lead["keep_alive"]) for lead in report["rare_callers"]] == [9_999 + unmarked]
+
+        server.terminate()
+        assert server.wait(30) == 0
+    finally:
+        server.kill()
+
+
+main()
