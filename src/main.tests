@@ -25,6 +25,19 @@ test "a release can be registered again, but only with the same markers" {
   })
 }
 
+test "an account has at most 100,000 different markers" {
+  with_server(() => {
+    ann = sign_up("ann")
+    for release in 0..5 {
+      expect register(ann, "v{release}", List.filled_by(20_000, i => "{release}.{i}")).status()
+        == 201
+    }
+
+    expect register(ann, "v5", ["0.0", "new"]).text_at("error") == "too_many_markers"
+    expect register(ann, "v5", ["0.0"]).status() == 201
+  })
+}
+
 test "when two requests register one release differently, only one succeeds" {
   with_server(() => {
     ann = sign_up("ann")

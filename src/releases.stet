@@ -13,7 +13,7 @@ pub fn add_routes(edit router: http.Router<Text>) {
   router.read("GET /releases", list)
   router.write("DELETE /releases/:name*", withdraw)
   router.with(
-    http.Options { max_body: 8 << 20 },
+    http.Options { max_body: 8 << 20, cpu: 2s },
     group => group.write("PUT /releases/:name*", register),
   )
 }
@@ -47,8 +47,27 @@ fn register(
     }
 
     state.releases.insert(viewer.key(label), Private(tx.user_id, Release { markers }))
+    if different_markers(state, viewer) > 100_000 {
+      fail error.conflict(
+        "an account has at most 100,000 different markers",
+        code: "too_many_markers",
+      )
+    }
+
     http.json_of(201, reply)
   })
+}
+
+// A report holds all of these in memory. Counting them reads every release, so it's done here and
+// not in the rules that run at each change.
+fn different_markers(state: State, viewer: Viewer) -> Int {
+  var seen = Set<Text>()
+  for row in state.releases.all().under(viewer.account()) {
+    stored = row.value()
+    for marker in viewer.open(stored).markers { seen.add(marker) }
+  }
+
+  seen.size
 }
 
 data Releases is Json { releases: List<Registered>, next: Text? }
