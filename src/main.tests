@@ -166,7 +166,7 @@ test "a marker shows its month ends and named dates, and what it still lacks" {
     expect waiting.json_at("month_ends.0")
       == `{"date":"2027-01-31","watched_seconds":86400,"counts":true}`
     expect waiting.json_at("dates")
-      == `[{"date":"2027-02-28","watched_seconds":43200,"counts":false}]`
+      == `[{"name":"payroll","date":"2027-02-28","watched_seconds":43200,"counts":false}]`
     expect waiting.text_at("status") == "watching" and waiting.int_at("month_ends.size") == 2
 
     _ = ann.post("/batches", batch("3", "v1", day * 58 + 12h, day * 59))

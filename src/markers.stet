@@ -58,7 +58,7 @@ fn list(caller: SignedIn<Text>, request: Request, wanted: Wanted) -> Markers {
   })
 }
 
-data DayView { date: Date, watched_seconds: Int, counts: Bool }
+data DayView { name: Text? = none, date: Date, watched_seconds: Int, counts: Bool }
 
 fn view_day(day: Day, watched: Timeline, allowed_gap: GapSeconds) -> DayView {
   DayView {
@@ -87,7 +87,10 @@ fn show(caller: SignedIn<Text>, request: Request, function: WithSlashes) -> Deta
     Detail {
       summary: format.Flat { value: summary },
       month_ends: month_ends.map(day => view_day(day, watched, gap)),
-      dates: found.calendar.named.map(day => view_day(day, watched, gap)),
+      dates: List.filled_by(found.policy.dates.size, at => DayView {
+        ..view_day(found.calendar.named[at], watched, gap),
+        name: found.policy.dates[at].name,
+      }),
     }
   })
 }
