@@ -70,7 +70,13 @@ fn record(edit state: State, viewer: Viewer, batch: Batch, digest: [u8; 32]) -> 
   :recorded
 }
 
+spec fn hit_count(state: State, viewer: Viewer, marker: Str) -> Int {
+  if state.hits.row(viewer.key(marker)) is some(stored) { viewer.open(stored).count } else { 0 }
+}
+
 fn add_hits(edit state: State, viewer: Viewer, marker: Str, take hits: Hits) {
+  claim hit_count(state, viewer, marker) == hit_count(old state, viewer, marker) + (old hits).count
+
   if state.hits.get(viewer.key(marker)) is some(stored) {
     earlier = viewer.open(stored)
     hits = Hits { count: earlier.count + hits.count, latest: max(earlier.latest, hits.latest) }

@@ -88,7 +88,8 @@ pub State is saved_state.Stored {
       and policies.all_changes(before.policies, (key, _, row) => is_own(user, key, row))
       and call_lists.all_changes(before.call_lists, (key, _, row) => is_own(user, key, row))
 
-    tx.guard_rule("an account changes only its own rows", only_own_rows)
+    kept_only_own_rows = tx.keeps_rule("an account changes only its own rows", only_own_rows)
+    proved require kept_only_own_rows
     if not only_own_rows { return }  // The rules below open rows as the user.
 
     // Otherwise a marker that's added today would be credited with the release's whole past.
@@ -96,24 +97,32 @@ pub State is saved_state.Stored {
       old_row is none or new_row is none
     })
 
-    tx.guard_rule("a release's markers are never edited", releases_fixed)
+    kept_releases_fixed = tx.keeps_rule("a release's markers are never edited", releases_fixed)
+    proved require kept_releases_fixed
 
     // Together, these two keep a resent batch from counting, since it has its receipt already.
-    tx.guard_rule("a receipt is kept for ever", receipts.all_old_rows(before.receipts, _ => false))
+    receipts_fixed = receipts.all_old_rows(before.receipts, _ => false)
+    kept_receipts_fixed = tx.keeps_rule("a receipt is kept for ever", receipts_fixed)
+    proved require kept_receipts_fixed
+
     has_new_receipt = not receipts.all_changes(before.receipts, (_, _, _) => false)
     same_evidence = hits.all_changes(before.hits, (_, _, _) => false)
       and uptime.all_changes(before.uptime, (_, _, _) => false)
 
-    tx.guard_rule("evidence only comes with a new batch", has_new_receipt or same_evidence)
+    from_new_batch = has_new_receipt or same_evidence
+    kept_from_new_batch = tx.keeps_rule("evidence only comes with a new batch", from_new_batch)
+    proved require kept_from_new_batch
 
     viewer = access.writer_for(tx)
-    hits_kept = hits.all_changes(before.hits, (_, old_row, new_row) => {
+    hits_only_grow = hits.all_changes(before.hits, (_, old_row, new_row) => {
       earlier = old_row else return true
       new_row is some(later) and viewer.open(later).count >= viewer.open(earlier).count
     })
 
-    tx.guard_rule("a hit is never forgotten", hits_kept)
+    kept_hits_only_grow = tx.keeps_rule("a hit is never forgotten", hits_only_grow)
+    proved require kept_hits_only_grow
 
+    // A request may run into the quotas, so each has a message, which it gets with a 409.
     tx.guard_rule(
       "an account's batches are within its quota",
       receipts.count_under(user) <= 100_000_000
