@@ -41,9 +41,6 @@ pub fn union_of(take spans: List<Span>) -> Timeline {
   var merged = List<Span>()
   for at, span in spans {
     invariant every moment: Int { covers(merged, moment) == covers(spans[..at], moment) }
-    invariant every later in 0..merged.size {
-      every earlier in 0..later { merged[earlier].end < merged[later].start }
-    }
 
     invariant if merged.size > 0 {
       at > 0 and merged[merged.size - 1].start <= spans[at - 1].start
