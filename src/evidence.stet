@@ -71,7 +71,7 @@ pub fn Evidence.markers(self) -> List<Text> {
 pub data Finding { status: Status, hits: Int, last_hit: Moment?, observed: Observation }
 
 pub fn Evidence.finding(edit self, function: Str) -> Finding {
-  claim if result.status is :silent { not @hits.has(function) }
+  claim if result.status is :silent { not @hits.has(function) and result.observed.meets(@policy) }
 
   releases = @watches.releases_with(function)
   observed = @observed.get(releases)
@@ -94,7 +94,7 @@ pub type Findings = Map<Text, Finding>
 
 pub fn Evidence.findings(edit self) -> Findings {
   claim every marker, finding in result {
-    if finding.status is :silent { not @hits.has(marker) }
+    if finding.status is :silent { not @hits.has(marker) and finding.observed.meets(@policy) }
   }
 
   var all = Findings()

@@ -59,12 +59,14 @@ pub type Status =
   | rare
   | busy
 
+pub spec fn Observation.meets(self, policy: Policy) -> Bool {
+  @length >= policy.days * 86_400_000_000
+    and @month_ends >= policy.month_ends
+    and @named_dates == policy.dates.size
+}
+
 pub fn status_of(hits: Int, observed: Observation, policy: Policy) -> Status {
-  claim (result is :silent)
-    == (hits <= 0
-      and observed.length >= policy.days * 86_400_000_000
-      and observed.month_ends >= policy.month_ends
-      and observed.named_dates == policy.dates.size)
+  claim (result is :silent) == (hits <= 0 and observed.meets(policy))
 
   // Under no policy is a function silent once it has run, or before it has been watched for a day.
   claim if result is :silent { hits <= 0 and observed.length >= 86_400_000_000 }
