@@ -3,7 +3,8 @@
 ## Open questions
 1. **Is one reporting server enough?** The spec asks for "a release running and reporting", so a
    moment counts if any server reported it. If the machine that runs the nightly jobs stops
-   reporting while the web servers go on, its functions look silent.
+   reporting while the web servers go on, its functions look silent. `GET /servers` shows how far
+   each server has reported, but the report doesn't wait for any of them.
 2. **Does a hit ever expire?** Here it doesn't: a function that was hit once is never proposed. The
    other reading, silence since the last hit, would propose a year-end job every spring.
 3. **What is a month end?** Here it's the whole last calendar day, in the client's time zone. A
@@ -18,3 +19,30 @@
 4. Resending a batch never changes a hit count.
 5. A hit that was acknowledged is never lost, and a batch's time never counts without its hits.
 6. Nobody sees or changes another account's evidence, and a server's key can only send batches.
+
+## Other rules
+- Names are compared exactly. A function's has up to 300 bytes, and a release's, a server's or a
+  batch's up to 100.
+- A marker stands for its whole function, so it belongs on the function's first line.
+- A batch covers at most 24 hours, begins in 2000 or later, and ends at most 5 minutes ahead of the
+  service's clock. Any other gets 400, and neither its time nor its hits count.
+- A batch whose `from` equals its `to` adds hits and no time.
+- Batches may come late and in any order. A late hit takes a proposal back.
+- A server and id that come again with other contents get 409, and nothing of that batch counts.
+- A hit counts even if its release is unknown or doesn't list the marker. A count of 0 isn't a hit.
+- `last_hit` is the end of the latest batch with a hit, and `watched_seconds` is rounded down.
+- A release can be registered after it has reported, and its earlier time then counts.
+- Registering a release again with other markers gets 409. To correct one, delete it first. Its
+  batches are kept, and count for the new markers, so a new build needs a new name.
+- Time that was watched still counts after a marker has left the current release.
+- A named date that's still to come, or was missed, holds a function back until the policy drops it.
+- A report before the first call list gets 409. A function that's listed only as a callee is listed.
+- A function without a marker is never proposed, and keeps all that it calls.
+- Rare callers that share the code they keep alive are reported together. A busy function is never
+  put down to a rare caller.
+- A release or a batch names up to 20,000 markers, each with up to 10,000,000,000 hits. A call list
+  has up to 500,000 entries and calls together, in 16 MiB. A policy names up to 366 dates.
+- An account has up to 10,000 releases, with 2,000,000 markers among them and 100,000 different ones;
+  100,000,000 batches, from 1,000,000 servers, with hits on 100,000 markers; and 500,000 separate
+  periods, up to 20,000 for one release on one day. A write past any of those gets 409.
+- Hits, batches and accounts can't be deleted.
