@@ -69,6 +69,18 @@ test "a resent batch never changes a hit count, even a year and a power failure 
   })
 }
 
+test "every hit in a batch is added, however many markers it names" {
+  with_server(() => {
+    ann = sign_up("ann")
+    hits = List<(Text, Int)>.filled_by(1_000, i => (i.zero_pad(3), i + 1))
+    for id in ["1", "2", "1"] { _ = ann.post("/batches", batch(id, "v1", 0h, 1h, hits)) }
+
+    listed = json.parse(ann.get("/markers?limit=1000").body)
+    shown = listed.at("markers").items().map(marker => marker.at("hits").int())
+    expect shown == hits.map(((_, count)) => 2 * count)
+  })
+}
+
 test "time counts once, and only for the markers of the release that reported it" {
   with_server(() => {
     ann = sign_up("ann")
@@ -177,6 +189,42 @@ test "a marker shows its month ends and named dates, and what it still lacks" {
     // No release lists this marker, but its hits still count.
     rest = ann.get("/markers?limit=3&from={first.text_at("next")}")
     expect rest.text_at("markers.0.status") == "busy" and not rest.contains(`"next"`)
+  })
+}
+
+test "the report waits for the month end in the client's own time zone" {
+  with_server(() => {
+    ann = sign_up("ann")
+    _ = register(ann, "v1", ["close_books"])
+    _ = upload_calls(ann, ["close_books"])
+    _ = ann.post("/batches", batch("1", "v1", day * 30, day * 31))
+    _ = ann.put("/policy", `{"days":1,"month_ends":1}`)
+    expect ann.get("/report").int_at("removable.size") == 1
+
+    // In New York, January 31 goes on for five more hours.
+    _ = ann.put("/policy", `{"days":1,"month_ends":1,"time_zone":"America/New_York"}`)
+    expect ann.get("/report").json_at("removable") == "[]"
+    expect ann.get("/markers/close_books").json_at("month_ends")
+      == `[{"date":"2027-01-31","watched_seconds":68400,"counts":false}]`
+
+    _ = ann.post("/batches", batch("2", "v1", day * 31, day * 31 + 5h))
+    expect ann.get("/report").int_at("removable.size") == 1
+  })
+}
+
+test "the report allows the client's gap in a month end, and not a second more" {
+  with_server(() => {
+    ann = sign_up("ann")
+    _ = register(ann, "v1", ["close_books"])
+    _ = upload_calls(ann, ["close_books"])
+    _ = ann.post("/batches", batch("1", "v1", day * 29 + 12h, day * 30 + 12h))
+    _ = ann.post("/batches", batch("2", "v1", day * 30 + 12h + 60s, day * 31))
+
+    for (gap, counts) in [(0, false), (59, false), (60, true)] {
+      _ = ann.put("/policy", "\{\"days\":1,\"month_ends\":1,\"allowed_gap_seconds\":{gap}}")
+      expect ann.get("/report").int_at("removable.size") == if counts { 1 } else { 0 }
+      expect ann.get("/markers/close_books").json_at("month_ends.0.counts") == "{counts}"
+    }
   })
 }
 

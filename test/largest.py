@@ -98,6 +98,7 @@ def main():
         server = start()
         call(key, "POST", "/batches", hits, 200)
         assert call(token, "GET", f"/markers/{name(10_000)}")["hits"] == 1
+        assert call(token, "GET", f"/markers/{name(2 * MARKERS - 1)}")["hits"] == 10**10
         assert call(token, "GET", f"/markers/{name(0)}")["watched_seconds"] == 90 * 86_400 + GAPS * 59
         assert len(call(token, "GET", "/markers?limit=1000")["markers"]) == 1_000
         assert len(call(token, "GET", "/releases?limit=1000")["releases"]) == RELEASES
