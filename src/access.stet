@@ -33,3 +33,8 @@ pub fn Viewer.open<T>(self, stored: Private<T>) -> read T {
 
   stored.read(@reader) else panic("a row belongs to the account in its key")
 }
+
+// What a claim finds in a row, which is none if it's missing or isn't the viewer's.
+pub spec fn Viewer.sees<T>(self, row: Private<T>?) -> T? {
+  if row is some(stored) { stored.read(@reader) } else { none }
+}

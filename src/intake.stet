@@ -7,8 +7,10 @@ import server/private_rows { Private }
 import server/verbs { Verbs }
 import ./access { Viewer }
 import ./batch { BadPeriod, Batch }
+import ./facts { hit_count, reported_on, was_reporting }
+import ./names { FunctionName }
 import ./state { database, Hits, LastReport, Receipt, State, Uptime }
-import ./timeline
+import ./timeline { covers }
 
 pub fn add_routes(edit router: http.Router<Text>) {
   // This is the only route that a server's key works on. A server may not wait for the reply, so a
@@ -20,6 +22,10 @@ pub fn add_routes(edit router: http.Router<Text>) {
 data Received is Json { resent: Bool }
 
 fn receive(caller: SignedIn<Text>, request: Request, batch: Batch) -> Response {
+  // What's recorded is the batch as it was sent, and only once its period has been accepted.
+  claim before record(_, _, recorded, _) { identical(recorded, batch) }
+  claim before record(_, _, recorded, _) { Batch.refusal(self: recorded) returned none }
+
   digest = batch.digest()
   database.write(request, caller, (state, tx) => {
     if batch.refusal(tx.now) is some(reason) { fail refuse(reason) }
@@ -53,6 +59,16 @@ fn record(edit state: State, viewer: Viewer, batch: Batch, digest: [u8; 32]) -> 
   claim state.receipts.row(name) is not none
   claim if result is not :recorded { identical(state, old state) }
 
+  // All of a new batch's hits are added, and its period counts for its release alone.
+  claim if result is :recorded {
+    every marker: FunctionName {
+      hit_count(state, viewer, marker)
+        == hit_count(old state, viewer, marker) + (batch.hits.get(marker) else 0)
+    }
+  }
+
+  claim if result is :recorded { has_added_period(old state, state, viewer, batch) }
+
   key: (Text, Text, Text) = (viewer.account(), batch.server, batch.id)
   if state.receipts.get(key) is some(stored) {
     return if viewer.open(stored).digest == digest { :resent } else { :name_taken }
@@ -70,8 +86,14 @@ fn record(edit state: State, viewer: Viewer, batch: Batch, digest: [u8; 32]) -> 
   :recorded
 }
 
-spec fn hit_count(state: State, viewer: Viewer, marker: Str) -> Int {
-  if state.hits.row(viewer.key(marker)) is some(stored) { viewer.open(stored).count } else { 0 }
+spec fn has_added_period(before: State, after: State, viewer: Viewer, batch: Batch) -> Bool {
+  every release: Text {
+    every moment: Int {
+      was_reporting(after, viewer, release, moment)
+        == (was_reporting(before, viewer, release, moment)
+          or (release == batch.release and batch.from.micros() <= moment < batch.to.micros()))
+    }
+  }
 }
 
 fn add_hits(edit state: State, viewer: Viewer, marker: Str, take hits: Hits) {
@@ -86,6 +108,8 @@ fn add_hits(edit state: State, viewer: Viewer, marker: Str, take hits: Hits) {
 }
 
 fn add_uptime(edit state: State, viewer: Viewer, batch: Batch) {
+  claim has_added_period(old state, state, viewer, batch)
+
   period = timeline.between(batch.from, batch.to) else return
   key: (Text, Text, time.Date) = (viewer.account(), batch.release, time.date(batch.from))
   var periods = if state.uptime.get(key) is some(stored) {
@@ -96,7 +120,16 @@ fn add_uptime(edit state: State, viewer: Viewer, batch: Batch) {
 
   periods.push(period)
   merged = Uptime { periods: timeline.union_of(periods).spans }
+  prove every moment: Int {
+    covers(merged.periods, moment)
+      == (period.has(moment) or reported_on(state, viewer, batch.release, key.2, moment))
+  }
+
   state.uptime.put(key, Private(viewer.account(), merged))
+  prove every moment: Int {
+    reported_on(state, viewer, batch.release, key.2, moment)
+      == (period.has(moment) or reported_on(old state, viewer, batch.release, key.2, moment))
+  }
 }
 
 fn note_server(edit state: State, viewer: Viewer, batch: Batch) {
