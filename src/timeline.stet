@@ -6,6 +6,8 @@ pub type Instant = Int where -(1 << 59) <= it <= 1 << 59
 // The moments from `start` up to, but not including, `end`.
 pub data Span { start: Instant, end: Instant } where start < end
 
+pub const all_time = Span { start: -(1 << 59), end: 1 << 59 }
+
 // The span between two times, or none if it would be empty.
 pub fn between(from: Moment, to: Moment) -> Span? {
   if from < to { Span { start: from.micros(), end: to.micros() } } else { none }
@@ -31,6 +33,11 @@ pub type Timeline { pub readonly spans: List<Span> = [] }
 
 pub spec fn covers(spans: [Span], moment: Int) -> Bool {
   any span in spans { span.has(moment) }
+}
+
+// How many of the period's moments the spans cover, counted one by one.
+pub spec fn moments_covered(spans: [Span], period: Span) -> Int {
+  range_list(period.start, period.end).count(moment => covers(spans, moment))
 }
 
 // The moments that are in any of the spans, which may overlap and be in any order.
@@ -59,7 +66,9 @@ pub fn union_of(take spans: List<Span>) -> Timeline {
 // How many moments the timeline covers.
 pub fn Timeline.length(self) -> Int {
   claim result == @spans.sum(span => span.end - span.start)
+  claim result == moments_covered(@spans, all_time)
 
+  proof counts_each_moment_once(self, all_time.start, all_time.end)
   @spans.sum(span => span.length())
 }
 
@@ -68,7 +77,9 @@ pub spec fn in_both(a: Span, b: Span) -> Int { max(min(a.end, b.end) - max(a.sta
 // How many of the period's moments the timeline covers.
 pub fn Timeline.length_within(self, period: Span) -> Int {
   claim result == @spans.sum(span => in_both(span, period))
+  claim result == moments_covered(@spans, period)
 
+  proof counts_each_moment_once(self, period.start, period.end)
   first = @spans.partition_point(span => span.end <= period.start)
   past_last = @spans.partition_point(span => span.start < period.end)
   @spans[first..past_last].sum(span => span.overlap(period))
@@ -77,20 +88,38 @@ pub fn Timeline.length_within(self, period: Span) -> Int {
 // If a timeline misses one of a period's moments, its total for that period shows it.
 pub proof fn gap_shows(watched: Timeline, period: Span, missed: Int) {
   claim if period.has(missed) and not covers(watched.spans, missed) {
-    watched.spans.sum(span => in_both(span, period)) < period.end - period.start
+    moments_covered(watched.spans, period) < period.end - period.start
   }
 
-  gap_shows_in_first(watched, period, missed, watched.spans.size)
+  if period.has(missed) {
+    prove range_list(period.start, period.end)[missed - period.start] == missed
+  }
 }
 
-// The first `count` spans can't cover more than the part of the period that they reach.
-proof fn gap_shows_in_first(watched: Timeline, period: Span, missed: Int, count: Int) {
-  require 0 <= count <= watched.spans.size
-  claim if count > 0 and period.has(missed) and not covers(watched.spans, missed) {
-    reach = min(watched.spans[count - 1].end, period.end)
-    watched.spans[..count].sum(span => in_both(span, period))
-      <= max(reach - period.start, 0) - if missed < reach { 1 } else { 0 }
-  }
+spec fn part_between(span: Span, from: Int, to: Int) -> Int {
+  max(min(span.end, to) - max(span.start, from), 0)
+}
 
-  if count > 0 { gap_shows_in_first(watched, period, missed, count - 1) }
+// Adding up a timeline's spans is the same as counting its moments.
+proof fn counts_each_moment_once(watched: Timeline, from: Int, to: Int) {
+  require from <= to
+  decreases to - from
+  claim watched.spans.sum(span => part_between(span, from, to))
+    == range_list(from, to).count(moment => covers(watched.spans, moment))
+
+  if from < to {
+    counts_each_moment_once(watched, from, to - 1)
+    last_moment_adds_one(watched, from, to, watched.spans.size)
+  }
+}
+
+// At most one of the first `count` spans has a range's last moment.
+proof fn last_moment_adds_one(watched: Timeline, from: Int, to: Int, count: Int) {
+  require from < to, 0 <= count <= watched.spans.size
+
+  spec spans = watched.spans[..count]
+  claim spans.sum(span => part_between(span, from, to))
+    == spans.sum(span => part_between(span, from, to - 1)) + Int(covers(spans, to - 1))
+
+  if count > 0 { last_moment_adds_one(watched, from, to, count - 1) }
 }
