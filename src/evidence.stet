@@ -2,11 +2,13 @@
 import time
 import server/http
 import ./access { Viewer }
+import ./facts
+import ./names { FunctionName }
 import ./observation { Observation, Status }
 import ./policies
 import ./policy { Calendar, Policy }
 import ./state { Hits, State }
-import ./timeline { Span }
+import ./timeline { covers, Span }
 import ./watches { Watches }
 
 // For the routes that gather evidence. An account near its quotas needs more than the defaults.
@@ -21,17 +23,20 @@ pub type Evidence {
   // By the releases that contain a marker. Markers are planted in bulk, so many share an entry.
   observed: Map<List<Int>, Observation> = Map(),
 }
+  claim @calendar.is_for(@policy)
+
+pub spec fn Evidence.hit_count(self, marker: Str) -> Int { @hits.get(marker)?.count else 0 }
 
 pub fn gather(state: State, viewer: Viewer, now: Moment) -> Evidence {
-  var watches = Watches.new(), hits = Map<Text, Hits>()
-  for row in state.releases.all().under(viewer.account()) {
-    stored = row.value()
-    watches.add_release(viewer.open(stored).markers, reported_periods(state, viewer, row.key().1))
+  claim identical(result.policy, facts.saved_policy(state, viewer))
+  claim every marker: Text {
+    result.hit_count(marker) == facts.hit_count(state, viewer, marker)
   }
 
-  for row in state.hits.all().under(viewer.account()) {
-    stored = row.value()
-    hits[row.key().1] = viewer.open(stored)
+  claim every marker: FunctionName {
+    every moment: Int {
+      result.watches.is_watched(marker, moment) == facts.was_watched(state, viewer, marker, moment)
+    }
   }
 
   policy = policies.policy_of(state, viewer)
@@ -41,13 +46,73 @@ pub fn gather(state: State, viewer: Viewer, now: Moment) -> Evidence {
     panic("a policy is checked before it's saved")
   }
 
-  Evidence { watches, policy, calendar, hits }
+  Evidence { watches: watches_of(state, viewer), policy, calendar, hits: hits_of(state, viewer) }
+}
+
+fn hits_of(state: State, viewer: Viewer) -> Map<Text, Hits> {
+  claim every marker: Text {
+    (result.get(marker)?.count else 0) == facts.hit_count(state, viewer, marker)
+  }
+
+  var hits = Map<Text, Hits>()
+  for row in state.hits.all().under(viewer.account()) {
+    invariant every marker: Text {
+      (hits.get(marker)?.count else 0)
+        == if _rest.rows_left().has((viewer.account(), marker)) {
+          0
+        } else {
+          facts.hit_count(state, viewer, marker)
+        }
+    }
+
+    stored = row.value()
+    hits[row.key().1] = viewer.open(stored)
+  }
+
+  hits
+}
+
+fn watches_of(state: State, viewer: Viewer) -> Watches {
+  claim every marker: FunctionName {
+    every moment: Int {
+      result.is_watched(marker, moment) == facts.was_watched(state, viewer, marker, moment)
+    }
+  }
+
+  var watches = Watches.new()
+  for row in state.releases.all().under(viewer.account()) {
+    invariant every marker: FunctionName {
+      every moment: Int {
+        watches.is_watched(marker, moment) == any release: Text {
+          not _rest.rows_left().has((viewer.account(), release))
+            and facts.contains(state, viewer, release, marker)
+            and facts.was_reporting(state, viewer, release, moment)
+        }
+      }
+    }
+
+    stored = row.value()
+    watches.add_release(viewer.open(stored).markers, reported_periods(state, viewer, row.key().1))
+  }
+
+  watches
 }
 
 // When servers reported that they ran the release. The periods may overlap.
-pub fn reported_periods(state: State, viewer: Viewer, release: Str) -> List<Span> {
+fn reported_periods(state: State, viewer: Viewer, release: Str) -> List<Span> {
+  claim every moment: Int {
+    covers(result, moment) == facts.was_reporting(state, viewer, release, moment)
+  }
+
   var periods = List<Span>()
   for row in state.uptime.all().under((viewer.account(), release)) {
+    invariant every moment: Int {
+      covers(periods, moment) == any date: time.Date {
+        not _rest.rows_left().has((viewer.account(), release, date))
+          and facts.reported_on(state, viewer, release, date, moment)
+      }
+    }
+
     stored = row.value()
     periods.extend(viewer.open(stored).periods)
   }
