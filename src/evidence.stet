@@ -24,6 +24,13 @@ pub type Evidence {
   observed: Map<List<Int>, Observation> = Map(),
 }
   claim @calendar.is_for(@policy)
+  claim every releases, observed in @observed {
+    observed.measures(
+      @calendar,
+      @policy.allowed_gap_seconds,
+      moment => @watches.any_reported(releases, moment),
+    )
+  }
 
 pub spec fn Evidence.hit_count(self, marker: Str) -> Int { @hits.get(marker)?.count else 0 }
 
@@ -135,14 +142,22 @@ pub fn Evidence.markers(self) -> List<Text> {
 
 pub data Finding { status: Status, hits: Int, last_hit: Moment?, observed: Observation }
 
+// Whether the finding has the function's own hits and time, and calls it silent just when it is.
+pub spec fn Evidence.supports(self, function: Str, finding: Finding) -> Bool {
+  finding.hits == @hit_count(function)
+    and finding.observed.measures(
+      @calendar,
+      @policy.allowed_gap_seconds,
+      moment => @watches.is_watched(function, moment),
+    )
+    and (finding.status is :silent) == (finding.hits == 0 and finding.observed.meets(@policy))
+}
+
 pub fn Evidence.finding(edit self, function: Str) -> Finding {
+  claim @supports(function, result)
   claim if result.status is :silent { not @hits.has(function) and result.observed.meets(@policy) }
 
-  releases = @watches.releases_with(function)
-  observed = @observed.get(releases)
-    else observation.observe(@watches.timeline_of(function), @calendar, @policy.allowed_gap_seconds)
-  @observed[releases] = observed
-
+  observed = @observation_of(function)
   hits = @hits.get(function)
   count = hits?.count else 0
   status: Status = if @has_marker(function) {
@@ -154,10 +169,42 @@ pub fn Evidence.finding(edit self, function: Str) -> Finding {
   Finding { status, hits: count, last_hit: hits?.latest, observed }
 }
 
+fn Evidence.observation_of(edit self, function: Str) -> Observation {
+  claim result.measures(
+    @calendar,
+    @policy.allowed_gap_seconds,
+    moment => @watches.is_watched(function, moment),
+  )
+
+  (releases, gap) = (@watches.releases_with(function), @policy.allowed_gap_seconds)
+  if not @observed.has(releases) {
+    watched = @watches.timeline_of(function)
+    observed = observation.observe(watched, @calendar, gap)
+    proof observation.same_moments_measure_alike(
+      observed,
+      @calendar,
+      gap,
+      moment => covers(watched.spans, moment),
+      moment => @watches.any_reported(releases, moment),
+    )
+    @observed[releases] = observed
+  }
+
+  proof observation.same_moments_measure_alike(
+    @observed[releases],
+    @calendar,
+    gap,
+    moment => @watches.any_reported(releases, moment),
+    moment => @watches.is_watched(function, moment),
+  )
+  @observed[releases]
+}
+
 // By marker, in order.
 pub type Findings = Map<Text, Finding>
 
 pub fn Evidence.findings(edit self) -> Findings {
+  claim every marker, finding in result { @supports(marker, finding) }
   claim every marker, finding in result {
     if finding.status is :silent { not @hits.has(marker) and finding.observed.meets(@policy) }
   }

@@ -32,6 +32,13 @@ data Summary is Json {
 }
 
 fn summarize(edit found: Evidence, function: Str) -> Summary {
+  claim result.hits == found.hit_count(function)
+  claim result.watched_seconds
+    == observation.time_watched(
+      timeline.all_time,
+      moment => found.watches.is_watched(function, moment),
+    ) / 1_000_000
+
   finding = found.finding(function)
   Summary {
     function,

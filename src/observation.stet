@@ -1,6 +1,6 @@
 // Measures a marker's time under observation against the client's policy.
 import ./policy { Calendar, Day, GapSeconds, Policy }
-import ./timeline { covers, Timeline }
+import ./timeline { covers, Span, Timeline }
 
 const second = 1_000_000
 
@@ -26,7 +26,43 @@ pub fn is_watched(day: Day, watched: Timeline, allowed_gap: GapSeconds) -> Bool 
 // `length` is in microseconds, and the other two count the days that were watched.
 pub data Observation { length: Int, month_ends: Int, named_dates: Int }
 
+// How many of the period's moments were watched, counted one by one.
+pub spec fn time_watched(period: Span, was_watched: fn(Int) -> Bool) -> Int {
+  range_list(period.start, period.end).count(moment => was_watched(moment))
+}
+
+pub spec fn day_counts(day: Day, allowed_gap: GapSeconds, was_watched: fn(Int) -> Bool) -> Bool {
+  day.span.end - day.span.start - time_watched(day.span, was_watched) <= allowed_gap * 1_000_000
+}
+
+// Whether this is what a marker gets for being watched at just these moments.
+pub spec fn Observation.measures(
+  self,
+  calendar: Calendar,
+  allowed_gap: GapSeconds,
+  was_watched: fn(Int) -> Bool,
+) -> Bool {
+  @length == time_watched(timeline.all_time, was_watched)
+    and @month_ends == calendar.month_ends.count(day => day_counts(day, allowed_gap, was_watched))
+    and @named_dates == calendar.named.count(day => day_counts(day, allowed_gap, was_watched))
+}
+
+pub proof fn same_moments_measure_alike(
+  observed: Observation,
+  calendar: Calendar,
+  allowed_gap: GapSeconds,
+  one: fn(Int) -> Bool,
+  other: fn(Int) -> Bool,
+) {
+  require every moment: Int { one(moment) == other(moment) }
+  claim observed.measures(calendar, allowed_gap, one)
+    == observed.measures(calendar, allowed_gap, other)
+
+  prove every period: Span { time_watched(period, one) == time_watched(period, other) }
+}
+
 pub fn observe(watched: Timeline, calendar: Calendar, allowed_gap: GapSeconds) -> Observation {
+  claim result.measures(calendar, allowed_gap, moment => covers(watched.spans, moment))
   claim result.length == watched.length()
   claim result.month_ends == calendar.month_ends.count(day => is_watched(day, watched, allowed_gap))
   claim if result.named_dates == calendar.named.size {

@@ -16,6 +16,13 @@ pub spec fn Watches.is_watched(self, marker: Str, moment: Int) -> Bool {
     and any release in releases { covers(@reporting[release].spans, moment) }
 }
 
+// Whether any of the releases with these numbers was reporting.
+pub spec fn Watches.any_reported(self, releases: [Int], moment: Int) -> Bool {
+  any release in releases {
+    @reporting.get(release) is some(reported) and covers(reported.spans, moment)
+  }
+}
+
 pub fn Watches.new() -> Watches {
   claim every marker: Text {
     every moment: Int { not result.is_watched(marker, moment) }
@@ -43,7 +50,11 @@ pub fn Watches.markers(self) -> List<Text> { @releases_of.map((marker, _) => Tex
 
 // The numbers of the releases that contain the marker. Markers with equal lists have equal
 // timelines.
-pub fn Watches.releases_with(self, marker: Str) -> List<Int> { @releases_of.get(marker) else [] }
+pub fn Watches.releases_with(self, marker: Str) -> List<Int> {
+  claim every moment: Int { @any_reported(result, moment) == @is_watched(marker, moment) }
+
+  @releases_of.get(marker) else []
+}
 
 pub fn Watches.timeline_of(self, marker: Str) -> Timeline {
   claim every moment: Int { covers(result.spans, moment) == @is_watched(marker, moment) }
