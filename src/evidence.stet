@@ -3,7 +3,6 @@ import time
 import server/http
 import ./access { Viewer }
 import ./facts
-import ./names { FunctionName }
 import ./observation { Observation, Status }
 import ./policies
 import ./policy { Calendar, Policy }
@@ -34,17 +33,17 @@ pub type Evidence {
 
 pub spec fn Evidence.hit_count(self, marker: Str) -> Int { @hits.get(marker)?.count else 0 }
 
-pub fn gather(state: State, viewer: Viewer, now: Moment) -> Evidence {
-  claim identical(result.policy, facts.saved_policy(state, viewer))
-  claim every marker: Text {
-    result.hit_count(marker) == facts.hit_count(state, viewer, marker)
-  }
-
-  claim every marker: FunctionName {
-    every moment: Int {
-      result.watches.is_watched(marker, moment) == facts.was_watched(state, viewer, marker, moment)
+// Whether it has the account's policy, and all of its hits and periods, and nothing else.
+pub spec fn Evidence.is_of(self, state: State, viewer: Viewer) -> Bool {
+  identical(@policy, facts.saved_policy(state, viewer)) and every marker: Text {
+    @hit_count(marker) == facts.hit_count(state, viewer, marker) and every moment: Int {
+      @watches.is_watched(marker, moment) == facts.was_watched(state, viewer, marker, moment)
     }
   }
+}
+
+pub fn gather(state: State, viewer: Viewer, now: Moment) -> Evidence {
+  claim result.is_of(state, viewer)
 
   policy = policies.policy_of(state, viewer)
 
@@ -80,7 +79,7 @@ fn hits_of(state: State, viewer: Viewer) -> Map<Text, Hits> {
 }
 
 fn watches_of(state: State, viewer: Viewer) -> Watches {
-  claim every marker: FunctionName {
+  claim every marker: Text {
     every moment: Int {
       result.is_watched(marker, moment) == facts.was_watched(state, viewer, marker, moment)
     }
@@ -88,7 +87,7 @@ fn watches_of(state: State, viewer: Viewer) -> Watches {
 
   var watches = Watches.new()
   for row in state.releases.all().under(viewer.account()) {
-    invariant every marker: FunctionName {
+    invariant every marker: Text {
       every moment: Int {
         watches.is_watched(marker, moment) == any release: Text {
           not _rest.rows_left().has((viewer.account(), release))
@@ -213,4 +212,33 @@ pub fn Evidence.findings(edit self) -> Findings {
   for marker in @markers() { all[marker] = @finding(marker) }
 
   all
+}
+
+// What the evidence says of a marker is true of the rows that it was gathered from.
+pub proof fn finding_is_true(
+  found: Evidence,
+  marker: Str,
+  finding: Finding,
+  state: State,
+  viewer: Viewer,
+) {
+  require found.is_of(state, viewer), found.supports(marker, finding)
+  claim finding.observed.length == facts.total_watched(state, viewer, marker)
+  claim if finding.status is :silent { facts.is_silent(state, viewer, marker) }
+
+  observation.same_moments_measure_alike(
+    finding.observed,
+    found.calendar,
+    found.policy.allowed_gap_seconds,
+    moment => found.watches.is_watched(marker, moment),
+    moment => facts.was_watched(state, viewer, marker, moment),
+  )
+
+  if finding.status is :silent {
+    prove found.calendar.named.size == found.policy.dates.size
+    prove found.calendar.named.count(day => facts.has_day(state, viewer, marker, day))
+      == found.calendar.named.size
+    prove facts.has_days(state, viewer, marker, found.calendar)
+    prove found.calendar.is_for(facts.saved_policy(state, viewer))
+  }
 }

@@ -2,9 +2,43 @@
 // runs. They read the rows directly, and must call none of the code that they judge.
 import time { Date }
 import ./access { Viewer }
-import ./policy { Policy }
+import ./observation { day_counts, time_watched }
+import ./policy { Calendar, Day, Policy }
 import ./state { State }
-import ./timeline { covers }
+import ./timeline { all_time, covers }
+
+// Whether the marker has never been hit, and has been watched for all that the client asked.
+pub spec fn is_silent(state: State, viewer: Viewer, marker: Str) -> Bool {
+  policy = saved_policy(state, viewer)
+  hit_count(state, viewer, marker) == 0
+    and total_watched(state, viewer, marker) >= policy.days * 86_400_000_000
+    and any calendar: Calendar {
+      calendar.is_for(policy) and has_days(state, viewer, marker, calendar)
+    }
+}
+
+// Whether the marker was watched on enough of the calendar's month ends, and on all of its dates.
+pub spec fn has_days(state: State, viewer: Viewer, marker: Str, calendar: Calendar) -> Bool {
+  calendar.month_ends.count(day => has_day(state, viewer, marker, day))
+      >= saved_policy(state, viewer).month_ends
+    and every day in calendar.named { has_day(state, viewer, marker, day) }
+}
+
+pub spec fn has_day(state: State, viewer: Viewer, marker: Str, day: Day) -> Bool {
+  allowed_gap = saved_policy(state, viewer).allowed_gap_seconds
+  day_counts(day, allowed_gap, moment => was_watched(state, viewer, marker, moment))
+}
+
+// In microseconds.
+pub spec fn total_watched(state: State, viewer: Viewer, marker: Str) -> Int {
+  time_watched(all_time, moment => was_watched(state, viewer, marker, moment))
+}
+
+pub spec fn is_listed_call(state: State, viewer: Viewer, caller: Str, callee: Str) -> Bool {
+  viewer.sees(state.call_lists.row(viewer.account())) is some(list) and any entry in list.entries {
+    entry.name == caller and any listed in entry.calls { listed == callee }
+  }
+}
 
 pub spec fn saved_policy(state: State, viewer: Viewer) -> Policy {
   viewer.sees(state.policies.row(viewer.account())) else Policy {}

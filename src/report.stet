@@ -3,15 +3,16 @@ import error
 import json { Json }
 import server/http { Request, SignedIn }
 import server/verbs { Verbs }
-import ./access
+import ./access { Viewer }
 import ./call_graph { CallGraph }
 import ./calls
 import ./evidence { Findings }
+import ./facts
 import ./observation { Status }
 import ./rare_callers
 import ./releases
 import ./removal
-import ./state { CallList, database }
+import ./state { CallList, database, State }
 import ./timeline
 
 pub fn add_routes(edit router: http.Router<Text>) {
@@ -39,18 +40,52 @@ data FunctionView { function: Text, status: Status, hits: Int, last_hit: Moment?
 
 fn show(caller: SignedIn<Text>, request: Request) -> Report {
   now = Clock.now()
-  database.read(request, state => {
-    viewer = access.viewer_for(caller)
-    list = calls.list_of(state, viewer)
-      else fail error.conflict("upload a call list first", code: "no_call_list")
-    var found = evidence.gather(state, viewer, now)
-    report_on(list, found.findings(), releases.unregistered(state, viewer))
-  })
+  database.read(request, state => report_for(state, access.viewer_for(caller), now))
+}
+
+fn report_for(state: State, viewer: Viewer, now: Moment) -> Report {
+  // The saved rows bear out every proposal, and the time that's shown with it.
+  claim if succeeds {
+    every group in result.removable {
+      every function in group.functions {
+        facts.is_silent(state, viewer, function)
+          and group.watched_seconds * 1_000_000 <= facts.total_watched(state, viewer, function)
+      }
+    }
+  }
+
+  // The saved call list has no caller of a group that's outside it.
+  claim if succeeds {
+    every group in result.removable {
+      every callee in group.functions {
+        every caller: Text {
+          if facts.is_listed_call(state, viewer, caller, callee) { group.functions.has(caller) }
+        }
+      }
+    }
+  }
+
+  list = calls.list_of(state, viewer)
+    else fail error.conflict("upload a call list first", code: "no_call_list")
+  var gathered = evidence.gather(state, viewer, now)
+  found = gathered.findings()
+  prove every marker, finding in found {
+    finding.observed.length == facts.total_watched(state, viewer, marker)
+      and if finding.status is :silent { facts.is_silent(state, viewer, marker) }
+  } by {
+    evidence.finding_is_true(gathered, marker, finding, state, viewer)
+  }
+
+  report_on(list, found, releases.unregistered(state, viewer))
 }
 
 fn report_on(list: CallList, found: Findings, take unregistered_releases: List<Text>) -> Report {
   claim every group in result.removable {
     every function in group.functions { found.get(function)?.status == some(Status.silent) }
+  }
+
+  claim every group in result.removable {
+    is_at_most_watched(group.watched_seconds, group.functions, found)
   }
 
   // No entry of the uploaded list is left calling a function whose group has been removed.
@@ -100,7 +135,15 @@ fn with_status(found: Findings, status: Status) -> Set<Text> {
   chosen
 }
 
+spec fn is_at_most_watched(seconds: Int, functions: [Text], found: Findings) -> Bool {
+  every function in functions {
+    found.get(function) is some(finding) and seconds * 1_000_000 <= max(finding.observed.length, 0)
+  }
+}
+
 fn least_watched(functions: [Text], found: Findings) -> Int {
+  claim is_at_most_watched(result, functions, found)
+
   lengths = functions.map(
     function => found.get(function)?.observed.length else panic("a silent function has a marker")
   )

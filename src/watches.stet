@@ -33,11 +33,11 @@ pub fn Watches.new() -> Watches {
 
 // Adds a release, given its markers and the periods that its servers reported.
 pub fn Watches.add_release(edit self, markers: [FunctionName], take periods: List<Span>) {
-  claim every marker: FunctionName {
+  claim every marker: Text {
     every moment: Int {
       @is_watched(marker, moment)
         == ((old self).is_watched(marker, moment)
-          or (markers.has(marker) and covers(old periods, moment)))
+          or (markers.any(listed => listed == marker) and covers(old periods, moment)))
     }
   }
 
