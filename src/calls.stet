@@ -32,6 +32,8 @@ fn show(caller: SignedIn<Text>, request: Request) -> Listed {
 
 // The list is replaced in one change, since a part of it would leave out callers.
 fn upload(caller: SignedIn<Text>, request: Request, new: Listed) -> Response {
+  claim before Private<CallList>.new(_, saved) { saved.entries == new.functions }
+
   name_count = new.functions.sum(entry => 1 + entry.calls.size)
   error.check(
     name_count <= 500_000,

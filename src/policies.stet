@@ -26,6 +26,8 @@ fn show(caller: SignedIn<Text>, request: Request) -> Policy {
 }
 
 fn set(caller: SignedIn<Text>, request: Request, new: Policy) -> Response {
+  claim before Private<Policy>.new(_, saved) { saved == new }
+
   _ = new.calendar(time.date(Clock.now()).year) catch problem {
     fail match problem {
       :unknown_zone => error.bad_request(

@@ -28,6 +28,10 @@ fn register(
   name: WithSlashes,
   new: NewRelease,
 ) -> Response {
+  claim before Private<Release>.new(_, saved) {
+    every marker: FunctionName { saved.markers.has(marker) == new.markers.has(marker) }
+  }
+
   label = error.check_field("name", Label.of(name.text), "must have 1 to 100 bytes")
   var markers = new.markers.sorted()
   markers.dedup()

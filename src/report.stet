@@ -39,6 +39,10 @@ data Lead { callers: List<FunctionView>, keep_alive: List<FunctionView> }
 data FunctionView { function: Text, status: Status, hits: Int, last_hit: Moment? }
 
 fn show(caller: SignedIn<Text>, request: Request) -> Report {
+  claim if succeeds {
+    any report_for returned made { identical(made, result) }
+  }
+
   now = Clock.now()
   database.read(request, state => report_for(state, access.viewer_for(caller), now))
 }
