@@ -5,8 +5,10 @@ import server/access_test { Customer }
 import server/request_search
 import server/scenarios { TestClient, anonymous, day, kill, move_clock, power_loss, start }
 import server/two_worlds
-import ./model { Function, Model, Release, Sent, Wishes }
-import ./scenes { batch, log_in, new_server, register, sign_up, upload_calls }
+import ./model {
+  Day, Function, LastReport, Marker, Model, Release, Sent, Server, time_at, Wishes, Zone,
+}
+import ./scenes { batch, log_in, new_server, new_year, register, sign_up, upload_calls }
 
 with scenarios
 
@@ -325,13 +327,17 @@ test "a server's key sends batches until it's revoked" {
   })
 }
 
-type FewCalls = List<(Function, Function)> where it.size <= 3
+type FewCalls = List<(Function, Function)> where it.size <= 5
+type Hole = Int where 0 <= it <= 3
 
 type Action =
   | send(Sent)
+  | send_under_used_id(Sent)
+  | watch(Release, Zone, Day, Hole)
   | resend_all
   | leave_out(Release, Function)  // Registers the release afresh, with every other marker.
   | withdraw(Release)
+  | wish(Wishes)
   | crash
 
 type Actions = List<Action> where it.size <= 12
@@ -340,10 +346,31 @@ data Proposal is Json { removable: List<ProposedGroup> }
 data ProposedGroup { functions: List<Function> }
 
 fn send_to_both(client: TestClient, edit model: Model, sent: Sent) {
-  from = day * 30 + 12h * sent.start
-  hits: List<(Text, Int)> = if sent.hit is some(function) { [(function.name, 1)] } else { [] }
-  body = batch("{sent.id}", sent.release.name, from, from + 12h * sent.length, hits)
+  (from, to) = (time_at(sent.start) - new_year, time_at(sent.start + sent.length) - new_year)
+  hits = sent.hits.map((function, count) => (Text(function.name), Int(count)))
+  body = batch("{sent.id}", sent.release.name, from, to, hits, server: sent.server.name)
   expect client.post("/batches", body).status() == model.send(sent)
+}
+
+// Random batches seldom cover a day. Here two servers share one, and leave a hole of a few ticks.
+fn watch_in_both(
+  client: TestClient,
+  edit model: Model,
+  release: Release,
+  zone: Zone,
+  which: Day,
+  hole: Hole,
+) {
+  (start, end) = zone.ticks_of(which)
+  for (server, from, to) in [
+    (Server.web, start, start + 20),
+    (Server.cron, start + 20 + hole, end),
+  ] {
+    var id = 0
+    while model.batches.any(sent => sent.server == server and sent.id == id) { id += 1 }
+
+    send_to_both(client, edit model, Sent { server, id, release, start: from, length: to - from })
+  }
 }
 
 fn register_in_both(
@@ -357,19 +384,26 @@ fn register_in_both(
   model.releases[release] = markers
 }
 
+fn wish_in_both(client: TestClient, edit model: Model, wishes: Wishes) {
+  dates = if wishes.named_date { `[{"name":"audit","date":"2026-11-01"}]` } else { "[]" }
+  policy = json.object()
+    .put("days", wishes.days)
+    .put("month_ends", Int(wishes.month_end))
+    .put("dates", json.parse(dates).tree())
+    .put("time_zone", wishes.zone.title)
+    .put("allowed_gap_seconds", 1_800 * wishes.gap_ticks)
+    .put("rare_hits", wishes.rare_hits)
+  expect client.put("/policy", policy.finish()).status() == 200
+  model.wishes = wishes
+}
+
 fn expect_agreement(client: TestClient, model: Model) {
+  expect json.decode<List<Marker>>(client.get("/markers").json_at("markers")) == model.markers()
+  expect json.decode<List<LastReport>>(client.get("/servers").json_at("servers")) == model.servers()
+
   groups = json.decode<Proposal>(client.get("/report").body).removable.map(group => group.functions)
   for function in Function.all {
     expect groups.count(group => group.has(function)) == if model.can_go(function) { 1 } else { 0 }
-
-    marker = client.get("/markers/{function.name}")
-    shown = if marker.status() == 404 {
-      (0, 0)
-    } else {
-      (marker.int_at("hits"), marker.int_at("watched_seconds"))
-    }
-
-    expect shown == (model.hits(function), model.watched(function).size * 12 * 3600)
   }
 
   for (caller, callee) in model.calls {
@@ -378,20 +412,23 @@ fn expect_agreement(client: TestClient, model: Model) {
 }
 
 test "the server agrees with a plain model" (wishes: Wishes, pairs: FewCalls, actions: Actions) {
+  set_time_limit(120s)
   with_server(() => {
     ann = sign_up("ann")
     var model = Model { wishes, calls: pairs }
-    dates = if wishes.named_date { `[{"name":"audit","date":"2027-02-01"}]` } else { "[]" }
-    month_ends = if wishes.month_end { 1 } else { 0 }
-    _ = ann.put("/policy", "\{\"days\":1,\"month_ends\":{month_ends},\"dates\":{dates}}")
+    wish_in_both(ann, edit model, wishes)
     lines = pairs.map(((caller, callee)) => "{caller.name} {callee.name}")
     _ = upload_calls(ann, lines + Function.all.map(function => Text(function.name)))
-    register_in_both(ann, edit model, :v1, [:a, :b, :c])
+    register_in_both(ann, edit model, :v1, [:a, :b, :c, :d])
     register_in_both(ann, edit model, :v2, [:a, :b])
 
     for action in actions {
       match action {
         :send(sent) => send_to_both(ann, edit model, sent)
+        :send_under_used_id(sent) =>
+          send_to_both(ann, edit model, Sent { ..sent, id: model.batches.last()?.id else 0 })
+        :watch(release, zone, which, hole) =>
+          watch_in_both(ann, edit model, release, zone, which, hole)
         :resend_all => for sent in copy model.batches { send_to_both(ann, edit model, sent) }
         :leave_out(release, left) =>
           register_in_both(ann, edit model, release, Function.all.filter(other => other != left))
@@ -399,6 +436,7 @@ test "the server agrees with a plain model" (wishes: Wishes, pairs: FewCalls, ac
           _ = ann.delete("/releases/{release.name}")
           _ = model.releases.swap_remove(release)
         }
+        :wish(others) => wish_in_both(ann, edit model, others)
         :crash => {
           power_loss()
           start([])
@@ -408,17 +446,13 @@ test "the server agrees with a plain model" (wishes: Wishes, pairs: FewCalls, ac
       expect_agreement(ann, model)
     }
 
-    // Few sequences watch both days by chance, so each ends by doing that.
-    for id in 0..2 {
-      send_to_both(ann, edit model, Sent {
-        id: 8 + id,
-        release: :v1,
-        start: 2 * id,
-        length: 2,
-        hit: none,
-      })
-
-      expect_agreement(ann, model)
+    // Few sequences watch both of the client's days by chance. So each ends by doing that, with a
+    // hole that's just too long, then one that's just allowed, and then none.
+    for hole in [model.wishes.gap_ticks + 1, model.wishes.gap_ticks, 0] {
+      for which in Day.all {
+        watch_in_both(ann, edit model, :v1, model.wishes.zone, which, hole)
+        expect_agreement(ann, model)
+      }
     }
   })
 }

@@ -1,16 +1,60 @@
 // A slow, plain version of the spec's rules, which calls none of the server's code. Its world has
-// three functions, two releases, and four half days: January 31 and February 1.
+// five functions, two releases, two servers, three time zones, and the days around a month end.
+import json { Json }
 
-pub type Function = a | b | c
+pub type Function = a | b | c | d | e
 pub type Release = v1 | v2
-pub type HalfDay = Int where 0 <= it <= 3
-pub type Length = Int where 0 <= it <= 2
-pub type BatchId = Int where 0 <= it <= 9
+pub type Server = cron | web
 
-pub data Sent { id: BatchId, release: Release, start: HalfDay, length: Length, hit: Function? }
+// Time is counted in half hours, from midnight UTC on 2026-10-30.
+pub type Tick = Int where 0 <= it <= 160
 
-// The client always wants one day, and may also want the month end or February 1.
-pub data Wishes { month_end: Bool, named_date: Bool }
+pub fn time_at(tick: Int) -> Moment { Moment.from_seconds(1_793_318_400 + 1_800 * tick) }
+
+// The ticks at which October 31, November 1 and November 2 begin. New York's clocks go back on
+// November 1, so that day has 25 hours.
+pub table Zone | title: Str         | october_31: Int | november_1: Int | november_2: Int {
+  utc          | "UTC"              | 48              | 96              | 144
+  kolkata      | "Asia/Kolkata"     | 37              | 85              | 133
+  new_york     | "America/New_York" | 56              | 104             | 154
+}
+
+pub type Day = month_end | named_date
+
+// The day's first tick, and the next day's.
+pub fn Zone.ticks_of(self, day: Day) -> (Int, Int) {
+  match day {
+    :month_end => (@october_31, @november_1)
+    :named_date => (@november_1, @november_2)
+  }
+}
+
+pub type Length = Int where 0 <= it <= 48
+pub type BatchId = Int where 0 <= it <= 99
+pub type Count = Int where 0 <= it <= 2
+pub type FewHits = Map<Function, Count> where it.size <= 2
+
+pub data Sent {
+  server: Server,
+  id: BatchId,
+  release: Release,
+  start: Tick,
+  length: Length,
+  hits: FewHits = Map(),
+}
+
+pub type Days = Int where 1 <= it <= 2
+pub type Gap = Int where 0 <= it <= 2
+
+// The client may want October 31 watched as a month end, and November 1 as a named date.
+pub data Wishes {
+  days: Days,
+  month_end: Bool,
+  named_date: Bool,
+  zone: Zone,
+  gap_ticks: Gap,
+  rare_hits: Count,
+}
 
 pub data Model {
   wishes: Wishes,
@@ -22,38 +66,101 @@ pub data Model {
 // Returns the status that the sender should get.
 pub fn Model.send(edit self, sent: Sent) -> Int {
   if @batches.has(sent) { return 200 }
-  if @batches.any(earlier => earlier.id == sent.id) { return 409 }
+  if @batches.any(earlier => earlier.server == sent.server and earlier.id == sent.id) { return 409 }
   @batches.push(sent)
   201
 }
 
-pub fn Model.hits(self, function: Function) -> Int {
-  @batches.count(sent => sent.hit == some(function))
+pub type Status = unmarked | watching | silent | rare | busy
+pub type Lack = days | month_ends | dates
+
+// What GET /markers should say of one function.
+pub data Marker is Json {
+  function: Function,
+  status: Status,
+  hits: Int = 0,
+  last_hit: Moment? = none,
+  watched_seconds: Int = 0,
+  month_ends_watched: Int = 0,
+  dates_watched: Int = 0,
+  lacks: List<Lack> = [],
 }
 
-// A batch that begins in the last half day may run on into a fifth.
-pub fn Model.watched(self, function: Function) -> List<Int> {
-  [0, 1, 2, 3, 4].filter(half => @batches.any(sent => {
-    sent.start <= half < sent.start + sent.length
-      and @releases.get(sent.release) is some(markers)
-      and markers.has(function)
-  }))
+pub fn Model.markers(self) -> List<Marker> {
+  Function.all.map(function => @marker(function)).filter(marker => marker.status != :unmarked)
 }
 
-fn Model.is_silent(self, function: Function) -> Bool {
+fn Model.marker(self, function: Function) -> Marker {
   watched = @watched(function)
-  @hits(function) == 0
-    and watched.size >= 2
-    and (not @wishes.month_end or (watched.has(0) and watched.has(1)))
-    and (not @wishes.named_date or (watched.has(2) and watched.has(3)))
+  has_month_end = @has_day(watched, :month_end)
+  has_date = @wishes.named_date and @has_day(watched, :named_date)
+  var lacks = List<Lack>()
+  if watched.size < 48 * @wishes.days { lacks.push(:days) }
+  if @wishes.month_end and not has_month_end { lacks.push(:month_ends) }
+  if @wishes.named_date and not has_date { lacks.push(:dates) }
+
+  with_hits = @batches.filter(sent => (sent.hits.get(function) else 0) > 0)
+  hits = with_hits.sum(sent => Int(sent.hits[function]))
+  is_planted = @releases.any((_, markers) => markers.has(function))
+  Marker {
+    function,
+    status: status_of(hits > 0, hits > @wishes.rare_hits, is_planted, lacks.is_empty()),
+    hits,
+    last_hit: with_hits.map(sent => time_at(sent.start + sent.length)).max(),
+    watched_seconds: 1_800 * watched.size,
+    month_ends_watched: Int(has_month_end),
+    dates_watched: Int(has_date),
+    lacks,
+  }
+}
+
+table status_of(was_hit: Bool, often: Bool, is_planted: Bool, watched_enough: Bool) -> Status {
+  true  | true  | _     | _     => :busy
+  true  | false | _     | _     => :rare
+  false | _     | false | _     => :unmarked
+  false | _     | true  | false => :watching
+  false | _     | true  | true  => :silent
+}
+
+// The ticks in which some server reported a release that has the function's marker.
+fn Model.watched(self, function: Function) -> Set<Int> {
+  var ticks = Set<Int>()
+  for sent in @batches {
+    if @releases.get(sent.release) is some(markers) and markers.has(function) {
+      for tick in sent.start..sent.start + sent.length { ticks.add(tick) }
+    }
+  }
+
+  ticks
+}
+
+fn Model.has_day(self, watched: Set<Int>, day: Day) -> Bool {
+  (start, end) = @wishes.zone.ticks_of(day)
+  end - start - watched.count(tick => start <= tick < end) <= @wishes.gap_ticks
+}
+
+// What GET /servers should say of one server.
+pub data LastReport is Json { server: Server, release: Release, reported_until: Moment }
+
+pub fn Model.servers(self) -> List<LastReport> {
+  Server.all.filter_map(server => {
+    own = @batches.filter(sent => sent.server == server)
+    latest = try own.sorted_by(sent => sent.start + sent.length).last()
+    LastReport {
+      server,
+      release: latest.release,
+      reported_until: time_at(latest.start + latest.length),
+    }
+  })
 }
 
 // Whether the function is in some set of silent functions that has no caller outside it.
 pub fn Model.can_go(self, function: Function) -> Bool {
-  [1, 2, 3, 4, 5, 6, 7].any(bits => {
+  silent = @markers().filter(marker => marker.status is :silent).map(marker => marker.function)
+  List.filled_by(1 << Function.all.size, bits => bits).any(bits => {
     chosen = Function.all.filter(each_one => ((bits >> Int(each_one)) & 1) == 1)
     chosen.has(function)
-      and chosen.all(member => @is_silent(member))
+      and chosen.all(member => silent.has(member))
       and @calls.all(((caller, callee)) => chosen.has(caller) or not chosen.has(callee))
   })
 }

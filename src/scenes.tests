@@ -18,19 +18,20 @@ pub fn register(client: TestClient, release: Str, markers: List<Text>) -> Reply 
 // Midnight UTC on 2027-01-01. A scene begins on the morning of March 1.
 pub const new_year = Moment.from_seconds(1_798_761_600)
 
-// A batch from the server "web". Its times are counted from the new year.
+// A batch whose times are counted from the new year.
 pub fn batch(
   id: Str,
   release: Str,
   from: Duration,
   to: Duration,
   hits: [(Text, Int)] = [],
+  server: Str = "web",
 ) -> Text {
   var counts = json.object()
   for (marker, count) in hits { counts = counts.put(marker, count) }
 
   json.object()
-    .put("server", "web")
+    .put("server", server)
     .put("id", id)
     .put("release", release)
     .put("from", "{new_year + from}")
