@@ -6,8 +6,9 @@ import server/request_search
 import server/scenarios { TestClient, anonymous, day, kill, move_clock, power_loss, start }
 import server/two_worlds
 import ./model {
-  Day, Function, LastReport, Marker, Model, Release, Sent, Server, time_at, Wishes, Zone,
+  Day, Entries, Function, LastReport, Marker, Model, Release, Sent, Server, time_at, Wishes, Zone,
 }
+import ./report_model { Codebase, Report }
 import ./scenes { batch, log_in, new_server, new_year, register, sign_up, upload_calls }
 
 with scenarios
@@ -327,7 +328,6 @@ test "a server's key sends batches until it's revoked" {
   })
 }
 
-type FewCalls = List<(Function, Function)> where it.size <= 5
 type Hole = Int where 0 <= it <= 3
 
 type Action =
@@ -338,12 +338,10 @@ type Action =
   | leave_out(Release, Function)  // Registers the release afresh, with every other marker.
   | withdraw(Release)
   | wish(Wishes)
+  | list(Entries)
   | crash
 
 type Actions = List<Action> where it.size <= 12
-
-data Proposal is Json { removable: List<ProposedGroup> }
-data ProposedGroup { functions: List<Function> }
 
 fn send_to_both(client: TestClient, edit model: Model, sent: Sent) {
   (from, to) = (time_at(sent.start) - new_year, time_at(sent.start + sent.length) - new_year)
@@ -397,28 +395,30 @@ fn wish_in_both(client: TestClient, edit model: Model, wishes: Wishes) {
   model.wishes = wishes
 }
 
+fn list_in_both(client: TestClient, edit model: Model, entries: Entries) {
+  lines =
+    entries.map(entry => "{entry.name.name} {entry.calls.map(callee => callee.name).join(" ")}")
+  expect upload_calls(client, lines).status() == 204
+  model.entries = entries
+}
+
 fn expect_agreement(client: TestClient, model: Model) {
   expect json.decode<List<Marker>>(client.get("/markers").json_at("markers")) == model.markers()
   expect json.decode<List<LastReport>>(client.get("/servers").json_at("servers")) == model.servers()
 
-  groups = json.decode<Proposal>(client.get("/report").body).removable.map(group => group.functions)
-  for function in Function.all {
-    expect groups.count(group => group.has(function)) == if model.can_go(function) { 1 } else { 0 }
-  }
-
-  for (caller, callee) in model.calls {
-    expect groups.all(group => group.has(caller) or not group.has(callee))
-  }
+  shown = client.get("/report")
+  expect json.decode<Report>(shown.body)
+    == Codebase { markers: model.markers(), entries: model.entries }.report()
+  expect json.decode<List<Release>>(shown.json_at("unregistered_releases")) == model.unregistered()
 }
 
-test "the server agrees with a plain model" (wishes: Wishes, pairs: FewCalls, actions: Actions) {
+test "the server agrees with a plain model" (wishes: Wishes, entries: Entries, actions: Actions) {
   set_time_limit(120s)
   with_server(() => {
     ann = sign_up("ann")
-    var model = Model { wishes, calls: pairs }
+    var model = Model { wishes }
     wish_in_both(ann, edit model, wishes)
-    lines = pairs.map(((caller, callee)) => "{caller.name} {callee.name}")
-    _ = upload_calls(ann, lines + Function.all.map(function => Text(function.name)))
+    list_in_both(ann, edit model, entries)
     register_in_both(ann, edit model, :v1, [:a, :b, :c, :d])
     register_in_both(ann, edit model, :v2, [:a, :b])
 
@@ -437,6 +437,7 @@ test "the server agrees with a plain model" (wishes: Wishes, pairs: FewCalls, ac
           _ = model.releases.swap_remove(release)
         }
         :wish(others) => wish_in_both(ann, edit model, others)
+        :list(others) => list_in_both(ann, edit model, others)
         :crash => {
           power_loss()
           start([])

@@ -4,6 +4,7 @@ import json { Json }
 
 pub type Function = a | b | c | d | e
 pub type Release = v1 | v2
+pub Release is Json
 pub type Server = cron | web
 
 // Time is counted in half hours, from midnight UTC on 2026-10-30.
@@ -56,9 +57,14 @@ pub data Wishes {
   rare_hits: Count,
 }
 
+// One entry of a call list.
+pub data Entry { name: Function, calls: FewCallees }
+pub type FewCallees = List<Function> where it.size <= 2
+pub type Entries = List<Entry> where it.size <= 6
+
 pub data Model {
   wishes: Wishes,
-  calls: List<(Function, Function)>,
+  entries: Entries = [],
   releases: Map<Release, List<Function>> = Map(),
   batches: List<Sent> = [],
 }
@@ -154,13 +160,9 @@ pub fn Model.servers(self) -> List<LastReport> {
   })
 }
 
-// Whether the function is in some set of silent functions that has no caller outside it.
-pub fn Model.can_go(self, function: Function) -> Bool {
-  silent = @markers().filter(marker => marker.status is :silent).map(marker => marker.function)
-  List.filled_by(1 << Function.all.size, bits => bits).any(bits => {
-    chosen = Function.all.filter(each_one => ((bits >> Int(each_one)) & 1) == 1)
-    chosen.has(function)
-      and chosen.all(member => silent.has(member))
-      and @calls.all(((caller, callee)) => chosen.has(caller) or not chosen.has(callee))
+// The releases that have reported some time, but aren't registered.
+pub fn Model.unregistered(self) -> List<Release> {
+  Release.all.filter(release => {
+    not @releases.has(release) and @batches.any(sent => sent.release == release and sent.length > 0)
   })
 }
