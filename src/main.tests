@@ -3,7 +3,7 @@ import json { Json }
 import tasks
 import server/access_test { Customer }
 import server/request_search
-import server/scenarios { TestClient, anonymous, day, kill, move_clock, power_loss, start }
+import server/scenarios { Reply, TestClient, anonymous, day, kill, move_clock, power_loss, start }
 import server/two_worlds
 import ./model {
   Day, Entries, Function, LastReport, Marker, Model, Release, Sent, Server, time_at, Wishes, Zone,
@@ -328,6 +328,20 @@ test "a server's key sends batches until it's revoked" {
   })
 }
 
+test "a session that has logged out can neither read nor send" {
+  with_server(() => {
+    (ann, left) = (sign_up("ann"), log_in("ann"))
+    _ = register(ann, "v1", ["f"])
+    expect left.get("/markers/f").status() == 200
+
+    _ = left.post("/logout", "")
+    expect left.get("/markers/f").status() == 401
+    expect left.delete("/releases/v1").status() == 401
+    expect left.post("/batches", batch("1", "v1", 0h, 1h)).status() == 401
+    expect ann.get("/markers/f").int_at("watched_seconds") == 0
+  })
+}
+
 type Hole = Int where 0 <= it <= 3
 
 type Action =
@@ -502,5 +516,22 @@ test "nobody else can tell that Ann has a release" {
   two_worlds.run(with_server, worlds => {
     (ann, bo) = (set_up_customer("ann").people[0], set_up_customer("bo").people[0])
     _ = worlds.secretly(owner: ann, outsiders: [bo, anonymous()], () => register(ann, "v2", ["f"]))
+  })
+}
+
+// Everything that an account can save, under names that any other account may use too.
+fn save_evidence(client: TestClient, hits: Int) -> Reply {
+  _ = register(client, "v2", ["f", "g", "only_{hits}"])
+  _ = client.put("/policy", "\{\"days\":1,\"month_ends\":0,\"rare_hits\":{hits}}")
+  _ = upload_calls(client, ["f g", "only_{hits}"])
+  _ = new_server(client)
+  client.post("/batches", batch("2", "v2", 0h, 12h * hits, [("f", hits)]))
+}
+
+test "nobody else can tell what Ann has saved, even by using the same names" {
+  two_worlds.run(with_server, worlds => {
+    (ann, bo) = (set_up_customer("ann").people[0], set_up_customer("bo").people[0])
+    _ = worlds.secretly(owner: ann, outsiders: [bo, anonymous()], () => save_evidence(ann, 2))
+    expect save_evidence(bo, 1).status() == 201
   })
 }

@@ -40,6 +40,13 @@ fn is_allowed_with_batch(make_edit: fn(edit State)) -> Bool {
   })
 }
 
+fn is_allowed_with_bos_batch(make_edit: fn(edit State)) -> Bool {
+  is_allowed("bo", state => {
+    state.receipts.put(("bo", "web", "1"), Private("bo", Receipt { digest: [0; 32] }))
+    make_edit(edit state)
+  })
+}
+
 test "an account changes only its own rows" {
   expect is_allowed("ann", state => put_release(edit state, "v2", 1))
   expect not is_allowed("bo", state => put_release(edit state, "v2", 1))
@@ -57,6 +64,12 @@ test "an account changes only its own rows" {
   expect not is_allowed("bo", state => state.releases.put(("bo", "v1"), for_ann))
 }
 
+test "a batch of one account's can't add hits or time to another's" {
+  expect is_allowed_with_bos_batch(_ => {})
+  expect not is_allowed_with_bos_batch(state => put_hits(edit state, "g", 1))
+  expect not is_allowed_with_bos_batch(state => put_uptime(edit state, "v1", 1))
+}
+
 test "a release's markers are never edited" {
   expect not is_allowed("ann", state => put_release(edit state, "v1", 2))
 }
@@ -70,6 +83,9 @@ test "an account's releases are within its quota" {
 
 test "a receipt is kept for ever" {
   expect not is_allowed("ann", state => state.receipts.remove(("ann", "web", "1")))
+
+  rewritten = Private("ann", Receipt { digest: [1; 32] })
+  expect not is_allowed("ann", state => state.receipts.put(("ann", "web", "1"), rewritten))
 }
 
 test "evidence only comes with a new batch" {
