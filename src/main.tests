@@ -420,6 +420,12 @@ fn expect_agreement(client: TestClient, model: Model) {
   expect json.decode<List<Marker>>(client.get("/markers").json_at("markers")) == model.markers()
   expect json.decode<List<LastReport>>(client.get("/servers").json_at("servers")) == model.servers()
 
+  for function in Function.all {
+    reply = client.get("/markers/{function.name}")
+    alone: Marker? = if reply.status() == 404 { none } else { json.decode<Marker>(reply.body) }
+    expect alone == model.markers().first_where(marker => marker.function == function)
+  }
+
   shown = client.get("/report")
   expect json.decode<Report>(shown.body)
     == Codebase { markers: model.markers(), entries: model.entries }.report()
@@ -525,7 +531,7 @@ fn save_evidence(client: TestClient, hits: Int) -> Reply {
   _ = client.put("/policy", "\{\"days\":1,\"month_ends\":0,\"rare_hits\":{hits}}")
   _ = upload_calls(client, ["f g", "only_{hits}"])
   _ = new_server(client)
-  client.post("/batches", batch("2", "v2", 0h, 12h * hits, [("f", hits)]))
+  client.post("/batches", batch("2", "v2", 0h, 12h * hits, [("f", hits), ("hit_{hits}", 1)]))
 }
 
 test "nobody else can tell what Ann has saved, even by using the same names" {
@@ -533,5 +539,6 @@ test "nobody else can tell what Ann has saved, even by using the same names" {
     (ann, bo) = (set_up_customer("ann").people[0], set_up_customer("bo").people[0])
     _ = worlds.secretly(owner: ann, outsiders: [bo, anonymous()], () => save_evidence(ann, 2))
     expect save_evidence(bo, 1).status() == 201
+    worlds.also_get(["/markers/only_2", "/markers/hit_2"])
   })
 }
