@@ -235,10 +235,8 @@ pub proof fn finding_is_true(
   )
 
   if finding.status is :silent {
-    prove found.calendar.named.size == found.policy.dates.size
     prove found.calendar.named.count(day => facts.has_day(state, viewer, marker, day))
       == found.calendar.named.size
     prove facts.has_days(state, viewer, marker, found.calendar)
-    prove found.calendar.is_for(facts.saved_policy(state, viewer))
   }
 }

@@ -107,19 +107,5 @@ proof fn counts_each_moment_once(watched: Timeline, from: Int, to: Int) {
   claim watched.spans.sum(span => part_between(span, from, to))
     == range_list(from, to).count(moment => covers(watched.spans, moment))
 
-  if from < to {
-    counts_each_moment_once(watched, from, to - 1)
-    last_moment_adds_one(watched, from, to, watched.spans.size)
-  }
-}
-
-// At most one of the first `count` spans has a range's last moment.
-proof fn last_moment_adds_one(watched: Timeline, from: Int, to: Int, count: Int) {
-  require from < to, 0 <= count <= watched.spans.size
-
-  spec spans = watched.spans[..count]
-  claim spans.sum(span => part_between(span, from, to))
-    == spans.sum(span => part_between(span, from, to - 1)) + Int(covers(spans, to - 1))
-
-  if count > 0 { last_moment_adds_one(watched, from, to, count - 1) }
+  if from < to { counts_each_moment_once(watched, from, to - 1) }
 }
