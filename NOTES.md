@@ -38,8 +38,8 @@
 - A named date that's still to come, or was missed, holds a function back until the policy drops it.
 - A report before the first call list gets 409. A function that's listed only as a callee is listed.
 - A function without a marker is never proposed, and keeps all that it calls.
-- Rare callers that share the code they keep alive are reported together. A busy function is never
-  put down to a rare caller.
+- Rare callers are reported together if any call joins them or the code that they keep alive. A busy
+  function is never put down to a rare caller.
 - A release or a batch names up to 20,000 markers, each with up to 10,000,000,000 hits. A call list
   has up to 500,000 entries and calls together, in 16 MiB. A policy names up to 366 dates.
 - An account has up to 10,000 releases, with 2,000,000 markers among them and 100,000 different ones;
