@@ -9,7 +9,10 @@ import ./model {
   Day, Entries, Function, LastReport, Marker, Model, Release, Sent, Server, time_at, Wishes, Zone,
 }
 import ./report_model { Codebase, Report }
-import ./scenes { batch, log_in, new_server, new_year, register, sign_up, upload_calls }
+import ./scenes {
+  batch, log_in, marker_named, new_server, new_year, register, register_named, sign_up,
+  upload_calls, withdraw_named,
+}
 
 with scenarios
 
@@ -25,6 +28,27 @@ test "a release can be registered again, but only with the same markers" {
     expect register(ann, "web%2F1", ["a"]).text_at("error") == "release_differs"
     expect register(ann, "x".repeat(101), ["a"]).status() == 400
     expect ann.get("/releases").body == `{"releases":[{"release":"web/1","markers":2}]}`
+  })
+}
+
+// A server that reads its release from a file may well keep the newline.
+test "a release that reported under an odd name can be registered, and its time then counts" {
+  with_server(() => {
+    ann = sign_up("ann")
+    release = each("v7\n", "./builds/7")
+    expect ann.post("/batches", batch("1", release, 0h, 1h)).status() == 201
+    expect register_named(ann, release, ["f"]).status() == 201
+    expect ann.get("/markers/f").int_at("watched_seconds") == 3600
+    expect withdraw_named(ann, release).status() == 204
+  })
+}
+
+test "a marker that's named after a relative path can be looked up" {
+  with_server(() => {
+    ann = sign_up("ann")
+    function = each("./src/fax.js:send", "app/../lib/fax.rb#send")
+    _ = register(ann, "v1", [function])
+    expect marker_named(ann, function).status() == 200
   })
 }
 
