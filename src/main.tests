@@ -553,6 +553,7 @@ fn set_up_customer(name: Str) -> Customer {
     "{name}.old",
   ])
   _ = owner.get("/markers/{name}.rare")
+  _ = marker_named(owner, "{name}.rare")
   (server, _) = new_server(owner)
   Customer {
     people: [owner, server],
@@ -592,6 +593,8 @@ test "nobody else can tell what Ann has saved, even by using the same names" {
     (ann, bo) = (set_up_customer("ann").people[0], set_up_customer("bo").people[0])
     _ = worlds.secretly(owner: ann, outsiders: [bo, anonymous()], () => save_evidence(ann, 2))
     expect save_evidence(bo, 1).status() == 201
-    worlds.also_get(["/markers/only_2", "/markers/hit_2"])
+    worlds.also_get([
+      "/markers/only_2", "/markers/hit_2", "/marker?function=only_2", "/marker?function=hit_2",
+    ])
   })
 }

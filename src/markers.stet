@@ -7,6 +7,7 @@ import server/http { Request, SignedIn, WithSlashes }
 import server/verbs { Verbs }
 import ./access
 import ./evidence { Evidence }
+import ./names { FunctionName }
 import ./observation { Requirement, Status }
 import ./paging { Wanted }
 import ./policy { Day, GapSeconds }
@@ -16,7 +17,8 @@ import ./timeline { Timeline }
 pub fn add_routes(edit router: http.Router<Text>) {
   router.with(evidence.route_options, group => {
     group.read("GET /markers", list)
-    group.read("GET /markers/:function*", show)
+    group.read("GET /markers/:function*", show_by_path)
+    group.read("GET /marker", show_by_query)
   })
 }
 
@@ -82,14 +84,25 @@ data Detail is Json {
   dates: List<DayView>,
 }
 
-fn show(caller: SignedIn<Text>, request: Request, function: WithSlashes) -> Detail {
+fn show_by_path(caller: SignedIn<Text>, request: Request, function: WithSlashes) -> Detail {
+  show(caller, request, function.text)
+}
+
+// A query can carry any name, even one such as `./fax.js:send`, which a path can't.
+data Named is http.Query { function: FunctionName }
+
+fn show_by_query(caller: SignedIn<Text>, request: Request, named: Named) -> Detail {
+  show(caller, request, named.function)
+}
+
+fn show(caller: SignedIn<Text>, request: Request, function: Str) -> Detail {
   now = Clock.now()
   database.read(request, state => {
     var found = evidence.gather(state, access.viewer_for(caller), now)
-    if not found.has_marker(function.text) { fail error.not_found() }
+    if not found.has_marker(function) { fail error.not_found() }
 
-    summary = summarize(edit found, function.text)
-    (watched, gap) = (found.watches.timeline_of(function.text), found.policy.allowed_gap_seconds)
+    summary = summarize(edit found, function)
+    (watched, gap) = (found.watches.timeline_of(function), found.policy.allowed_gap_seconds)
     month_ends = found.calendar.month_ends.filter(day => watched.length_within(day.span) > 0)
     Detail {
       summary: format.Flat { value: summary },

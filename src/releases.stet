@@ -11,28 +11,45 @@ import ./state { database, Release, State }
 
 pub fn add_routes(edit router: http.Router<Text>) {
   router.read("GET /releases", list)
-  router.write("DELETE /releases/:name*", withdraw)
-  router.with(
-    http.Options { max_body: 8 << 20, cpu: 2s },
-    group => group.write("PUT /releases/:name*", register),
-  )
+  router.write("DELETE /releases/:name*", withdraw_by_path)
+  router.write("DELETE /release", withdraw_by_query)
+  router.with(http.Options { max_body: 8 << 20, cpu: 2s }, group => {
+    group.write("PUT /releases/:name*", register_by_path)
+    group.write("PUT /release", register_by_query)
+  })
 }
+
+// A query can carry any name. A path can't have a control character, or a part that's . or ..
+data Named is http.Query { name: Label }
 
 type MarkerList = List<FunctionName> where it.size <= 20_000
 data NewRelease is Json { markers: MarkerList }
 data Registered is Json { release: Text, markers: Int }
 
-fn register(
+fn register_by_path(
   caller: SignedIn<Text>,
   request: Request,
   name: WithSlashes,
   new: NewRelease,
 ) -> Response {
+  label = error.check_field("name", Label.of(name.text), "must have 1 to 100 bytes")
+  register(caller, request, label, new)
+}
+
+fn register_by_query(
+  caller: SignedIn<Text>,
+  request: Request,
+  named: Named,
+  new: NewRelease,
+) -> Response {
+  register(caller, request, named.name, new)
+}
+
+fn register(caller: SignedIn<Text>, request: Request, label: Label, new: NewRelease) -> Response {
   claim before Private<Release>.new(_, saved) {
     every marker: FunctionName { saved.markers.has(marker) == new.markers.has(marker) }
   }
 
-  label = error.check_field("name", Label.of(name.text), "must have 1 to 100 bytes")
   var markers = new.markers.sorted()
   markers.dedup()
 
@@ -88,11 +105,19 @@ fn list(caller: SignedIn<Text>, request: Request, wanted: Wanted) -> Releases {
   })
 }
 
+fn withdraw_by_path(caller: SignedIn<Text>, request: Request, name: WithSlashes) -> Response {
+  withdraw(caller, request, name.text)
+}
+
+fn withdraw_by_query(caller: SignedIn<Text>, request: Request, named: Named) -> Response {
+  withdraw(caller, request, named.name)
+}
+
 // This is how a wrong list of markers is put right. The release's batches are kept, but its time
 // counts for no marker until it's registered again.
-fn withdraw(caller: SignedIn<Text>, request: Request, name: WithSlashes) -> Response {
+fn withdraw(caller: SignedIn<Text>, request: Request, name: Str) -> Response {
   database.write(request, caller, (state, tx) => {
-    key = access.writer_for(tx).key(name.text)
+    key = access.writer_for(tx).key(name)
     if not state.releases.has(key) { fail error.not_found() }
     state.releases.remove(key)
     http.empty(204)

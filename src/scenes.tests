@@ -17,15 +17,18 @@ pub fn register(client: TestClient, release: Str, markers: List<Text>) -> Reply 
 
 // These three take a name as it's spelled in a batch, and do the escaping themselves.
 pub fn register_named(client: TestClient, release: Str, markers: List<Text>) -> Reply {
-  register(client, release.percent_encode(), markers)
+  client.put(
+    "/release?name={release.percent_encode()}",
+    json.object().put("markers", markers).finish(),
+  )
 }
 
 pub fn withdraw_named(client: TestClient, release: Str) -> Reply {
-  client.delete("/releases/{release.percent_encode()}")
+  client.delete("/release?name={release.percent_encode()}")
 }
 
 pub fn marker_named(client: TestClient, function: Str) -> Reply {
-  client.get("/markers/{function.percent_encode()}")
+  client.get("/marker?function={function.percent_encode()}")
 }
 
 // Midnight UTC on 2027-01-01. A scene begins on the morning of March 1.
