@@ -125,6 +125,21 @@ test "a resent batch never changes a hit count, even a year and a power failure 
   })
 }
 
+// After a power failure, a machine may start with a stale clock, just when servers are resending.
+test "a batch that was counted is still a resend after the service's clock goes back" {
+  with_server(() => {
+    ann = sign_up("ann")
+    latest = batch("1", "v1", day * 59 + 8h, day * 59 + 9h, [("f", 2)])
+    expect ann.post("/batches", latest).status() == 201
+    power_loss()
+    move_clock(-1h)
+    start([])
+
+    expect ann.post("/batches", latest).body == `{"resent":true}`
+    expect ann.get("/markers/f").int_at("hits") == 2
+  })
+}
+
 test "every hit in a batch is added, however many markers it names" {
   with_server(() => {
     ann = sign_up("ann")
