@@ -22,21 +22,20 @@ pub fn add_routes(edit router: http.Router<Text>) {
 data Received is Json { resent: Bool }
 
 fn receive(caller: SignedIn<Text>, request: Request, batch: Batch) -> Response {
-  // What's recorded is the batch as it was sent, and only once its period has been accepted.
-  claim before record(_, _, recorded, _) { identical(recorded, batch) }
-  claim before record(_, _, recorded, _) { Batch.refusal(self: recorded) returned none }
+  // What's recorded is the batch as it was sent, and only `record` judges its period.
+  claim before record(_, _, recorded, _, _) { identical(recorded, batch) }
+  claim before refuse(_) { record returned :refused(_) }
 
   digest = batch.digest()
   database.write(request, caller, (state, tx) => {
-    if batch.refusal(tx.now) is some(reason) { fail refuse(reason) }
-
-    match record(edit state, access.writer_for(tx), batch, digest) {
+    match record(edit state, access.writer_for(tx), batch, digest, tx.now) {
       :recorded => http.json_of(201, Received { resent: false })
       :resent => http.json_of(200, Received { resent: true })
       :name_taken => fail error.conflict(
         "this server has sent another batch with this id",
         code: "batch_differs",
       )
+      :refused(reason) => fail refuse(reason)
     }
   })
 }
@@ -50,14 +49,27 @@ fn refuse(reason: BadPeriod) -> error.Error {
   }
 }
 
-type Outcome = recorded | resent | name_taken
+type Outcome = recorded | resent | name_taken | refused(BadPeriod)
 
-fn record(edit state: State, viewer: Viewer, batch: Batch, digest: [u8; 32]) -> Outcome {
-  // A batch is recorded the first time that its name is seen, and after that changes nothing.
+fn record(
+  edit state: State,
+  viewer: Viewer,
+  batch: Batch,
+  digest: [u8; 32],
+  now: Moment,
+) -> Outcome {
+  // A batch is recorded if its name is new and its period is allowed. Any other changes nothing.
   spec name = (viewer.account(), batch.server, batch.id)
-  claim (result is :recorded) == ((old state).receipts.row(name) is none)
-  claim state.receipts.row(name) is not none
+  claim (result is :recorded)
+    == ((old state).receipts.row(name) is none and batch.refusal(now) is none)
   claim if result is not :recorded { identical(state, old state) }
+
+  // Once a batch has been counted, its sender is always told so, whatever the time is.
+  claim if result is :recorded {
+    viewer.sees(state.receipts.row(name))?.digest == some(digest)
+  }
+
+  claim (result is :resent) == (viewer.sees((old state).receipts.row(name))?.digest == some(digest))
 
   // All of a new batch's hits are added, and its period counts for its release alone.
   claim if result is :recorded {
@@ -68,6 +80,8 @@ fn record(edit state: State, viewer: Viewer, batch: Batch, digest: [u8; 32]) -> 
   }
 
   claim if result is :recorded { has_added_period(old state, state, viewer, batch) }
+
+  if batch.refusal(now) is some(reason) { return :refused(reason) }
 
   key: (Text, Text, Text) = (viewer.account(), batch.server, batch.id)
   if state.receipts.get(key) is some(stored) {
