@@ -24,8 +24,8 @@
 - Names are compared exactly. A function's has up to 300 bytes, and a release's, a server's or a
   batch's up to 100.
 - A marker stands for its whole function, so it belongs on the function's first line.
-- A batch covers at most 24 hours, begins in 2000 or later, and ends at most 5 minutes ahead of the
-  service's clock. Any other gets 400, and neither its time nor its hits count.
+- A new batch covers at most 24 hours, begins in 2000 or later, and ends at most 5 minutes ahead of
+  the service's clock. Any other gets 400, and neither its time nor its hits count.
 - A batch whose `from` equals its `to` adds hits and no time.
 - Batches may come late and in any order. A late hit takes a proposal back.
 - A server and id that come again with other contents get 409, and nothing of that batch counts.

@@ -81,12 +81,12 @@ fn record(
 
   claim if result is :recorded { has_added_period(old state, state, viewer, batch) }
 
-  if batch.refusal(now) is some(reason) { return :refused(reason) }
-
   key: (Text, Text, Text) = (viewer.account(), batch.server, batch.id)
   if state.receipts.get(key) is some(stored) {
     return if viewer.open(stored).digest == digest { :resent } else { :name_taken }
   }
+
+  if batch.refusal(now) is some(reason) { return :refused(reason) }
 
   state.receipts.insert(key, Private(viewer.account(), Receipt { digest }))
   for marker, count in batch.hits {
