@@ -111,3 +111,14 @@ test "an account's periods are within its quota" {
   )
   expect not is_allowed_with_batch(state => put_uptime(edit state, "v1", 20_001))
 }
+
+fn put_servers(edit state: State, count: Int) {
+  report = Private("ann", LastReport { release: "v1", until: Moment.epoch() })
+  for i in 0..count { state.servers.put(("ann", i.zero_pad(7)), report) }
+}
+
+test "an account has at most 1,000,000 servers" {
+  set_time_limit(120s)
+  expect is_allowed_with_batch(state => put_servers(edit state, 1_000_000))
+  expect not is_allowed_with_batch(state => put_servers(edit state, 1_000_001))
+}
