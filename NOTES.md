@@ -4,10 +4,31 @@
 1. **Is one reporting server enough?** The spec asks for "a release running and reporting", so a
    moment counts if any server reported it. If the machine that runs the nightly jobs stops
    reporting while the web servers go on, its functions look silent. `GET /servers` shows how far
-   each server has reported, but the report doesn't wait for any of them.
-2. **Does a hit ever expire?** Here it doesn't: a function that was hit once is never proposed. The
+   each server has reported, but the report doesn't wait for any of them. The alternative is for the
+   policy to name the servers that all have to report a moment.
+2. **Should a refused batch hold back the functions that it says ran?** Here nothing of it is kept,
+   and only its sender is told. So a function is still proposed if its hits came from a server whose
+   clock is over 5 minutes fast, under a reused id, or past a quota. A server that leaves a gap after
+   each 10-second batch fills the quota of periods in 58 days. The alternative is to remember those
+   functions and never propose them, at the price of acting on a request that got an error.
+3. **Should the report warn of hits on a name that no release lists?** If a marker sends `Nightly` and
+   the release lists `nightly`, then `nightly` is proposed, and only `GET /markers` shows the other.
+4. **Should deleting a release let its past count for new markers?** It does, so that a wrong list can
+   be corrected. But if a deploy script deletes and registers `production` each time, a marker that
+   was planted today is proposed at once. The alternative is to let a correction only drop markers.
+5. **Can a rare caller keep a busy function alive?** Here it can't. So a year-end export that runs
+   twice, and calls its own helper 5,000 times, isn't reported. The alternative is to trust the call
+   list over the count. Nor can the list mark an entry point, so an unmarked `main` whose only listed
+   caller is a rare `restart` is put down to it, unless it's given a made-up caller.
+6. **Is the quota on releases enough for a client who deploys often?** With 5,000 markers and five
+   releases a day it's full in 80 days, short of the default 90, and deleting a release takes back its
+   time. Builds with the same markers can share one name. The alternative is to store equal lists once.
+7. **May anyone sign up?** Here they may, and one account's quotas allow over 600 MB of memory. Once
+   memory is full, every account's batches get 507, and the operator can't delete an account. The
+   alternative is to sign up by invitation.
+8. **Does a hit ever expire?** Here it doesn't: a function that was hit once is never proposed. The
    other reading, silence since the last hit, would propose a year-end job every spring.
-3. **What is a month end?** Here it's the whole last calendar day, in the client's time zone. A
+9. **What is a month end?** Here it's the whole last calendar day, in the client's time zone. A
    client who closes the books on other days has to name those dates.
 
 ## Rules that must always hold
@@ -33,15 +54,16 @@
 - `last_hit` is the end of the latest batch with a hit, and `watched_seconds` is rounded down.
 - A release can be registered after it has reported, and its earlier time then counts.
 - Registering a release again with other markers gets 409. To correct one, delete it first. Its
-  batches are kept, and count for the new markers, so a new build needs a new name.
+  batches are kept, and count for the new markers, so a build with other markers needs a new name.
 - Time that was watched still counts after a marker has left the current release.
 - A named date that's still to come, or was missed, holds a function back until the policy drops it.
 - A report before the first call list gets 409. A function that's listed only as a callee is listed.
 - A function without a marker is never proposed, and keeps all that it calls.
 - Rare callers are reported together if any call joins them or the code that they keep alive. A busy
   function is never put down to a rare caller.
-- A release or a batch names up to 20,000 markers, each with up to 10,000,000,000 hits. A call list
-  has up to 500,000 entries and calls together, in 16 MiB. A policy names up to 366 dates.
+- A release or a batch names up to 20,000 markers, each with up to 10,000,000,000 hits, in 8 MiB. A
+  call list has up to 500,000 entries and calls together, in 16 MiB. A policy names up to 366 dates,
+  in 64 KiB. An account has up to 100 keys.
 - An account has up to 10,000 releases, with 2,000,000 markers among them and 100,000 different ones;
   100,000,000 batches, from 1,000,000 servers, with hits on 100,000 markers; and 500,000 separate
   periods, up to 20,000 for one release on one day. A write past any of those gets 409.

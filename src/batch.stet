@@ -1,6 +1,6 @@
 // What a server sends: "I ran this release for this period, and these are all the hits that I saw."
 // A heartbeat is a batch without hits. The period and its hits travel together, so a batch that's
-// lost leaves a gap, and never a silence.
+// lost adds no time to any marker's silence.
 import json { Json }
 import sha256
 import ./names { FunctionName, Label }
