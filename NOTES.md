@@ -1,35 +1,23 @@
 # Notes
 
 ## Open questions
-1. **Is one reporting server enough?** The spec asks for "a release running and reporting", so a
-   moment counts if any server reported it. If the machine that runs the nightly jobs stops
-   reporting while the web servers go on, its functions look silent. `GET /servers` shows how far
-   each server has reported, but the report doesn't wait for any of them. The alternative is for the
-   policy to name the servers that all have to report a moment.
-2. **Should a refused batch hold back the functions that it says ran?** Here nothing of it is kept,
+1. **Should a refused batch hold back the functions that it says ran?** Here nothing of it is kept,
    and only its sender is told. So a function is still proposed if its hits came from a server whose
    clock is over 5 minutes fast, under a reused id, or past a quota. A server that leaves a gap after
    each 10-second batch fills the quota of periods in 58 days. The alternative is to remember those
    functions and never propose them, at the price of acting on a request that got an error.
-3. **Should the report warn of hits on a name that no release lists?** If a marker sends `Nightly` and
+2. **Should the report warn of hits on a name that no release lists?** If a marker sends `Nightly` and
    the release lists `nightly`, then `nightly` is proposed, and only `GET /markers` shows the other.
-4. **Should deleting a release let its past count for new markers?** It does, so that a wrong list can
+3. **Should deleting a release let its past count for new markers?** It does, so that a wrong list can
    be corrected. But if a deploy script deletes and registers `production` each time, a marker that
    was planted today is proposed at once. The alternative is to let a correction only drop markers.
-5. **Can a rare caller keep a busy function alive?** Here it can't. So a year-end export that runs
+4. **Can a rare caller keep a busy function alive?** Here it can't. So a year-end export that runs
    twice, and calls its own helper 5,000 times, isn't reported. The alternative is to trust the call
    list over the count. Nor can the list mark an entry point, so an unmarked `main` whose only listed
    caller is a rare `restart` is put down to it, unless it's given a made-up caller.
-6. **Is the quota on releases enough for a client who deploys often?** With 5,000 markers and five
-   releases a day it's full in 80 days, short of the default 90, and deleting a release takes back its
-   time. Builds with the same markers can share one name. The alternative is to store equal lists once.
-7. **May anyone sign up?** Here they may, and one account's quotas allow over 600 MB of memory. Once
+5. **May anyone sign up?** Here they may, and one account's quotas allow over 600 MB of memory. Once
    memory is full, every account's batches get 507, and the operator can't delete an account. The
    alternative is to sign up by invitation.
-8. **Does a hit ever expire?** Here it doesn't: a function that was hit once is never proposed. The
-   other reading, silence since the last hit, would propose a year-end job every spring.
-9. **What is a month end?** Here it's the whole last calendar day, in the client's time zone. A
-   client who closes the books on other days has to name those dates.
 
 ## Rules that must always hold
 1. Silence counts as evidence only while a release containing the marker was running and reporting,
@@ -44,6 +32,9 @@
 ## Other rules
 - Names are compared exactly. A function's has up to 300 bytes, and a release's, a server's or a
   batch's up to 100.
+- A hit never expires, so a function that was hit once is never proposed.
+- A month end is the whole last calendar day, in the client's time zone. A client who closes the books
+  on other days has to name those dates.
 - A marker stands for its whole function, so it belongs on the function's first line.
 - A new batch covers at most 24 hours, begins in 2000 or later, and ends at most 5 minutes ahead of
   the service's clock. Any other gets 400, and neither its time nor its hits count.
