@@ -410,6 +410,77 @@ test "a session that has logged out can neither read nor send" {
   })
 }
 
+const june_1 = day * -214  // 2026-06-01, counted from the new year
+
+// An account whose release v1 has been watched for the one day that its policy asks for.
+fn watched_account(markers: List<Text>, calls: [Text], hits: [(Text, Int)] = []) -> TestClient {
+  ann = sign_up("ann")
+  expect ann.put("/policy", `{"days":1,"month_ends":0}`).status() == 200
+  expect register(ann, "v1", markers).status() == 201
+  expect upload_calls(ann, calls).status() == 204
+  expect ann.post("/batches", batch("1", "v1", june_1, june_1 + 24h, hits)).status() == 201
+  ann
+}
+
+// The functions of each removable group.
+fn removable(client: TestClient) -> List<List<Text>> {
+  report = json.parse(client.get("/report").body)
+  report.at("removable").items().map(group => group.at("functions").decode<List<Text>>())
+}
+
+fn account_with_nightly() -> TestClient {
+  watched_account(["fax", "helper", "nightly"], ["fax", "nightly helper"])
+}
+
+test "a function that a refused batch says ran is doubtful until a hit on it is counted" {
+  with_server(() => {
+    ann = account_with_nightly()
+    hits: List<(Text, Int)> = [("nightly", 1), ("fax", 0)]
+    refused = ann.post("/batches", batch("1", "v1", june_1, june_1 + 25h, hits, server: "cron"))
+    expect refused.status() == 400 and refused.text_at("error") == "too_long"
+
+    for _ in 0..2 {
+      expect removable(ann) == [["fax"]]
+      report = ann.get("/report")
+      expect report.json_at("doubtful") == `["nightly"]` and report.json_at("rare_callers") == "[]"
+      expect report.json_at("held")
+        == `[{"function":"helper","callers":[{"function":"nightly","status":"doubtful","hits":0}]}]`
+      power_loss()
+      start([])
+    }
+
+    again = batch("2", "v1", june_1, june_1, [("nightly", 1)], server: "cron")
+    expect ann.post("/batches", again).status() == 201
+    counted = ann.get("/report")
+    expect counted.json_at("doubtful") == "[]"
+    expect counted.text_at("rare_callers.0.callers.0.function") == "nightly"
+    expect counted.text_at("rare_callers.0.callers.0.status") == "rare"
+    expect counted.int_at("rare_callers.0.callers.0.hits") == 1
+    expect counted.text_at("rare_callers.0.keep_alive.0.function") == "helper"
+  })
+}
+
+test "a batch under a used id leaves its names and nothing else, and a stranger's leaves nothing" {
+  with_server(() => {
+    ann = account_with_nightly()
+    other = batch("1", "v1", june_1, june_1 + 24h, [("nightly", 1), ("ghost", 2)])
+    for _ in 0..2 {
+      refused = ann.post("/batches", other)
+      expect refused.status() == 409 and refused.text_at("error") == "batch_differs"
+    }
+
+    expect ann.post("/batches", batch("1", "v1", june_1, june_1 + 24h)).status() == 200
+    nightly = ann.get("/markers/nightly")
+    expect nightly.int_at("hits") == 0 and nightly.int_at("watched_seconds") == 86_400
+    expect not nightly.contains("last_hit")
+
+    unsigned = batch("2", "v1", june_1, june_1 + 1h, [("fax", 1)])
+    expect anonymous().post("/batches", unsigned).status() == 401
+    expect removable(ann) == [["fax"]]
+    expect ann.get("/report").json_at("doubtful") == `["ghost","nightly"]`
+  })
+}
+
 type Hole = Int where 0 <= it <= 3
 
 type Action =
