@@ -481,11 +481,67 @@ test "a batch under a used id leaves its names and nothing else, and a stranger'
   })
 }
 
+type Refusal =
+  | too_long
+  | backwards
+  | too_old
+  | in_the_future
+  | used_id
+  | used_idempotency_key
+  | quota
+
+// Has a server's batch with these hits refused for that reason, and checks the error.
+fn send_refused(server: TestClient, refusal: Refusal, hits: List<(Text, Int)>) {
+  good = batch("2", "v1", 0h, 1h, hits)
+  (reply, status, code) = match refusal {
+    :too_long => (server.post("/batches", batch("2", "v1", 0h, 25h, hits)), 400, "too_long")
+    :backwards =>
+      (server.post("/batches", batch("2", "v1", 1h, 0h, hits)), 400, "ends_before_start")
+    :too_old => (server.post("/batches", batch("2", "v1", day * -10_000, 0h, hits)), 400, "too_old")
+    :in_the_future =>
+      (server.post("/batches", batch("2", "v1", day * 60, day * 61, hits)), 400, "in_the_future")
+    :used_id => (server.post("/batches", batch("1", "v1", 0h, 1h, hits)), 409, "batch_differs")
+    :used_idempotency_key => {
+      keyed = server.with_header("idempotency-key", "k")
+      expect keyed.post("/batches", batch("k", "v1", 0h, 0h)).status() == 201
+      (keyed.post("/batches", good), 409, "key_reused")
+    }
+    :quota => {
+      for part in 0..5 {
+        expect server.post("/batches", batch("part {part}", "v1", 0h, 0h, many_hits(part))).status()
+          == 201
+      }
+
+      (server.post("/batches", good), 409, "conflict")
+    }
+  }
+
+  expect reply.status() == status and reply.text_at("error") == code
+  expect not reply.contains("x-partly-done")
+}
+
+// As many hits as a batch can have, on names that no other part has.
+fn many_hits(part: Int) -> List<(Text, Int)> { List.filled_by(20_000, i => ("{part}.{i}", 1)) }
+
+test "whatever a batch is refused for, what it says ran isn't proposed, and nothing is counted" {
+  set_time_limit(120s)
+  with_server(() => {
+    ann = watched_account(["a", "b", "c"], ["a", "b", "c"])
+    send_refused(new_server(ann).0, each(Refusal.all), [("a", 1), ("b", 0), ("c", 99)])
+    expect removable(ann) == [["b"]]
+    for function in ["a", "b", "c"] {
+      marker = ann.get("/markers/{function}")
+      expect marker.int_at("hits") == 0 and marker.int_at("watched_seconds") == 86_400
+    }
+  })
+}
+
 type Hole = Int where 0 <= it <= 3
 
 type Action =
   | send(Sent)
   | send_under_used_id(Sent)
+  | send_too_long(Sent)
   | watch(Release, Zone, Day, Hole)
   | resend_all
   | leave_out(Release, Function)  // Registers the release afresh, with every other marker.
@@ -496,11 +552,14 @@ type Action =
 
 type Actions = List<Action> where it.size <= 12
 
-fn send_to_both(client: TestClient, edit model: Model, sent: Sent) {
+fn body_of(sent: Sent, longer_by: Duration = 0s) -> Text {
   (from, to) = (time_at(sent.start) - new_year, time_at(sent.start + sent.length) - new_year)
   hits = sent.hits.map((function, count) => (Text(function.name), Int(count)))
-  body = batch("{sent.id}", sent.release.name, from, to, hits, server: sent.server.name)
-  expect client.post("/batches", body).status() == model.send(sent)
+  batch("{sent.id}", sent.release.name, from, to + longer_by, hits, server: sent.server.name)
+}
+
+fn send_to_both(client: TestClient, edit model: Model, sent: Sent) {
+  expect client.post("/batches", body_of(sent)).status() == model.send(sent)
 }
 
 // Random batches seldom cover a day. Here two servers share one, and leave a hole of a few ticks.
@@ -586,6 +645,8 @@ test "the server agrees with a plain model" (wishes: Wishes, entries: Entries, a
         :send(sent) => send_to_both(ann, edit model, sent)
         :send_under_used_id(sent) =>
           send_to_both(ann, edit model, Sent { ..sent, id: model.batches.last()?.id else 0 })
+        :send_too_long(sent) =>
+          expect ann.post("/batches", body_of(sent, longer_by: 25h)).status() == model.refuse(sent)
         :watch(release, zone, which, hole) =>
           watch_in_both(ann, edit model, release, zone, which, hole)
         :resend_all => for sent in copy model.batches { send_to_both(ann, edit model, sent) }

@@ -67,17 +67,28 @@ pub data Model {
   entries: Entries = [],
   releases: Map<Release, List<Function>> = Map(),
   batches: List<Sent> = [],
+  refused: List<Sent> = [],
 }
 
 // Returns the status that the sender should get.
 pub fn Model.send(edit self, sent: Sent) -> Int {
   if @batches.has(sent) { return 200 }
-  if @batches.any(earlier => earlier.server == sent.server and earlier.id == sent.id) { return 409 }
+  if @has_used_id(sent) { return @refuse(sent) }
   @batches.push(sent)
   201
 }
 
-pub type Status = unmarked | watching | silent | rare | busy
+// The same, for a batch that can't be counted.
+pub fn Model.refuse(edit self, sent: Sent) -> Int {
+  @refused.push(sent)
+  if @has_used_id(sent) { 409 } else { 400 }
+}
+
+fn Model.has_used_id(self, sent: Sent) -> Bool {
+  @batches.any(earlier => earlier.server == sent.server and earlier.id == sent.id)
+}
+
+pub type Status = unmarked | watching | silent | doubtful | rare | busy
 pub type Lack = days | month_ends | dates
 
 // What GET /markers should say of one function.
@@ -108,9 +119,14 @@ fn Model.marker(self, function: Function) -> Marker {
   with_hits = @batches.filter(sent => (sent.hits.get(function) else 0) > 0)
   hits = with_hits.sum(sent => Int(sent.hits[function]))
   is_planted = @releases.any((_, markers) => markers.has(function))
+  is_doubtful = hits == 0 and @refused.any(sent => (sent.hits.get(function) else 0) > 0)
   Marker {
     function,
-    status: status_of(hits > 0, hits > @wishes.rare_hits, is_planted, lacks.is_empty()),
+    status: if is_doubtful {
+      :doubtful
+    } else {
+      status_of(hits > 0, hits > @wishes.rare_hits, is_planted, lacks.is_empty())
+    },
     hits,
     last_hit: with_hits.map(sent => time_at(sent.start + sent.length)).max(),
     watched_seconds: 1_800 * watched.size,

@@ -7,6 +7,7 @@ pub data Report is Json {
   removable: List<Group>,
   held: List<Held>,
   rare_callers: List<Lead>,
+  doubtful: List<Function>,
   unlisted: List<Function>,
 }
 
@@ -31,6 +32,7 @@ pub fn Codebase.report(self) -> Report {
       callers: @views(@callers(function).filter(caller => not going.has(caller))),
     }),
     rare_callers: @leads(going),
+    doubtful: @with_status(:doubtful),
     unlisted: silent.filter(function => not @is_listed(function)),
   }
 }
