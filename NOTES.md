@@ -1,23 +1,22 @@
 # Notes
 
 ## Open questions
-1. **Should a refused batch hold back the functions that it says ran?** Here nothing of it is kept,
-   and only its sender is told. So a function is still proposed if its hits came from a server whose
-   clock is over 5 minutes fast, under a reused id, or past a quota. A server that leaves a gap after
-   each 10-second batch fills the quota of periods in 58 days. The alternative is to remember those
-   functions and never propose them, at the price of acting on a request that got an error.
-2. **Should the report warn of hits on a name that no release lists?** If a marker sends `Nightly` and
+1. **Should the report warn of hits on a name that no release lists?** If a marker sends `Nightly` and
    the release lists `nightly`, then `nightly` is proposed, and only `GET /markers` shows the other.
-3. **Should deleting a release let its past count for new markers?** It does, so that a wrong list can
+2. **Should deleting a release let its past count for new markers?** It does, so that a wrong list can
    be corrected. But if a deploy script deletes and registers `production` each time, a marker that
    was planted today is proposed at once. The alternative is to let a correction only drop markers.
-4. **Can a rare caller keep a busy function alive?** Here it can't. So a year-end export that runs
+3. **Can a rare caller keep a busy function alive?** Here it can't. So a year-end export that runs
    twice, and calls its own helper 5,000 times, isn't reported. The alternative is to trust the call
    list over the count. Nor can the list mark an entry point, so an unmarked `main` whose only listed
    caller is a rare `restart` is put down to it, unless it's given a made-up caller.
-5. **May anyone sign up?** Here they may, and one account's quotas allow over 600 MB of memory. Once
+4. **May anyone sign up?** Here they may, and one account's quotas allow over 600 MB of memory. Once
    memory is full, every account's batches get 507, and the operator can't delete an account. The
    alternative is to sign up by invitation.
+5. **May an account that has run out of room for doubtful names ever get a proposal again?** Here it
+   can't, since the name that wasn't kept could be any function's. So over 100,000 made-up names in
+   refused batches mean starting a new account. The alternative is a route by which the owner accepts
+   that risk.
 
 ## Rules that must always hold
 1. Silence counts as evidence only while a release containing the marker was running and reporting,
@@ -25,9 +24,11 @@
 2. A function is never proposed for removal while a listed caller outside its group remains.
 3. A function is never proposed if it has been hit, has no marker, or hasn't been watched for all
    that the client asked: the days, the month ends and the named dates.
-4. Resending a batch never changes a hit count.
+4. A refused or resent batch never changes a hit count or any time watched.
 5. A hit that was acknowledged is never lost, and a batch's time never counts without its hits.
-6. Nobody sees or changes another account's evidence, and a server's key can only send batches.
+6. A function that a server said had run is never proposed, even if its batch was refused for its
+   period, a reused id or a quota.
+7. Nobody sees or changes another account's evidence, and a server's key can only send batches.
 
 ## Other rules
 - Names are compared exactly. A function's has up to 300 bytes, and a release's, a server's or a
@@ -41,6 +42,9 @@
 - A batch whose `from` equals its `to` adds hits and no time.
 - Batches may come late and in any order. A late hit takes a proposal back.
 - A server and id that come again with other contents get 409, and nothing of that batch counts.
+- A batch that's refused for its `idempotency-key` header is remembered as any other refused one is.
+- A function that already has a counted hit stays `rare` or `busy` when a refused batch names it, and
+  doesn't count toward the 100,000 remembered names.
 - A hit counts even if its release is unknown or doesn't list the marker. A count of 0 isn't a hit.
 - `last_hit` is the end of the latest batch with a hit, and `watched_seconds` is rounded down.
 - A release can be registered after it has reported, and its earlier time then counts.
@@ -58,4 +62,4 @@
 - An account has up to 10,000 releases, with 2,000,000 markers among them and 100,000 different ones;
   100,000,000 batches, from 1,000,000 servers, with hits on 100,000 markers; and 500,000 separate
   periods, up to 20,000 for one release on one day. A write past any of those gets 409.
-- Hits, batches and accounts can't be deleted.
+- Hits, doubts, batches and accounts can't be deleted.

@@ -18,6 +18,8 @@ pub type Evidence {
   pub readonly policy: Policy,
   pub readonly calendar: Calendar,
   hits: Map<Text, Hits>,
+  doubts: Set<Text>,
+  has_lost_doubts: Bool,
 
   // By the releases that contain a marker. Markers are planted in bulk, so many share an entry.
   observed: Map<List<Int>, Observation> = Map(),
@@ -33,12 +35,16 @@ pub type Evidence {
 
 pub spec fn Evidence.hit_count(self, marker: Str) -> Int { @hits.get(marker)?.count else 0 }
 
-// Whether it has the account's policy, and all of its hits and periods, and nothing else.
+pub fn Evidence.is_doubted(self, marker: Str) -> Bool { @has_lost_doubts or @doubts.has(marker) }
+
+// Whether it has the account's policy, and all of its hits, doubts and periods, and nothing else.
 pub spec fn Evidence.is_of(self, state: State, viewer: Viewer) -> Bool {
   identical(@policy, facts.saved_policy(state, viewer)) and every marker: Text {
-    @hit_count(marker) == facts.hit_count(state, viewer, marker) and every moment: Int {
-      @watches.is_watched(marker, moment) == facts.was_watched(state, viewer, marker, moment)
-    }
+    @hit_count(marker) == facts.hit_count(state, viewer, marker)
+      and @is_doubted(marker) == facts.is_doubted(state, viewer, marker)
+      and every moment: Int {
+        @watches.is_watched(marker, moment) == facts.was_watched(state, viewer, marker, moment)
+      }
   }
 }
 
@@ -52,7 +58,33 @@ pub fn gather(state: State, viewer: Viewer, now: Moment) -> Evidence {
     panic("a policy is checked before it's saved")
   }
 
-  Evidence { watches: watches_of(state, viewer), policy, calendar, hits: hits_of(state, viewer) }
+  Evidence {
+    watches: watches_of(state, viewer),
+    policy,
+    calendar,
+    hits: hits_of(state, viewer),
+    doubts: doubts_of(state, viewer),
+    has_lost_doubts: state.lost_doubts.has(viewer.account()),
+  }
+}
+
+fn doubts_of(state: State, viewer: Viewer) -> Set<Text> {
+  claim every marker: Text {
+    result.has(marker) == (state.doubts.row((viewer.account(), marker)) is not none)
+  }
+
+  var doubts = Set<Text>()
+  for row in state.doubts.all().under(viewer.account()) {
+    invariant every marker: Text {
+      doubts.has(marker)
+        == (state.doubts.row((viewer.account(), marker)) is not none
+          and not _rest.rows_left().has((viewer.account(), marker)))
+    }
+
+    doubts.add(row.key().1)
+  }
+
+  doubts
 }
 
 fn hits_of(state: State, viewer: Viewer) -> Map<Text, Hits> {
@@ -126,14 +158,14 @@ fn reported_periods(state: State, viewer: Viewer, release: Str) -> List<Span> {
   periods
 }
 
-// Whether a release contains the marker, or a server has reported a hit on it.
+// Whether a release contains the marker, or a server has reported a hit on it, counted or not.
 pub fn Evidence.has_marker(self, marker: Str) -> Bool {
-  @hits.has(marker) or not @watches.releases_with(marker).is_empty()
+  @hits.has(marker) or @doubts.has(marker) or not @watches.releases_with(marker).is_empty()
 }
 
 // Every such marker, in order.
 pub fn Evidence.markers(self) -> List<Text> {
-  var names = @watches.markers() + @hits.keys()
+  var names = @watches.markers() + @hits.keys() + @doubts.keys()
   names.sort()
   names.dedup()
   names
@@ -149,7 +181,8 @@ pub spec fn Evidence.supports(self, function: Str, finding: Finding) -> Bool {
       @policy.allowed_gap_seconds,
       moment => @watches.is_watched(function, moment),
     )
-    and (finding.status is :silent) == (finding.hits == 0 and finding.observed.meets(@policy))
+    and (finding.status is :silent)
+      == (finding.hits == 0 and not @is_doubted(function) and finding.observed.meets(@policy))
 }
 
 pub fn Evidence.finding(edit self, function: Str) -> Finding {
@@ -160,7 +193,7 @@ pub fn Evidence.finding(edit self, function: Str) -> Finding {
   hits = @hits.get(function)
   count = hits?.count else 0
   status: Status = if @has_marker(function) {
-    observation.status_of(count, observed, @policy)
+    observation.status_of(count, @is_doubted(function), observed, @policy)
   } else {
     :unmarked
   }

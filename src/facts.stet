@@ -7,10 +7,12 @@ import ./policy { Calendar, Day, Policy }
 import ./state { State }
 import ./timeline { all_time, covers }
 
-// Whether the marker has never been hit, and has been watched for all that the client asked.
+// Whether no server has said that the marker was hit, and it has been watched for all that the
+// client asked.
 pub spec fn is_silent(state: State, viewer: Viewer, marker: Str) -> Bool {
   policy = saved_policy(state, viewer)
   hit_count(state, viewer, marker) == 0
+    and not is_doubted(state, viewer, marker)
     and total_watched(state, viewer, marker) >= policy.days * 86_400_000_000
     and any calendar: Calendar {
       calendar.is_for(policy) and has_days(state, viewer, marker, calendar)
@@ -46,6 +48,12 @@ pub spec fn saved_policy(state: State, viewer: Viewer) -> Policy {
 
 pub spec fn hit_count(state: State, viewer: Viewer, marker: Str) -> Int {
   viewer.sees(state.hits.row((viewer.account(), marker)))?.count else 0
+}
+
+// Whether a refused batch said that the marker was hit, or may have.
+pub spec fn is_doubted(state: State, viewer: Viewer, marker: Str) -> Bool {
+  state.doubts.row((viewer.account(), marker)) is not none
+    or state.lost_doubts.row(viewer.account()) is not none
 }
 
 // Whether a release containing the marker was running and reporting at this moment.

@@ -4,9 +4,11 @@ import json { Json }
 import time
 import server/http { Request, Response, SignedIn }
 import server/private_rows { Private }
+import server/saved_state
 import server/verbs { Verbs }
 import ./access { Viewer }
 import ./batch { BadPeriod, Batch }
+import ./doubts
 import ./facts { hit_count, reported_on, was_reporting }
 import ./names { FunctionName }
 import ./state { database, Hits, LastReport, Receipt, State, Uptime }
@@ -22,6 +24,26 @@ pub fn add_routes(edit router: http.Router<Text>) {
 data Received is Json { resent: Bool }
 
 fn receive(caller: SignedIn<Text>, request: Request, batch: Batch) -> Response {
+  claim before doubts.remember(_, _, hits) { identical(hits, batch.hits) }
+  claim after accept failed error.Error { status: 400 | 409, .. } {
+    saved_state.Database.change called
+  }
+
+  accept(caller, request, batch) catch refusal {
+    // A refused change saves nothing, so this takes one of its own. If that fails too, as it does
+    // for a key that was just revoked, the sender gets its error instead.
+    if refusal.status < 500 {
+      database.change(
+        caller,
+        (state, tx) => doubts.remember(edit state, access.writer_for(tx), batch.hits),
+      )
+    }
+
+    fail refusal
+  }
+}
+
+fn accept(caller: SignedIn<Text>, request: Request, batch: Batch) -> Response {
   // What's recorded is the batch as it was sent, and only `record` judges its period.
   claim before record(_, _, recorded, _, _) { identical(recorded, batch) }
   claim before refuse(_) { record returned :refused(_) }

@@ -517,7 +517,6 @@ fn send_refused(server: TestClient, refusal: Refusal, hits: List<(Text, Int)>) {
   }
 
   expect reply.status() == status and reply.text_at("error") == code
-  expect not reply.contains("x-partly-done")
 }
 
 // As many hits as a batch can have, on names that no other part has.
@@ -533,6 +532,58 @@ test "whatever a batch is refused for, what it says ran isn't proposed, and noth
       marker = ann.get("/markers/{function}")
       expect marker.int_at("hits") == 0 and marker.int_at("watched_seconds") == 86_400
     }
+  })
+}
+
+test "past 100,000 remembered names, every marker without a hit is doubtful" {
+  set_time_limit(120s)
+  with_server(() => {
+    ann = watched_account(["a", "b", "used"], ["a", "b"], [("used", 1)])
+    for part in 0..5 { send_refused(ann, :too_long, many_hits(part)) }
+
+    // None of these needs room.
+    send_refused(ann, :too_long, [("0.0", 1), ("used", 1), ("a", 0)])
+    expect removable(ann) == [["a"], ["b"]]
+    expect ann.get("/report").int_at("doubtful.size") == 100_000
+
+    send_refused(ann, :too_long, [("a", 1), ("ghost", 1)])
+    power_loss()
+    start([])
+    expect removable(ann).is_empty()
+    expect ann.get("/markers/b").text_at("status") == "doubtful"
+    expect ann.get("/markers/used").text_at("status") == "rare"
+    expect ann.get("/markers/ghost").status() == 404
+  })
+}
+
+test "a malformed batch leaves no doubt" {
+  with_server(() => {
+    ann = watched_account(["a"], ["a"])
+    too_long = batch("2", "v1", 0h, 25h, [("a", 1), ("b", 2)])
+    malformed = each(too_long.replace(`"b":2`, `"b":-2`), too_long.replace(`"to"`, `"until"`))
+    expect ann.post("/batches", malformed).status() == 400
+    expect removable(ann) == [["a"]]
+  })
+}
+
+test "whatever fails, a batch's names are saved before its sender hears that it was refused" {
+  with_server(() => {
+    ann = watched_account(["a", "b", "c"], ["a", "b", "c"])
+    bodies = [
+      batch("2", "v1", 0h, 25h, [("a", 1)]),
+      batch("1", "v1", 0h, 1h, [("b", 1)]),
+      batch("3", "v1", 0h, 0h, [("b", 1)]),
+    ]
+
+    replies = simulate(() => tasks.map_index(3, i => ann.post("/batches", bodies[i])))
+    power_loss()
+    start([])
+
+    groups = removable(ann)
+    expect groups.has(["c"])
+    if replies[0].end is :status(400) { expect not groups.has(["a"]) }
+    if replies[1].end is :status(409) { expect not groups.has(["b"]) }
+    if replies[2].end is :status(201) { expect ann.get("/markers/b").text_at("status") == "rare" }
   })
 }
 
@@ -732,6 +783,7 @@ fn save_evidence(client: TestClient, hits: Int) -> Reply {
   _ = client.put("/policy", "\{\"days\":1,\"month_ends\":0,\"rare_hits\":{hits}}")
   _ = upload_calls(client, ["f g", "only_{hits}"])
   _ = new_server(client)
+  _ = client.post("/batches", batch("3", "v2", 0h, 25h, [("doubt_{hits}", 1)]))
   client.post("/batches", batch("2", "v2", 0h, 12h * hits, [("f", hits), ("hit_{hits}", 1)]))
 }
 
@@ -742,6 +794,7 @@ test "nobody else can tell what Ann has saved, even by using the same names" {
     expect save_evidence(bo, 1).status() == 201
     worlds.also_get([
       "/markers/only_2", "/markers/hit_2", "/marker?function=only_2", "/marker?function=hit_2",
+      "/markers/doubt_2", "/marker?function=doubt_2",
     ])
   })
 }

@@ -92,6 +92,7 @@ pub type Status =
   | unmarked
   | watching  // It hasn't been hit, but hasn't been watched for long enough.
   | silent
+  | doubtful  // No hit on it was counted, but a refused batch said that it ran.
   | rare
   | busy
 
@@ -101,13 +102,15 @@ pub spec fn Observation.meets(self, policy: Policy) -> Bool {
     and @named_dates == policy.dates.size
 }
 
-pub fn status_of(hits: Int, observed: Observation, policy: Policy) -> Status {
-  claim (result is :silent) == (hits <= 0 and observed.meets(policy))
+pub fn status_of(hits: Int, is_doubted: Bool, observed: Observation, policy: Policy) -> Status {
+  claim (result is :silent) == (hits <= 0 and not is_doubted and observed.meets(policy))
+  claim (result is :doubtful) == (hits <= 0 and is_doubted)
 
   // Under no policy is a function silent once it has run, or before it has been watched for a day.
   claim if result is :silent { hits <= 0 and observed.length >= 86_400_000_000 }
 
   if hits > policy.rare_hits { return :busy }
   if hits > 0 { return :rare }
+  if is_doubted { return :doubtful }
   if observed.lacks(policy).is_empty() { :silent } else { :watching }
 }

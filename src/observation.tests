@@ -6,7 +6,7 @@ fn at(text: Str) -> Moment { time.parse(text) else panic("that's a time") }
 // The status of a marker without hits that was watched for these periods.
 fn status_after(periods: [(Moment, Moment)], policy: Policy) -> Status {
   watched = timeline.union_of(periods.filter_map(((from, to)) => timeline.between(from, to)))
-  status_of(0, observe(watched, policy.calendar(2027), policy.allowed_gap_seconds), policy)
+  status_of(0, false, observe(watched, policy.calendar(2027), policy.allowed_gap_seconds), policy)
 }
 
 test "the days are a total, to the microsecond" {
@@ -43,6 +43,6 @@ test "every named date has to be watched, even one that's still to come" {
 
 test "one hit outweighs any silence" {
   long = Observation { length: 1 << 55, month_ends: 99, named_dates: 0 }
-  expect [0, 1, 10, 11].map(hits => status_of(hits, long, Policy {}))
+  expect [0, 1, 10, 11].map(hits => status_of(hits, false, long, Policy {}))
     == [:silent, :rare, :rare, :busy]
 }

@@ -24,6 +24,7 @@ data Report is Json {
   removable: List<Group>,
   held: List<Held>,
   rare_callers: List<Lead>,
+  doubtful: List<Text>,
   unlisted: List<Text>,  // Silent functions that the call list doesn't name.
   unregistered_releases: List<Text>,
 }
@@ -123,6 +124,7 @@ fn report_on(list: CallList, found: Findings, take unregistered_releases: List<T
       callers: lead.callers.map(name => describe(name, found)),
       keep_alive: lead.kept_alive.map(name => describe(name, found)),
     }),
+    doubtful: with_status(found, :doubtful).keys(),
     unlisted: staying.filter(function => not calls_among.functions.has(function)),
     unregistered_releases,
   }

@@ -19,6 +19,9 @@ pub data Receipt { digest: [u8; 32] }
 // A marker has this row once it has been hit. `latest` is the end of the latest batch with a hit.
 pub data Hits { count: Int, latest: Moment } where count > 0
 
+// A refused batch said that a function had run.
+pub data Doubt {}
+
 // The periods that servers reported for one release, merged where they touch.
 pub data Uptime { periods: List<Span> }
 
@@ -37,6 +40,12 @@ pub type State {
 
   // By account and marker.
   pub hits: store.Table<(Text, Text), Private<Hits>> = store.Table(),
+
+  // By account and function.
+  pub doubts: store.Table<(Text, Text), Private<Doubt>> = store.Table(),
+
+  // By account, once `doubts` has had no room for a name. Any function may then have been the one.
+  pub lost_doubts: store.Table<Text, Private<Doubt>> = store.Table(),
 
   // By account, release and the UTC date on which the periods began, so that a heartbeat rewrites
   // one small row. The release needn't be registered yet.
@@ -77,12 +86,15 @@ pub State is saved_state.Stored {
   // This runs after every change, whichever route made it. If a rule is broken, nothing is saved.
   fn rules(before: State, after: State, edit tx: Tx) {
     // A new table won't compile until it's listed here.
-    State { releases, receipts, hits, uptime, servers, policies, call_lists } = after
+    State { releases, receipts, hits, doubts, lost_doubts, uptime, servers, policies, call_lists } =
+      after
 
     user = tx.user_id
     only_own_rows = releases.all_changes(before.releases, (key, _, row) => is_own(user, key.0, row))
       and receipts.all_changes(before.receipts, (key, _, row) => is_own(user, key.0, row))
       and hits.all_changes(before.hits, (key, _, row) => is_own(user, key.0, row))
+      and doubts.all_changes(before.doubts, (key, _, row) => is_own(user, key.0, row))
+      and lost_doubts.all_changes(before.lost_doubts, (key, _, row) => is_own(user, key, row))
       and uptime.all_changes(before.uptime, (key, _, row) => is_own(user, key.0, row))
       and servers.all_changes(before.servers, (key, _, row) => is_own(user, key.0, row))
       and policies.all_changes(before.policies, (key, _, row) => is_own(user, key, row))
@@ -121,6 +133,12 @@ pub State is saved_state.Stored {
 
     kept_hits_only_grow = tx.keeps_rule("a hit is never forgotten", hits_only_grow)
     proved require kept_hits_only_grow
+
+    doubts_fixed = doubts.all_old_rows(before.doubts, _ => false)
+      and lost_doubts.all_old_rows(before.lost_doubts, _ => false)
+
+    kept_doubts_fixed = tx.keeps_rule("a doubt is kept for ever", doubts_fixed)
+    proved require kept_doubts_fixed
 
     // A request may run into the quotas, so each has a message, which it gets with a 409.
     tx.guard_rule(

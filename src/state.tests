@@ -8,6 +8,8 @@ fn is_allowed(user_id: Str, make_edit: fn(edit State)) -> Bool {
   put_release(edit before, "v1", 1)
   put_receipt(edit before, "1")
   put_hits(edit before, "f", 2)
+  before.doubts.put(("ann", "g"), Private("ann", Doubt {}))
+  before.lost_doubts.put("ann", Private("ann", Doubt {}))
   var after = copy before, tx = saved_state.fake_tx(user_id, Moment.epoch())
   make_edit(edit after)
   saved_state.run_rules(before, after, edit tx)
@@ -60,6 +62,9 @@ test "an account changes only its own rows" {
   no_calls = Private("ann", CallList { entries: [], uploaded_at: Moment.epoch() })
   expect not is_allowed("bo", state => state.call_lists.put("ann", no_calls))
 
+  expect not is_allowed("bo", state => state.doubts.put(("ann", "h"), Private("ann", Doubt {})))
+  expect not is_allowed("bo", state => state.lost_doubts.put("cy", Private("cy", Doubt {})))
+
   for_ann = Private("ann", Release { markers: [] })
   expect not is_allowed("bo", state => state.releases.put(("bo", "v1"), for_ann))
 }
@@ -97,6 +102,12 @@ test "evidence only comes with a new batch" {
 test "a hit is never forgotten" {
   expect not is_allowed_with_batch(state => put_hits(edit state, "f", 1))
   expect not is_allowed_with_batch(state => state.hits.remove(("ann", "f")))
+}
+
+test "a doubt is kept for ever" {
+  expect is_allowed("ann", state => state.doubts.put(("ann", "h"), Private("ann", Doubt {})))
+  expect not is_allowed("ann", state => state.doubts.remove(("ann", "g")))
+  expect not is_allowed("ann", state => state.lost_doubts.remove("ann"))
 }
 
 test "an account has hits on at most 100,000 markers" {

@@ -16,6 +16,7 @@ FULL = "--full" in sys.argv
 MARKERS = 20_000
 RELEASES = 100 if FULL else 3
 GAPS = 499_000 if FULL else 1_000
+DOUBTS = 100_000
 START = datetime(2020, 1, 1, tzinfo=timezone.utc)
 LOGIN = {"name": "ann", "password": "a long password"}
 
@@ -80,6 +81,9 @@ def fill(token, key):
     call(key, "POST", "/batches", hits, 201)
     others = batch("others", "v0", START, timedelta(0), ((name(MARKERS + n), 10**10) for n in range(MARKERS)))
     call(key, "POST", "/batches", others, 201)
+    for part in range(2, 2 + DOUBTS // MARKERS):
+        refused = batch("long", "v0", START, timedelta(hours=25), ((name(part * MARKERS + n), 1) for n in range(MARKERS)))
+        call(key, "POST", "/batches", refused, 400)
     chain = [{"name": name(n), "calls": [name(n + 1)]} for n in range(MARKERS - 1)]
     rest = 500_000 - 2 * len(chain) - 1
     call(token, "PUT", "/calls", {"functions": chain + [{"name": name(10_000), "calls": [f"{n:x}" for n in range(rest)]}]}, 204)
@@ -107,7 +111,15 @@ def main():
         report = call(token, "GET", "/report")
         assert [group["functions"] for group in report["removable"]] == [[name(n) for n in range(10_000)]]
         assert len(report["held"]) == 9_999
+        assert len(report["doubtful"]) == DOUBTS
         assert [len(lead["keep_alive"]) for lead in report["rare_callers"]] == [9_999 + unmarked]
+
+        # Fill the quota of hit markers. The next batch is refused only after all of it has been
+        # added, and has no room for its names.
+        for part, status in [(7, 201), (8, 201), (9, 201), (10, 409)]:
+            more = batch(f"more{part}", "v0", START, timedelta(0), ((name(part * MARKERS + n), 1) for n in range(MARKERS)))
+            call(key, "POST", "/batches", more, status)
+        assert call(token, "GET", "/report")["removable"] == []
 
         server.terminate()
         assert server.wait(30) == 0
