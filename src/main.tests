@@ -11,7 +11,7 @@ import ./model {
 import ./names { FunctionName, Label }
 import ./report_model { Codebase, Report }
 import ./scenes {
-  batch, log_in, marker_named, new_server, new_year, register, register_named, sign_up,
+  batch, correct, log_in, marker_named, new_server, new_year, register, register_named, sign_up,
   upload_calls, withdraw_named,
 }
 
@@ -584,6 +584,42 @@ test "whatever fails, a batch's names are saved before its sender hears that it 
     if replies[0].end is :status(400) { expect not groups.has(["a"]) }
     if replies[1].end is :status(409) { expect not groups.has(["b"]) }
     if replies[2].end is :status(201) { expect ann.get("/markers/b").text_at("status") == "rare" }
+  })
+}
+
+test "a deleted release's past counts again only for a correction" {
+  with_server(() => {
+    ann = watched_account(["fax"], ["fax", "fresh"])
+    expect ann.delete("/releases/v1").status() == 204
+
+    lists: List<List<Text>> = [["fax", "fresh"], ["fax"]]
+    for _ in 0..2 {
+      for markers in lists {
+        for reply in [register(ann, "v1", markers), register_named(ann, "v1", markers)] {
+          expect reply.status() == 409 and reply.text_at("error") == "release_has_past"
+        }
+      }
+
+      expect removable(ann).is_empty()
+      expect ann.get("/report").json_at("unregistered_releases") == `["v1"]`
+      power_loss()
+      start([])
+    }
+
+    expect ann.put("/releases/v1", `{"markers":["fax"],"correction":false}`).status() == 409
+    expect correct(ann, "v1", ["fax", "fresh"]).status() == 201
+    expect removable(ann) == [["fax"], ["fresh"]]
+    expect register(ann, "v1", ["fax", "fresh"]).status() == 200
+    expect correct(ann, "v1", ["fax"]).text_at("error") == "release_differs"
+
+    // A correction is good for one registration.
+    expect withdraw_named(ann, "v1").status() == 204
+    expect register(ann, "v1", ["fax", "fresh"]).text_at("error") == "release_has_past"
+    expect ann.put("/release?name=v1", `{"markers":["fax"],"correction":true}`).status() == 201
+
+    expect register(ann, "v2", ["fax"]).status() == 201
+    expect ann.delete("/releases/v2").status() == 204
+    expect register(ann, "v2", ["fresh"]).status() == 201
   })
 }
 

@@ -15,6 +15,14 @@ pub fn register(client: TestClient, release: Str, markers: List<Text>) -> Reply 
   client.put("/releases/{release}", json.object().put("markers", markers).finish())
 }
 
+// Registers a release, and says that its past counts for these markers.
+pub fn correct(client: TestClient, release: Str, markers: List<Text>) -> Reply {
+  client.put(
+    "/releases/{release}",
+    json.object().put("markers", markers).put("correction", true).finish(),
+  )
+}
+
 // These three take a name as it's spelled in a batch, and do the escaping themselves.
 pub fn register_named(client: TestClient, release: Str, markers: List<Text>) -> Reply {
   client.put(
