@@ -6,7 +6,8 @@ import server/request_search
 import server/scenarios { Reply, TestClient, anonymous, day, kill, move_clock, power_loss, start }
 import server/two_worlds
 import ./model {
-  Day, Entries, Function, LastReport, Marker, Model, Release, Sent, Server, time_at, Wishes, Zone,
+  Day, Entries, Entry, Function, LastReport, Marker, Model, Release, Sent, Server, time_at, Wishes,
+  Zone,
 }
 import ./names { FunctionName, Label }
 import ./report_model { Codebase, Report }
@@ -631,7 +632,7 @@ type Action =
   | send_too_long(Sent)
   | watch(Release, Zone, Day, Hole)
   | resend_all
-  | leave_out(Release, Function)  // Registers the release afresh, with every other marker.
+  | leave_out(Release, Function)  // Deletes the release, and corrects it to every other marker.
   | withdraw(Release)
   | wish(Wishes)
   | list(Entries)
@@ -675,10 +676,20 @@ fn register_in_both(
   edit model: Model,
   release: Release,
   markers: List<Function>,
+  is_correction: Bool = false,
 ) {
-  _ = client.delete("/releases/{release.name}")
-  expect register(client, release.name, markers.map(marker => Text(marker.name))).status() == 201
-  model.releases[release] = markers
+  names = markers.map(marker => Text(marker.name))
+  reply = if is_correction {
+    correct(client, release.name, names)
+  } else {
+    register(client, release.name, names)
+  }
+
+  expect reply.status() == model.register(release, markers, is_correction)
+}
+
+fn withdraw_in_both(client: TestClient, edit model: Model, release: Release) {
+  expect client.delete("/releases/{release.name}").status() == model.withdraw(release)
 }
 
 fn wish_in_both(client: TestClient, edit model: Model, wishes: Wishes) {
@@ -737,12 +748,12 @@ test "the server agrees with a plain model" (wishes: Wishes, entries: Entries, a
         :watch(release, zone, which, hole) =>
           watch_in_both(ann, edit model, release, zone, which, hole)
         :resend_all => for sent in copy model.batches { send_to_both(ann, edit model, sent) }
-        :leave_out(release, left) =>
-          register_in_both(ann, edit model, release, Function.all.filter(other => other != left))
-        :withdraw(release) => {
-          _ = ann.delete("/releases/{release.name}")
-          _ = model.releases.swap_remove(release)
+        :leave_out(release, left) => {
+          withdraw_in_both(ann, edit model, release)
+          others = Function.all.filter(other => other != left)
+          register_in_both(ann, edit model, release, others, is_correction: true)
         }
+        :withdraw(release) => withdraw_in_both(ann, edit model, release)
         :wish(others) => wish_in_both(ann, edit model, others)
         :list(others) => list_in_both(ann, edit model, others)
         :crash => {
@@ -762,6 +773,42 @@ test "the server agrees with a plain model" (wishes: Wishes, entries: Entries, a
         expect_agreement(ann, model)
       }
     }
+  })
+}
+
+type Deploy = plant(Function) | correct(Function) | delete | heartbeat | empty_batch
+type Deploys = List<Deploy> where it.size <= 20
+
+// The test above seldom deletes one release twice, or before it has reported.
+test "a release is registered and deleted as in the model" (steps: Deploys) {
+  set_time_limit(120s)
+  with_server(() => {
+    ann = sign_up("ann")
+    wishes = Wishes {
+      days: 1,
+      month_end: false,
+      named_date: false,
+      zone: :utc,
+      gap_ticks: 0,
+      rare_hits: 1,
+    }
+
+    var model = Model { wishes }
+    wish_in_both(ann, edit model, wishes)
+    list_in_both(ann, edit model, Function.all.map(name => Entry { name, calls: [] }))
+
+    for id, step in steps {
+      sent = Sent { server: :web, id, release: :v1, start: 0, length: 48 }
+      match step {
+        :plant(marker) => register_in_both(ann, edit model, :v1, [marker])
+        :correct(marker) => register_in_both(ann, edit model, :v1, [marker], is_correction: true)
+        :delete => withdraw_in_both(ann, edit model, :v1)
+        :heartbeat => send_to_both(ann, edit model, sent)
+        :empty_batch => send_to_both(ann, edit model, Sent { ..sent, length: 0 })
+      }
+    }
+
+    expect_agreement(ann, model)
   })
 }
 

@@ -66,6 +66,7 @@ pub data Model {
   wishes: Wishes,
   entries: Entries = [],
   releases: Map<Release, List<Function>> = Map(),
+  deleted_with_past: Set<Release> = Set(),
   batches: List<Sent> = [],
   refused: List<Sent> = [],
 }
@@ -86,6 +87,32 @@ pub fn Model.refuse(edit self, sent: Sent) -> Int {
 
 fn Model.has_used_id(self, sent: Sent) -> Bool {
   @batches.any(earlier => earlier.server == sent.server and earlier.id == sent.id)
+}
+
+// These two return the status that the freelancer should get.
+pub fn Model.register(
+  edit self,
+  release: Release,
+  markers: List<Function>,
+  is_correction: Bool,
+) -> Int {
+  if @releases.get(release) is some(listed) {
+    return if listed == markers { 200 } else { 409 }
+  }
+
+  if @deleted_with_past.has(release) and not is_correction { return 409 }
+  @releases[release] = markers
+  201
+}
+
+pub fn Model.withdraw(edit self, release: Release) -> Int {
+  if @releases.swap_remove(release) is none { return 404 }
+  if @has_reported_time(release) { @deleted_with_past.add(release) }
+  204
+}
+
+fn Model.has_reported_time(self, release: Release) -> Bool {
+  @batches.any(sent => sent.release == release and sent.length > 0)
 }
 
 pub type Status = unmarked | watching | silent | doubtful | rare | busy
@@ -178,7 +205,5 @@ pub fn Model.servers(self) -> List<LastReport> {
 
 // The releases that have reported some time, but aren't registered.
 pub fn Model.unregistered(self) -> List<Release> {
-  Release.all.filter(release => {
-    not @releases.has(release) and @batches.any(sent => sent.release == release and sent.length > 0)
-  })
+  Release.all.filter(release => not @releases.has(release) and @has_reported_time(release))
 }
