@@ -3,20 +3,20 @@
 ## Open questions
 1. **Should the report warn of hits on a name that no release lists?** If a marker sends `Nightly` and
    the release lists `nightly`, then `nightly` is proposed, and only `GET /markers` shows the other.
-2. **Should deleting a release let its past count for new markers?** It does, so that a wrong list can
-   be corrected. But if a deploy script deletes and registers `production` each time, a marker that
-   was planted today is proposed at once. The alternative is to let a correction only drop markers.
-3. **Can a rare caller keep a busy function alive?** Here it can't. So a year-end export that runs
+2. **Can a rare caller keep a busy function alive?** Here it can't. So a year-end export that runs
    twice, and calls its own helper 5,000 times, isn't reported. The alternative is to trust the call
    list over the count. Nor can the list mark an entry point, so an unmarked `main` whose only listed
    caller is a rare `restart` is put down to it, unless it's given a made-up caller.
-4. **May anyone sign up?** Here they may, and one account's quotas allow over 600 MB of memory. Once
+3. **May anyone sign up?** Here they may, and one account's quotas allow over 600 MB of memory. Once
    memory is full, every account's batches get 507, and the operator can't delete an account. The
    alternative is to sign up by invitation.
-5. **May an account that has run out of room for doubtful names ever get a proposal again?** Here it
+4. **May an account that has run out of room for doubtful names ever get a proposal again?** Here it
    can't, since the name that wasn't kept could be any function's. So over 100,000 made-up names in
    refused batches mean starting a new account. The alternative is a route by which the owner accepts
    that risk.
+5. **Should a release that was deleted before this version need a correction too?** Here it doesn't.
+   The old data has no record of a deletion, so such a release looks like one that was never
+   registered. Nor does one whose first time arrives only after it was deleted, as from a late server.
 
 ## Rules that must always hold
 1. Silence counts as evidence only while a release containing the marker was running and reporting,
@@ -28,7 +28,8 @@
 5. A hit that was acknowledged is never lost, and a batch's time never counts without its hits.
 6. A function that a server said had run is never proposed, even if its batch was refused for its
    period, a reused id or a quota.
-7. Nobody sees or changes another account's evidence, and a server's key can only send batches.
+7. A deleted release's past never counts again unless the freelancer says that it's a correction.
+8. Nobody sees or changes another account's evidence, and a server's key can only send batches.
 
 ## Other rules
 - Names are compared exactly. A function's has up to 300 bytes, and a release's, a server's or a
@@ -43,13 +44,12 @@
 - Batches may come late and in any order. A late hit takes a proposal back.
 - A server and id that come again with other contents get 409, and nothing of that batch counts.
 - A batch that's refused for its `idempotency-key` header is remembered as any other refused one is.
+- If a refused batch's names can't be saved, as when memory is full, it gets that 5xx instead.
 - A function that already has a counted hit stays `rare` or `busy` when a refused batch names it, and
   doesn't count toward the 100,000 remembered names.
 - A hit counts even if its release is unknown or doesn't list the marker. A count of 0 isn't a hit.
 - `last_hit` is the end of the latest batch with a hit, and `watched_seconds` is rounded down.
 - A release can be registered after it has reported, and its earlier time then counts.
-- Registering a release again with other markers gets 409. To correct one, delete it first. Its
-  batches are kept, and count for the new markers, so a build with other markers needs a new name.
 - Time that was watched still counts after a marker has left the current release.
 - A named date that's still to come, or was missed, holds a function back until the policy drops it.
 - A report before the first call list gets 409. A function that's listed only as a callee is listed.

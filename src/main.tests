@@ -358,7 +358,7 @@ test "withdrawing a release takes back its time, but not its hits" {
     expect ann.get("/report").json_at("removable") == "[]"
     expect ann.get("/report").json_at("unregistered_releases") == `["v1"]`
 
-    _ = register(ann, "v1", ["a", "c"])
+    _ = correct(ann, "v1", ["a", "c"])
     corrected = ann.get("/report")
     expect corrected.json_at("removable") == `[{"functions":["a"],"watched_seconds":86400}]`
     expect corrected.json_at("unregistered_releases") == "[]"
@@ -624,6 +624,35 @@ test "a deleted release's past counts again only for a correction" {
   })
 }
 
+test "a release that first reports after it was deleted can be registered again" {
+  with_server(() => {
+    ann = sign_up("ann")
+    _ = register(ann, "v1", ["a"])
+    _ = ann.post("/batches", batch("1", "v1", 0h, 0h, [("a", 1)]))
+    _ = ann.post("/batches", batch("2", "v1", 0h, 25h))
+    _ = ann.post("/batches", batch("3", "v10", 0h, 1h))
+    expect ann.delete("/releases/v1").status() == 204
+    expect ann.post("/batches", batch("4", "v1", 0h, 1h)).status() == 201
+    expect register(ann, "v1", ["b"]).status() == 201
+  })
+}
+
+test "when a batch and a deletion race, time that counted before isn't counted for new markers" {
+  with_server(() => {
+    ann = sign_up("ann")
+    _ = register(ann, "v1", ["a"])
+    replies = simulate(only: [], () => tasks.map_index(3, i => match i {
+      0 => ann.post("/batches", batch("1", "v1", 0h, 1h))
+      1 => ann.get("/markers/a")
+      else => ann.delete("/releases/v1")
+    }))
+
+    if replies[1].status() == 200 and replies[1].int_at("watched_seconds") > 0 {
+      expect register(ann, "v1", ["b"]).status() == 409
+    }
+  })
+}
+
 type Hole = Int where 0 <= it <= 3
 
 type Action =
@@ -776,7 +805,14 @@ test "the server agrees with a plain model" (wishes: Wishes, entries: Entries, a
   })
 }
 
-type Deploy = plant(Function) | correct(Function) | delete | heartbeat | empty_batch
+type Deploy =
+  | plant(Function)
+  | correct(Function)
+  | delete
+  | replace(Function)
+  | heartbeat
+  | empty_batch
+
 type Deploys = List<Deploy> where it.size <= 20
 
 // The test above seldom deletes one release twice, or before it has reported.
@@ -796,6 +832,7 @@ test "a release is registered and deleted as in the model" (steps: Deploys) {
     var model = Model { wishes }
     wish_in_both(ann, edit model, wishes)
     list_in_both(ann, edit model, Function.all.map(name => Entry { name, calls: [] }))
+    register_in_both(ann, edit model, :v1, [:a])
 
     for id, step in steps {
       sent = Sent { server: :web, id, release: :v1, start: 0, length: 48 }
@@ -803,6 +840,10 @@ test "a release is registered and deleted as in the model" (steps: Deploys) {
         :plant(marker) => register_in_both(ann, edit model, :v1, [marker])
         :correct(marker) => register_in_both(ann, edit model, :v1, [marker], is_correction: true)
         :delete => withdraw_in_both(ann, edit model, :v1)
+        :replace(marker) => {
+          withdraw_in_both(ann, edit model, :v1)
+          register_in_both(ann, edit model, :v1, [marker])
+        }
         :heartbeat => send_to_both(ann, edit model, sent)
         :empty_batch => send_to_both(ann, edit model, Sent { ..sent, length: 0 })
       }
@@ -833,6 +874,8 @@ fn set_up_customer(name: Str) -> Customer {
     "{name}.rare {name}.helper",
     "{name}.old",
   ])
+  _ = correct(owner, "{name}-1", ["{name}.old", "{name}.rare"])
+  _ = owner.put("/releases/{name}-2", `{"markers":[],"correction":false}`)
   _ = owner.get("/markers/{name}.rare")
   _ = marker_named(owner, "{name}.rare")
   (server, _) = new_server(owner)

@@ -7,7 +7,7 @@ import server/verbs { Verbs }
 import ./access { Viewer }
 import ./names { FunctionName, Label }
 import ./paging { Wanted }
-import ./state { database, Release, State }
+import ./state { database, Past, Release, State }
 
 pub fn add_routes(edit router: http.Router<Text>) {
   router.read("GET /releases", list)
@@ -23,7 +23,7 @@ pub fn add_routes(edit router: http.Router<Text>) {
 data Named is http.Query { name: Label }
 
 type MarkerList = List<FunctionName> where it.size <= 20_000
-data NewRelease is Json { markers: MarkerList }
+data NewRelease is Json { markers: MarkerList, correction: Bool = false }
 data Registered is Json { release: Text, markers: Int }
 
 fn register_by_path(
@@ -50,6 +50,8 @@ fn register(caller: SignedIn<Text>, request: Request, label: Label, new: NewRele
     every marker: FunctionName { saved.markers.has(marker) == new.markers.has(marker) }
   }
 
+  claim before add(_, _, _, _, is_correction) { is_correction == new.correction }
+
   var markers = new.markers.sorted()
   markers.dedup()
 
@@ -67,7 +69,7 @@ fn register(caller: SignedIn<Text>, request: Request, label: Label, new: NewRele
       return http.json_of(200, reply)
     }
 
-    state.releases.insert(viewer.key(label), Private(tx.user_id, Release { markers }))
+    add(edit state, viewer, label, Release { markers }, new.correction)
     if different_markers(state, viewer) > 100_000 {
       fail error.conflict(
         "an account has at most 100,000 different markers",
@@ -77,6 +79,28 @@ fn register(caller: SignedIn<Text>, request: Request, label: Label, new: NewRele
 
     http.json_of(201, reply)
   })
+}
+
+fn add(
+  edit state: State,
+  viewer: Viewer,
+  label: Label,
+  take release: Release,
+  is_correction: Bool,
+) {
+  // A deleted release's past counts again only for a correction.
+  claim fails
+    == ((old state).pasts.row((viewer.account(), label)) is not none and not is_correction)
+  claim if fails { identical(state, old state) }
+
+  if state.pasts.has(viewer.key(label)) and not is_correction {
+    fail error.conflict(
+      "this release was deleted after it had reported, so use a new name or say it's a correction",
+      code: "release_has_past",
+    )
+  }
+
+  state.releases.insert(viewer.key(label), Private(viewer.account(), release))
 }
 
 // A report holds all of these in memory. Counting them reads every release, so it's done here and
@@ -114,12 +138,18 @@ fn withdraw_by_query(caller: SignedIn<Text>, request: Request, named: Named) -> 
 }
 
 // This is how a wrong list of markers is put right. The release's batches are kept, but its time
-// counts for no marker until it's registered again.
+// counts for no marker until it's registered again as a correction.
 fn withdraw(caller: SignedIn<Text>, request: Request, name: Str) -> Response {
   database.write(request, caller, (state, tx) => {
     key = access.writer_for(tx).key(name)
     if not state.releases.has(key) { fail error.not_found() }
     state.releases.remove(key)
+    if state.uptime.count_under(key) > 0 and not state.pasts.has(key) {
+      state.pasts.insert(key, Private(tx.user_id, Past {}))
+    }
+
+    // That row mustn't stop a release from being deleted to make room.
+    tx.allow_when_full()
     http.empty(204)
   })
 }

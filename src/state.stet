@@ -13,6 +13,9 @@ import ./timeline { Span }
 // The functions that have a marker in one release, sorted and without repeats.
 pub data Release { markers: List<FunctionName> }
 
+// A release was deleted after it had reported some time.
+pub data Past {}
+
 // What's kept of a batch, so that it's recognized however late it's resent.
 pub data Receipt { digest: [u8; 32] }
 
@@ -34,6 +37,9 @@ pub type State {
   // By account and name.
   pub releases: store.Table<(Text, Text), Private<Release>, store.InMemory, ReleaseIndexes> =
     store.Table(),
+
+  // By account and release. The row stays after a correction.
+  pub pasts: store.Table<(Text, Text), Private<Past>> = store.Table(),
 
   // By account, server and the batch's id. There's one for every heartbeat, so they're on disk.
   pub receipts: store.Table<(Text, Text, Text), Private<Receipt>, store.OnDisk> = store.Table(),
@@ -86,11 +92,22 @@ pub State is saved_state.Stored {
   // This runs after every change, whichever route made it. If a rule is broken, nothing is saved.
   fn rules(before: State, after: State, edit tx: Tx) {
     // A new table won't compile until it's listed here.
-    State { releases, receipts, hits, doubts, lost_doubts, uptime, servers, policies, call_lists } =
-      after
+    State {
+      releases,
+      pasts,
+      receipts,
+      hits,
+      doubts,
+      lost_doubts,
+      uptime,
+      servers,
+      policies,
+      call_lists,
+    } = after
 
     user = tx.user_id
     only_own_rows = releases.all_changes(before.releases, (key, _, row) => is_own(user, key.0, row))
+      and pasts.all_changes(before.pasts, (key, _, row) => is_own(user, key.0, row))
       and receipts.all_changes(before.receipts, (key, _, row) => is_own(user, key.0, row))
       and hits.all_changes(before.hits, (key, _, row) => is_own(user, key.0, row))
       and doubts.all_changes(before.doubts, (key, _, row) => is_own(user, key.0, row))
@@ -111,6 +128,15 @@ pub State is saved_state.Stored {
 
     kept_releases_fixed = tx.keeps_rule("a release's markers are never edited", releases_fixed)
     proved require kept_releases_fixed
+
+    // Nor may that happen by deleting a release and registering it again, which looks for this row.
+    pasts_noted = pasts.all_old_rows(before.pasts, _ => false)
+      and releases.all_changes(before.releases, (key, _, row) => {
+        row is not none or uptime.count_under(key) == 0 or pasts.has(key)
+      })
+
+    kept_pasts_noted = tx.keeps_rule("a deleted release's past is noted for ever", pasts_noted)
+    proved require kept_pasts_noted
 
     // Together, these two keep a resent batch from counting, since it has its receipt already.
     receipts_fixed = receipts.all_old_rows(before.receipts, _ => false)

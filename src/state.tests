@@ -6,6 +6,7 @@
 fn is_allowed(user_id: Str, make_edit: fn(edit State)) -> Bool {
   var before = State {}
   put_release(edit before, "v1", 1)
+  put_past(edit before, "v0")
   put_receipt(edit before, "1")
   put_hits(edit before, "f", 2)
   before.doubts.put(("ann", "g"), Private("ann", Doubt {}))
@@ -19,6 +20,10 @@ fn is_allowed(user_id: Str, make_edit: fn(edit State)) -> Bool {
 fn put_release(edit state: State, name: Str, marker_count: Size) {
   markers = List<FunctionName>.filled(marker_count, "f")
   state.releases.put(("ann", name), Private("ann", Release { markers }))
+}
+
+fn put_past(edit state: State, release: Str) {
+  state.pasts.put(("ann", release), Private("ann", Past {}))
 }
 
 fn put_receipt(edit state: State, id: Str) {
@@ -53,6 +58,7 @@ test "an account changes only its own rows" {
   expect is_allowed("ann", state => put_release(edit state, "v2", 1))
   expect not is_allowed("bo", state => put_release(edit state, "v2", 1))
   expect not is_allowed("bo", state => state.releases.remove(("ann", "v1")))
+  expect not is_allowed("bo", state => put_past(edit state, "v2"))
   expect not is_allowed("bo", state => put_receipt(edit state, "2"))
   expect not is_allowed("bo", state => state.policies.put("ann", Private("ann", Policy {})))
 
@@ -77,6 +83,18 @@ test "a batch of one account's can't add hits or time to another's" {
 
 test "a release's markers are never edited" {
   expect not is_allowed("ann", state => put_release(edit state, "v1", 2))
+}
+
+test "a deleted release's past is noted for ever" {
+  expect is_allowed("ann", state => state.releases.remove(("ann", "v1")))
+  expect not is_allowed("ann", state => state.pasts.remove(("ann", "v0")))
+
+  is_noted = each(false, true)
+  expect is_noted == is_allowed_with_batch(state => {
+    put_uptime(edit state, "v1", 1)
+    state.releases.remove(("ann", "v1"))
+    if is_noted { put_past(edit state, "v1") }
+  })
 }
 
 test "an account's releases are within its quota" {
