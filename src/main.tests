@@ -479,6 +479,7 @@ test "a batch under a used id leaves its names and nothing else, and a stranger'
     expect anonymous().post("/batches", unsigned).status() == 401
     expect removable(ann) == [["fax"]]
     expect ann.get("/report").json_at("doubtful") == `["ghost","nightly"]`
+    expect ann.get("/report").json_at("unknown_markers") == `["ghost"]`
   })
 }
 
@@ -650,6 +651,17 @@ test "when a batch and a deletion race, time that counted before isn't counted f
     if replies[1].status() == 200 and replies[1].int_at("watched_seconds") > 0 {
       expect register(ann, "v1", ["b"]).status() == 409
     }
+  })
+}
+
+test "the report warns of a marker that no release contains" {
+  with_server(() => {
+    ann = watched_account(["nightly"], ["nightly"], [("Nightly", 3)])
+    expect removable(ann) == [["nightly"]]
+    expect ann.get("/report").json_at("unknown_markers") == `["Nightly"]`
+
+    _ = register(ann, "v2", ["Nightly"])
+    expect ann.get("/report").json_at("unknown_markers") == "[]"
   })
 }
 
