@@ -767,6 +767,7 @@ fn expect_agreement(client: TestClient, model: Model) {
   expect json.decode<Report>(shown.body)
     == Codebase { markers: model.markers(), entries: model.entries }.report()
   expect json.decode<List<Release>>(shown.json_at("unregistered_releases")) == model.unregistered()
+  expect json.decode<List<Function>>(shown.json_at("unknown_markers")) == model.unknown_markers()
 }
 
 test "the server agrees with a plain model" (wishes: Wishes, entries: Entries, actions: Actions) {

@@ -3,6 +3,7 @@
 import json { Json }
 
 pub type Function = a | b | c | d | e
+pub Function is Json
 pub type Release = v1 | v2
 pub Release is Json
 pub type Server = cron | web
@@ -201,6 +202,13 @@ pub fn Model.servers(self) -> List<LastReport> {
       reported_until: time_at(latest.start + latest.length),
     }
   })
+}
+
+// The markers that no registered release contains.
+pub fn Model.unknown_markers(self) -> List<Function> {
+  @markers()
+    .map(marker => marker.function)
+    .filter(function => @releases.all((_, markers) => not markers.has(function)))
 }
 
 // The releases that have reported some time, but aren't registered.
