@@ -1,20 +1,18 @@
 # Notes
 
 ## Open questions
-1. **Should the report warn of hits on a name that no release lists?** If a marker sends `Nightly` and
-   the release lists `nightly`, then `nightly` is proposed, and only `GET /markers` shows the other.
-2. **Can a rare caller keep a busy function alive?** Here it can't. So a year-end export that runs
+1. **Can a rare caller keep a busy function alive?** Here it can't. So a year-end export that runs
    twice, and calls its own helper 5,000 times, isn't reported. The alternative is to trust the call
    list over the count. Nor can the list mark an entry point, so an unmarked `main` whose only listed
    caller is a rare `restart` is put down to it, unless it's given a made-up caller.
-3. **May anyone sign up?** Here they may, and one account's quotas allow over 600 MB of memory. Once
+2. **May anyone sign up?** Here they may, and one account's quotas allow over 600 MB of memory. Once
    memory is full, every account's batches get 507, and the operator can't delete an account. The
    alternative is to sign up by invitation.
-4. **May an account that has run out of room for doubtful names ever get a proposal again?** Here it
+3. **May an account that has run out of room for doubtful names ever get a proposal again?** Here it
    can't, since the name that wasn't kept could be any function's. So over 100,000 made-up names in
    refused batches mean starting a new account. The alternative is a route by which the owner accepts
    that risk.
-5. **Should a release that was deleted before this version need a correction too?** Here it doesn't.
+4. **Should a release that was deleted before this version need a correction too?** Here it doesn't.
    The old data has no record of a deletion, so such a release looks like one that was never
    registered. Nor does one whose first time arrives only after it was deleted, as from a late server.
 

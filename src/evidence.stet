@@ -171,6 +171,11 @@ pub fn Evidence.markers(self) -> List<Text> {
   names
 }
 
+// Those of them that no registered release contains, which may be misspelled.
+pub fn Evidence.unknown_markers(self) -> List<Text> {
+  @markers().filter(marker => @watches.releases_with(marker).is_empty())
+}
+
 pub data Finding { status: Status, hits: Int, last_hit: Moment?, observed: Observation }
 
 // Whether the finding has the function's own hits and time, and calls it silent just when it is.

@@ -26,6 +26,7 @@ data Report is Json {
   rare_callers: List<Lead>,
   doubtful: List<Text>,
   unlisted: List<Text>,  // Silent functions that the call list doesn't name.
+  unknown_markers: List<Text>,
   unregistered_releases: List<Text>,
 }
 
@@ -81,10 +82,15 @@ fn report_for(state: State, viewer: Viewer, now: Moment) -> Report {
     evidence.finding_is_true(gathered, marker, finding, state, viewer)
   }
 
-  report_on(list, found, releases.unregistered(state, viewer))
+  report_on(list, found, gathered.unknown_markers(), releases.unregistered(state, viewer))
 }
 
-fn report_on(list: CallList, found: Findings, take unregistered_releases: List<Text>) -> Report {
+fn report_on(
+  list: CallList,
+  found: Findings,
+  take unknown_markers: List<Text>,
+  take unregistered_releases: List<Text>,
+) -> Report {
   claim every group in result.removable {
     every function in group.functions { found.get(function)?.status == some(Status.silent) }
   }
@@ -126,6 +132,7 @@ fn report_on(list: CallList, found: Findings, take unregistered_releases: List<T
     }),
     doubtful: with_status(found, :doubtful).keys(),
     unlisted: staying.filter(function => not calls_among.functions.has(function)),
+    unknown_markers,
     unregistered_releases,
   }
 }

@@ -33,7 +33,7 @@ fn expect_agreement(statuses: [model.Status], entries: Entries) {
     calls: entry.calls.map(callee => FunctionName(callee.name)),
   })
 
-  made = report_on(CallList { entries: listed, uploaded_at: Moment.epoch() }, found, [])
+  made = report_on(CallList { entries: listed, uploaded_at: Moment.epoch() }, found, [], [])
   expect json.decode<report_model.Report>(json.encode(made))
     == Codebase { markers, entries }.report()
 }

@@ -112,6 +112,7 @@ def main():
         assert [group["functions"] for group in report["removable"]] == [[name(n) for n in range(10_000)]]
         assert len(report["held"]) == 9_999
         assert len(report["doubtful"]) == DOUBTS
+        assert len(report["unknown_markers"]) == MARKERS + DOUBTS
         assert [len(lead["keep_alive"]) for lead in report["rare_callers"]] == [9_999 + unmarked]
 
         # Fill the quota of hit markers. The next batch is refused only after all of it has been
