@@ -665,6 +665,65 @@ test "the report warns of a marker that no release contains" {
   })
 }
 
+// Each item of `rare_callers`, as "callers: what they keep alive".
+fn rare_callers(client: TestClient) -> List<Text> {
+  json.parse(client.get("/report").body).at("rare_callers").items().map(lead => {
+    sides = ["callers", "keep_alive"].map(
+      side => lead.at(side).items().map(view => Text(view.at("function").text())).join(" ")
+    )
+    sides.join(": ")
+  })
+}
+
+test "a rare caller keeps its busy helper alive, unless something else calls that" {
+  with_server(() => {
+    calls: List<Text> = ["main export", "export row", "row pad"]
+    ann = watched_account(["export", "row", "pad"], calls, [("export", 2), ("row", 5000)])
+    expect rare_callers(ann) == ["export: pad row"] and removable(ann).is_empty()
+
+    report = ann.get("/report")
+    expect report.text_at("rare_callers.0.keep_alive.0.status") == "silent"
+    expect report.text_at("rare_callers.0.keep_alive.1.status") == "busy"
+    expect report.int_at("rare_callers.0.keep_alive.1.hits") == 5000
+
+    expect upload_calls(ann, calls + [each("main row", "*row")]).status() == 204
+    expect rare_callers(ann).is_empty()
+  })
+}
+
+test "an entry point isn't put down to a rare caller, but can still be removed" {
+  with_server(() => {
+    calls: List<Text> = ["main restart serve", "restart main flush", "old"]
+    ann = watched_account(["restart", "serve", "flush", "old"], calls, [
+      ("restart", 1),
+      ("serve", 5000),
+    ])
+    expect rare_callers(ann) == ["restart: flush main restart serve"]
+      and removable(ann) == [["old"]]
+
+    expect upload_calls(ann, ["*main restart serve", "restart main flush", "*old"]).status() == 204
+    expect rare_callers(ann) == ["restart: flush"] and removable(ann) == [["old"]]
+  })
+}
+
+test "one entry that says so makes an entry point, and the list is shown as it was sent" {
+  with_server(() => {
+    ann = watched_account(["export"], [], [("export", 1)])
+    listed = [
+      `{"name":"export","calls":["a","b"]}`,
+      `{"name":"a","calls":[],"entry":true}`,
+      `{"name":"a","calls":[],"entry":false}`,
+      `{"name":"b","calls":[],"entry":false}`,
+    ]
+
+    body = "\{\"functions\":[{listed.join(",")}]}"
+    expect ann.put("/calls", body).status() == 204
+    power_loss()
+    start([])
+    expect ann.get("/calls").body == body and rare_callers(ann) == ["export: b"]
+  })
+}
+
 type Hole = Int where 0 <= it <= 3
 
 type Action =

@@ -64,11 +64,13 @@ pub fn batch(
     .finish()
 }
 
-// Uploads a call list whose entries are written as "caller callee callee".
+// Uploads a call list whose entries are written as "caller callee callee". An entry point has a *
+// before its name.
 pub fn upload_calls(client: TestClient, lines: [Text]) -> Reply {
   entries = lines.map(line => {
     words = line.words().map(word => Text(word))
-    json.object().put("name", words[0]).put("calls", copy words[1..]).finish()
+    entry = json.object().put("name", words[0].trim_prefix("*")).put("calls", copy words[1..])
+    if words[0].starts_with("*") { entry.put("entry", true).finish() } else { entry.finish() }
   })
 
   client.put("/calls", "\{\"functions\":[{entries.join(",")}]}")
