@@ -806,8 +806,11 @@ fn wish_in_both(client: TestClient, edit model: Model, wishes: Wishes) {
 }
 
 fn list_in_both(client: TestClient, edit model: Model, entries: Entries) {
-  lines =
-    entries.map(entry => "{entry.name.name} {entry.calls.map(callee => callee.name).join(" ")}")
+  lines = entries.map(entry => {
+    mark = if entry.is_entry_point { "*" } else { "" }
+    "{mark}{entry.name.name} {entry.calls.map(callee => callee.name).join(" ")}"
+  })
+
   expect upload_calls(client, lines).status() == 204
   model.entries = entries
 }

@@ -59,7 +59,7 @@ pub data Wishes {
 }
 
 // One entry of a call list.
-pub data Entry { name: Function, calls: FewCallees }
+pub data Entry { name: Function, calls: FewCallees, is_entry_point: Bool = false }
 pub type FewCallees = List<Function> where it.size <= 2
 pub type Entries = List<Entry> where it.size <= 6
 

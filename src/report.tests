@@ -46,6 +46,7 @@ test "a report agrees with the model's" (statuses: [model.Status; 5], entries: E
 test "a report agrees with the model's for every way that three functions can call each other" {
   three = Function.all.first_items(3)
   statuses: List<model.Status> = [:unmarked, :silent, :rare, :busy]
+  entry_points = three.first_items(each(0..=3))
   for calls in 0..64 {
     entries = three.map(name => {
       others = three.filter(other => other != name)
@@ -54,6 +55,7 @@ test "a report agrees with the model's for every way that three functions can ca
         calls: [0, 1]
           .filter(at => ((calls >> (2 * Int(name) + at)) & 1) == 1)
           .map(at => others[at]),
+        is_entry_point: entry_points.has(name),
       }
     })
 

@@ -57,7 +57,7 @@ fn Codebase.leads(self, going: [Function]) -> List<Lead> {
   kept = in_any_set(chosen => chosen.all(member => {
     callers = @callers(member).filter(caller => caller != member and not going.has(caller))
     not apart.has(member)
-      and @marker(member).status is not :busy
+      and not @is_entry_point(member)  // Its caller from outside is neither rare nor chosen.
       and not callers.is_empty()
       and callers.all(caller => rare.has(caller) or chosen.has(caller))
   }))
@@ -107,6 +107,10 @@ fn Codebase.callers(self, callee: Function) -> List<Function> {
 
 fn Codebase.is_listed(self, function: Function) -> Bool {
   @entries.any(entry => entry.name == function or entry.calls.has(function))
+}
+
+fn Codebase.is_entry_point(self, function: Function) -> Bool {
+  @entries.any(entry => entry.name == function and entry.is_entry_point)
 }
 
 fn Codebase.marker(self, function: Function) -> Marker {
