@@ -1,18 +1,14 @@
 # Notes
 
 ## Open questions
-1. **Can a rare caller keep a busy function alive?** Here it can't. So a year-end export that runs
-   twice, and calls its own helper 5,000 times, isn't reported. The alternative is to trust the call
-   list over the count. Nor can the list mark an entry point, so an unmarked `main` whose only listed
-   caller is a rare `restart` is put down to it, unless it's given a made-up caller.
-2. **May anyone sign up?** Here they may, and one account's quotas allow over 600 MB of memory. Once
+1. **May anyone sign up?** Here they may, and one account's quotas allow over 600 MB of memory. Once
    memory is full, every account's batches get 507, and the operator can't delete an account. The
    alternative is to sign up by invitation.
-3. **May an account that has run out of room for doubtful names ever get a proposal again?** Here it
+2. **May an account that has run out of room for doubtful names ever get a proposal again?** Here it
    can't, since the name that wasn't kept could be any function's. So over 100,000 made-up names in
    refused batches mean starting a new account. The alternative is a route by which the owner accepts
    that risk.
-4. **Should a release that was deleted before this version need a correction too?** Here it doesn't.
+3. **Should a release that was deleted before this version need a correction too?** Here it doesn't.
    The old data has no record of a deletion, so such a release looks like one that was never
    registered. Nor does one whose first time arrives only after it was deleted, as from a late server.
 
@@ -52,8 +48,8 @@
 - A named date that's still to come, or was missed, holds a function back until the policy drops it.
 - A report before the first call list gets 409. A function that's listed only as a callee is listed.
 - A function without a marker is never proposed, and keeps all that it calls.
-- Rare callers are reported together if any call joins them or the code that they keep alive. A busy
-  function is never put down to a rare caller.
+- Rare callers are reported together if any call joins them or the code that they keep alive.
+- `GET /calls` shows each entry's `entry` as it was sent, and leaves it out where it wasn't.
 - A release or a batch names up to 20,000 markers, each with up to 10,000,000,000 hits, in 8 MiB. A
   call list has up to 500,000 entries and calls together, in 16 MiB. A policy names up to 366 dates,
   in 64 KiB. An account has up to 100 keys.

@@ -3,7 +3,15 @@ import graph
 import ./names { FunctionName }
 
 // One entry of the uploaded list. A function may have several, and its calls are all of theirs.
-pub data Entry { name: FunctionName, calls: List<FunctionName> = [] }
+pub data Entry {
+  name: FunctionName,
+  calls: List<FunctionName> = [],
+  entry: Bool? = none,  // Whether it's also called from outside. It's shown only if it was sent.
+}
+
+pub fn entry_points(entries: [Entry]) -> Set<Text> {
+  Set.of(entries.filter(listed => listed.entry == some(true)).map(listed => Text(listed.name)))
+}
 
 type Links = Map<Text, Set<Text>>
 

@@ -945,7 +945,7 @@ fn set_up_customer(name: Str) -> Customer {
   )
 
   _ = upload_calls(owner, [
-    "{name}.busy {name}.rare {name}.log",
+    "*{name}.busy {name}.rare {name}.log",
     "{name}.rare {name}.helper",
     "{name}.old",
   ])

@@ -10,17 +10,18 @@ pub data Dependents { callers: List<Text>, kept_alive: List<Text> }
 pub fn find(
   calls: CallGraph,
   rare: Set<Text>,
-  busy: Set<Text>,
+  entry_points: Set<Text>,
   going: Set<Text>,
 ) -> List<Dependents> {
   below_rare = calls.reach(rare.keys())
 
-  // A busy function is needed whoever calls it, and so is one that no rare function leads to.
-  others = calls.functions.difference(below_rare).difference(going)
-  needed = calls.reach(others.union(busy).keys(), barred: rare)
+  // A function is needed if no rare one leads to it, or if it's called from outside and isn't rare
+  // itself. Being busy isn't enough, since one run of a rare function may make thousands of calls.
+  roots = calls.functions.difference(below_rare).union(entry_points.difference(rare))
+  needed = calls.reach(roots.difference(going).keys(), barred: rare)
   rarely_needed = below_rare.difference(needed)
 
-  kept_alive = rarely_needed.filter(function => {
+  kept_alive = rarely_needed.difference(entry_points).filter(function => {
     callers =
       calls.callers_of(function).filter(caller => caller != function and not going.has(caller))
     not callers.is_empty() and callers.all(caller => rarely_needed.has(caller))

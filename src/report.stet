@@ -113,8 +113,12 @@ fn report_on(
   groups = removal.removable_groups(calls_among, silent)
   going = Set.of(groups.flat_map(group => group))
   staying = silent.difference(going).keys()
-  leads =
-    rare_callers.find(calls_among, with_status(found, :rare), with_status(found, :busy), going)
+  leads = rare_callers.find(
+    calls_among,
+    with_status(found, :rare),
+    call_graph.entry_points(list.entries),
+    going,
+  )
 
   Report {
     calls_uploaded_at: list.uploaded_at,

@@ -31,6 +31,7 @@ fn expect_agreement(statuses: [model.Status], entries: Entries) {
   listed = entries.map(entry => Entry {
     name: entry.name.name,
     calls: entry.calls.map(callee => FunctionName(callee.name)),
+    entry: entry.is_entry_point,
   })
 
   made = report_on(CallList { entries: listed, uploaded_at: Moment.epoch() }, found, [], [])

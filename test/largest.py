@@ -86,7 +86,7 @@ def fill(token, key):
         call(key, "POST", "/batches", refused, 400)
     chain = [{"name": name(n), "calls": [name(n + 1)]} for n in range(MARKERS - 1)]
     rest = 500_000 - 2 * len(chain) - 1
-    call(token, "PUT", "/calls", {"functions": chain + [{"name": name(10_000), "calls": [f"{n:x}" for n in range(rest)]}]}, 204)
+    call(token, "PUT", "/calls", {"functions": chain + [{"name": name(10_000), "entry": True, "calls": [f"{n:x}" for n in range(rest)]}]}, 204)
     return hits, rest
 
 
