@@ -724,6 +724,36 @@ test "one entry that says so makes an entry point, and the list is shown as it w
   })
 }
 
+fn join(client: TestClient, name: Str) -> Reply {
+  client.post("/join", "name={name}&password={name}+password", :form)
+}
+
+fn can_log_in(name: Str) -> Bool {
+  anonymous().post("/login", "name={name}&password={name}+password", :form).status() == 200
+}
+
+fn with_code(code: Str) -> TestClient { anonymous().with_header("X-Join-Code", code) }
+
+test "signing up needs the join code once there is one, and logging in doesn't" {
+  with_server(() => {
+    _ = sign_up("ann")
+    start(["JOIN_CODE=sesame"])
+    expect join(anonymous(), "bob").status() == 403
+    expect join(with_code("Sesame"), "bob").status() == 403
+    expect not can_log_in("bob")
+
+    expect join(with_code("sesame"), "bob").status() == 200
+    expect can_log_in("bob") and can_log_in("ann")
+
+    // A stranger doesn't learn which names are taken.
+    expect join(anonymous(), "bob").status() == 403
+
+    start(["JOIN_CODE="])
+    expect join(anonymous(), "cyd").status() == 200
+      and join(with_code("any"), "dee").status() == 200
+  })
+}
+
 type Hole = Int where 0 <= it <= 3
 
 type Action =
