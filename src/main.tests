@@ -754,6 +754,25 @@ test "signing up needs the join code once there is one, and logging in doesn't" 
   })
 }
 
+// Few pieces, so that what's sent is often the code, a part of it, or the code and more.
+type CodePiece = a | b
+type Code = List<CodePiece> where it.size <= 3
+
+test "an account is made just when there's no join code or it was sent" (set: Code, sent: Code?) {
+  with_server(() => {
+    start(["JOIN_CODE={set.map(piece => piece.name).join("")}"])
+    client = if sent is some(code) {
+      with_code(code.map(piece => piece.name).join(""))
+    } else {
+      anonymous()
+    }
+
+    may_join = set.is_empty() or sent == some(set)
+    expect join(client, "bob").status() == if may_join { 200 } else { 403 }
+    expect can_log_in("bob") == may_join
+  })
+}
+
 type Hole = Int where 0 <= it <= 3
 
 type Action =
