@@ -1,14 +1,11 @@
 # Notes
 
 ## Open questions
-1. **May anyone sign up?** Here they may, and one account's quotas allow over 600 MB of memory. Once
-   memory is full, every account's batches get 507, and the operator can't delete an account. The
-   alternative is to sign up by invitation.
-2. **May an account that has run out of room for doubtful names ever get a proposal again?** Here it
+1. **May an account that has run out of room for doubtful names ever get a proposal again?** Here it
    can't, since the name that wasn't kept could be any function's. So over 100,000 made-up names in
    refused batches mean starting a new account. The alternative is a route by which the owner accepts
    that risk.
-3. **Should a release that was deleted before this version need a correction too?** Here it doesn't.
+2. **Should a release that was deleted before this version need a correction too?** Here it doesn't.
    The old data has no record of a deletion, so such a release looks like one that was never
    registered. Nor does one whose first time arrives only after it was deleted, as from a late server.
 
@@ -56,4 +53,5 @@
 - An account has up to 10,000 releases, with 2,000,000 markers among them and 100,000 different ones;
   100,000,000 batches, from 1,000,000 servers, with hits on 100,000 markers; and 500,000 separate
   periods, up to 20,000 for one release on one day. A write past any of those gets 409.
+- A wrong join code gets 403 `wrong_join_code` before the name or the password is looked at.
 - Hits, doubts, batches and accounts can't be deleted.

@@ -1,8 +1,27 @@
 // Signing up, and logging in and out.
+import error
+import settings
+import sha256
 import server/http { Anyone, NoLimit, Request, Response, SignedIn }
 import server/members
 import server/verbs { Verbs }
 import ./state { database }
+
+// The code that signing up takes, if there is one. It's kept as a hash, so that the time taken to
+// compare it doesn't give away its length.
+pub type JoinCode { hash: [u8; 32]? }
+
+pub fn JoinCode.from_settings() -> JoinCode {
+  JoinCode { hash: settings.secret("JOIN_CODE").map(code => sha256.sha256(code.expose())) }
+}
+
+fn JoinCode.admits(self, request: Request) -> Bool {
+  hash = @hash else return true
+
+  // Reading the header fails if it was sent twice, which isn't the code either.
+  sent = request.header_bytes("x-join-code") catch error.Error { status: 400, .. } { return false }
+  sent is some(code) and sha256.constant_time_eq(sha256.sha256(code), hash)
+}
 
 pub fn add_routes(edit router: http.Router<Text>) {
   router.write("POST /logout", log_out)
@@ -17,6 +36,12 @@ pub fn add_routes(edit router: http.Router<Text>) {
 // server/members limits these two itself. Give any other route that lets anyone write a rate limit
 // (`stet doc http.Limit`).
 fn join(_: Anyone<NoLimit>, request: Request) -> Response {
+  claim before members.sign_up_by_name(_, _) { JoinCode.admits returned true }
+
+  if not settings.Given<JoinCode>.get().admits(request) {
+    fail error.forbidden("signing up needs the right X-Join-Code header", code: "wrong_join_code")
+  }
+
   members.sign_up_by_name(request, database)
 }
 

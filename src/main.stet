@@ -28,6 +28,9 @@ import ./state { database }
 // them. That takes this claim and the three in src/access.stet.
 claim never uses private_rows.read_as except [access.viewer_for, access.writer_for]
 
+// Only the route that checks the join code signs anyone up.
+claim never uses members.sign_up_by_name except [accounts.join]
+
 fn add_routes(edit router: http.Router<Text>) {
   accounts.add_routes(edit router)
   server_keys.add_routes(edit router)
@@ -45,16 +48,19 @@ fn sign_in(request: http.SignInRequest) -> auth.SignIn<Text> {
   members.identify_caller(request, database.members())
 }
 
-// HOSTS lists the names that the server answers to, and DATA is the folder for its data.
+// HOSTS lists the names that the server answers to, DATA is the folder for its data, and JOIN_CODE
+// is what signing up takes.
 fn main() {
   system.private_file_modes()  // so that this machine's other users can't read what it saves
   host = settings.host("HOST") else "127.0.0.1"
   port = settings.port("PORT") else 8080
   http_config = http.Config { max_body: 65_536 }
+  join_code = accounts.JoinCode.from_settings()
 
   // Check the settings first, since opening the data may upgrade it, and that can't be undone.
   http_config.validate(host)
-  with saved_state.Store = saved_state_disk.open(database) {
+  with settings.Given = settings.give(join_code),
+      saved_state.Store = saved_state_disk.open(database) {
     // Up to four cores serve requests. They share what's provided above, and each has its own
     // copy of anything that's created inside this call.
     cores.each(config.core_count(port), _ => {

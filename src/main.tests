@@ -740,6 +740,8 @@ test "signing up needs the join code once there is one, and logging in doesn't" 
     start(["JOIN_CODE=sesame"])
     expect join(anonymous(), "bob").status() == 403
     expect join(with_code("Sesame"), "bob").status() == 403
+    twice = TestClient { headers: [("X-Join-Code", "sesame"), ("X-Join-Code", "other")] }
+    expect join(twice, "bob").status() == 403
     expect not can_log_in("bob")
 
     expect join(with_code("sesame"), "bob").status() == 200
