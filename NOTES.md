@@ -33,7 +33,7 @@
   the service's clock. Any other gets 400, and neither its time nor its hits count.
 - A batch whose `from` equals its `to` adds hits and no time.
 - Batches may come late and in any order. A late hit takes a proposal back.
-- A server and id that come again with other contents get 409, and nothing of that batch counts.
+- A server and id that come again with other contents get 409, and add no hits or time.
 - A batch that's refused for its `idempotency-key` header is remembered as any other refused one is.
 - If a refused batch's names can't be saved, as when memory is full, it gets that 5xx instead.
 - A function that already has a counted hit stays `rare` or `busy` when a refused batch names it, and

@@ -24,6 +24,11 @@ pub fn add_routes(edit router: http.Router<Text>) {
 data Received is Json { resent: Bool }
 
 fn receive(caller: SignedIn<Text>, request: Request, batch: Batch) -> Response {
+  // What's recorded is the batch as it was sent, and only `record` judges its period.
+  claim before record(_, _, recorded, _, _) { identical(recorded, batch) }
+  claim before refuse(_) { record returned :refused(_) }
+
+  // A refusal is followed by a change, and what's remembered is the batch's own hits.
   claim before doubts.remember(_, _, hits) { identical(hits, batch.hits) }
   claim after accept failed error.Error { status: 400 | 409, .. } {
     saved_state.Database.change called
@@ -44,10 +49,6 @@ fn receive(caller: SignedIn<Text>, request: Request, batch: Batch) -> Response {
 }
 
 fn accept(caller: SignedIn<Text>, request: Request, batch: Batch) -> Response {
-  // What's recorded is the batch as it was sent, and only `record` judges its period.
-  claim before record(_, _, recorded, _, _) { identical(recorded, batch) }
-  claim before refuse(_) { record returned :refused(_) }
-
   digest = batch.digest()
   database.write(request, caller, (state, tx) => {
     match record(edit state, access.writer_for(tx), batch, digest, tx.now) {

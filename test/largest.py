@@ -115,6 +115,11 @@ def main():
         assert len(report["unknown_markers"]) == MARKERS + DOUBTS
         assert [len(lead["keep_alive"]) for lead in report["rare_callers"]] == [9_999 + unmarked]
 
+        everything = {"markers": [name(n) for n in range(MARKERS)]}
+        call(token, "DELETE", "/releases/v0", status=204)
+        call(token, "PUT", "/releases/v0", everything, 409)
+        call(token, "PUT", "/releases/v0", {**everything, "correction": True}, 201)
+
         # Fill the quota of hit markers. The next batch is refused only after all of it has been
         # added, and has no room for its names.
         for part, status in [(7, 201), (8, 201), (9, 201), (10, 409)]:
