@@ -1,13 +1,7 @@
 # Notes
 
 ## Open questions
-1. **May an account that has run out of room for doubtful names ever get a proposal again?** Here it
-   can't, since the name that wasn't kept could be any function's. So over 100,000 made-up names in
-   refused batches mean starting a new account. The alternative is a route by which the owner accepts
-   that risk.
-2. **Should a release that was deleted before this version need a correction too?** Here it doesn't.
-   The old data has no record of a deletion, so such a release looks like one that was never
-   registered. Nor does one whose first time arrives only after it was deleted, as from a late server.
+None.
 
 ## Rules that must always hold
 1. Silence counts as evidence only while a release containing the marker was running and reporting,
@@ -15,34 +9,47 @@
 2. A function is never proposed for removal while a listed caller outside its group remains.
 3. A function is never proposed if it has been hit, has no marker, or hasn't been watched for all
    that the client asked: the days, the month ends and the named dates.
-4. A refused or resent batch never changes a hit count or any time watched.
+4. A refused or resent batch never changes a hit count, any time watched or any role's time.
 5. A hit that was acknowledged is never lost, and a batch's time never counts without its hits.
 6. A function that a server said had run is never proposed, even if its batch was refused for its
    period, a reused id or a quota.
 7. A deleted release's past never counts again unless the freelancer says that it's a correction.
 8. Nobody sees or changes another account's evidence, and a server's key can only send batches.
+9. A moment never counts for a marker unless every role that's required then was reporting a release
+   that contains it.
+10. Naming a role never adds time to a marker, and never gets a function proposed that otherwise
+    wouldn't be.
 
 ## Other rules
-- Names are compared exactly. A function's has up to 300 bytes, and a release's, a server's or a
-  batch's up to 100.
+- Names are compared exactly. A function's has up to 300 bytes, and a release's, a server's, a
+  role's or a batch's up to 100.
 - A hit never expires, so a function that was hit once is never proposed.
 - A month end is the whole last calendar day, in the client's time zone. A client who closes the books
   on other days has to name those dates.
 - A marker stands for its whole function, so it belongs on the function's first line.
 - A new batch covers at most 24 hours, begins in 2000 or later, and ends at most 5 minutes ahead of
   the service's clock. Any other gets 400, and neither its time nor its hits count.
-- A batch whose `from` equals its `to` adds hits and no time.
+- A batch whose `from` equals its `to` adds hits and no time. Its role is among the account's 100,
+  and can be in `unnamed_roles`, but its `reported_until` stays as it was.
 - Batches may come late and in any order. A late hit takes a proposal back.
-- A server and id that come again with other contents get 409, and add no hits or time.
+- A server and id that come again with other contents get 409, and add no hits or time. The role is
+  part of the contents.
+- A `role` of null is no role. An empty one makes the batch malformed, so its names aren't remembered.
 - A batch that's refused for its `idempotency-key` header is remembered as any other refused one is.
 - If a refused batch's names can't be saved, as when memory is full, it gets that 5xx instead.
 - A function that already has a counted hit stays `rare` or `busy` when a refused batch names it, and
   doesn't count toward the 100,000 remembered names.
+- An account that has run out of room for doubtful names has no way back, short of a new account.
 - A hit counts even if its release is unknown or doesn't list the marker. A count of 0 isn't a hit.
 - `last_hit` is the end of the latest batch with a hit, and `watched_seconds` is rounded down.
 - A release can be registered after it has reported, and its earlier time then counts.
+- A deleted release needs no correction if its first time arrived only after the deletion, or if it
+  was deleted by a version that kept no record of deletions.
 - Time that was watched still counts after a marker has left the current release.
 - A named date that's still to come, or was missed, holds a function back until the policy drops it.
+- A role that the policy names needn't have reported yet. One without a `from` is required for the
+  whole past, so time from before its servers sent a role doesn't count.
+- `waiting` includes functions that the call list doesn't name, or that a caller would hold anyway.
 - A report before the first call list gets 409. A function that's listed only as a callee is listed.
 - A function without a marker is never proposed, and keeps all that it calls.
 - Rare callers are reported together if any call joins them or the code that they keep alive.
@@ -53,5 +60,7 @@
 - An account has up to 10,000 releases, with 2,000,000 markers among them and 100,000 different ones;
   100,000,000 batches, from 1,000,000 servers, with hits on 100,000 markers; and 500,000 separate
   periods, up to 20,000 for one release on one day. A write past any of those gets 409.
+- Its counted batches have up to 100 roles. The roles' own periods have a second quota of the same
+  size: 500,000 among them, and up to 20,000 for one role and release on one day.
 - A wrong join code gets 403 `wrong_join_code` before the name or the password is looked at.
-- Hits, doubts, batches and accounts can't be deleted.
+- Hits, doubts, batches, roles and accounts can't be deleted.
