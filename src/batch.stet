@@ -13,6 +13,7 @@ pub type HitCounts = Map<FunctionName, HitCount> where it.size <= 20_000
 pub data Batch is Json {
   server: Label,
   id: Label,
+  role: Label? = none,  // The kind of server, such as "cron", which a policy can wait for.
   release: Label,
   from: Moment,
   to: Moment,
@@ -36,5 +37,10 @@ pub fn Batch.refusal(self, now: Moment) -> BadPeriod? {
 // Tells a resent batch from another with the same name, however its JSON was laid out.
 pub fn Batch.digest(self) -> [u8; 32] {
   hits = @hits.map((marker, count) => (marker, count)).sorted()
-  sha256.sha256(json.encode((@release, @from.micros(), @to.micros(), hits)))
+  contents = (@release, @from.micros(), @to.micros(), hits)
+
+  // A batch without a role has to keep the digest that was saved before there were roles.
+  sha256.sha256(
+    if @role is some(role) { json.encode((role, contents)) } else { json.encode(contents) }
+  )
 }

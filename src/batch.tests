@@ -1,3 +1,5 @@
+import codec
+
 const noon = Moment.from_seconds(1_800_014_400)
 
 fn batch_for(from: Moment, to: Moment) -> Batch {
@@ -18,9 +20,16 @@ test "a digest ignores the order of the hits, and nothing else" {
   others = [
     Batch { ..batch, hits: Map.of_pairs([("a", 2), ("b", 1)]) },
     Batch { ..batch, release: "v2" },
+    Batch { ..batch, role: "cron" },
     Batch { ..batch, from: noon - 2m },
     Batch { ..batch, to: noon + 1us },
   ]
 
   expect others.all(other => other.digest() != batch.digest())
+}
+
+test "a batch without a role has the digest that was saved before there were roles" {
+  batch = Batch { ..batch_for(noon - 1m, noon), hits: Map.of_pairs([("b", 2), ("a", 1)]) }
+  expect codec.hex(batch.digest())
+    == "1d183bd0b7b64c4e8aed545315ad0e7eb44dae867133277a1bdbd74b1dbb53c9"
 }

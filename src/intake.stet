@@ -175,5 +175,6 @@ fn note_server(edit state: State, viewer: Viewer, batch: Batch) {
   state.servers.put(key, Private(viewer.account(), LastReport {
     release: batch.release,
     until: batch.to,
+    role: batch.role,
   }))
 }

@@ -724,6 +724,35 @@ test "one entry that says so makes an entry point, and the list is shown as it w
   })
 }
 
+test "a batch's role is part of its contents, and its server is listed with the latest one" {
+  with_server(() => {
+    ann = sign_up("ann")
+    sent = batch("1", "v1", june_1, june_1 + 24h, [("nightly", 2)], server: "c1", role: "cron")
+    expect ann.post("/batches", sent).status() == 201
+    expect ann.post("/batches", sent).status() == 200
+    for other in [sent.replace(`"cron"`, `"web"`), sent.replace(`"role":"cron",`, "")] {
+      refused = ann.post("/batches", other)
+      expect refused.status() == 409 and refused.text_at("error") == "batch_differs"
+    }
+
+    expect ann.get("/markers/nightly").int_at("hits") == 2
+    expect ann.get("/servers").json_at("servers")
+      == `[{"server":"c1","role":"cron","release":"v1","reported_until":"2026-06-02T00:00:00.000Z"}]`
+
+    expect ann.post("/batches", batch("2", "v1", 0h, 1h, server: "c1")).status() == 201
+    expect not ann.get("/servers").contains(`"role"`)
+  })
+}
+
+test "a role has 1 to 100 bytes" {
+  with_server(() => {
+    ann = sign_up("ann")
+    for (role, status) in [("", 400), ("x".repeat(101), 400), ("x".repeat(100), 201)] {
+      expect ann.post("/batches", batch("1", "v1", 0h, 1h, role: role)).status() == status
+    }
+  })
+}
+
 fn join(client: TestClient, name: Str) -> Reply {
   client.post("/join", "name={name}&password={name}+password", :form)
 }
@@ -794,7 +823,15 @@ type Actions = List<Action> where it.size <= 12
 fn body_of(sent: Sent, longer_by: Duration = 0s) -> Text {
   (from, to) = (time_at(sent.start) - new_year, time_at(sent.start + sent.length) - new_year)
   hits = sent.hits.map((function, count) => (Text(function.name), Int(count)))
-  batch("{sent.id}", sent.release.name, from, to + longer_by, hits, server: sent.server.name)
+  batch(
+    "{sent.id}",
+    sent.release.name,
+    from,
+    to + longer_by,
+    hits,
+    server: sent.server.name,
+    role: sent.role?.name,
+  )
 }
 
 fn send_to_both(client: TestClient, edit model: Model, sent: Sent) {
@@ -984,10 +1021,10 @@ test "a release is registered and deleted as in the model" (steps: Deploys) {
 fn set_up_customer(name: Str) -> Customer {
   (owner, spare) = (sign_up(name), log_in(name))
   _ = register(owner, "{name}-1", ["{name}.old", "{name}.rare"])
-  _ = owner.post("/batches", batch("1", "{name}-1", 0h, 24h, [
-    ("{name}.rare", 1),
-    ("{name}.busy", 99),
-  ]))
+  _ = owner.post(
+    "/batches",
+    batch("1", "{name}-1", 0h, 24h, [("{name}.rare", 1), ("{name}.busy", 99)], role: "{name}-cron"),
+  )
   _ = owner.put(
     "/policy",
     """

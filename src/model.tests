@@ -1,5 +1,6 @@
 // A slow, plain version of the spec's rules, which calls none of the server's code. Its world has
-// five functions, two releases, two servers, three time zones, and the days around a month end.
+// five functions, two releases, two servers, three roles, three time zones, and the days around a
+// month end.
 import json { Json }
 
 pub type Function = a | b | c | d | e
@@ -7,6 +8,8 @@ pub Function is Json
 pub type Release = v1 | v2
 pub Release is Json
 pub type Server = cron | web
+pub type Role = jobs | mail | pages
+pub Role is Json
 
 // Time is counted in half hours, from midnight UTC on 2026-10-30.
 pub type Tick = Int where 0 <= it <= 160
@@ -43,6 +46,7 @@ pub data Sent {
   start: Tick,
   length: Length,
   hits: FewHits = Map(),
+  role: Role? = none,
 }
 
 pub type Days = Int where 1 <= it <= 2
@@ -190,7 +194,12 @@ fn Model.has_day(self, watched: Set<Int>, day: Day) -> Bool {
 }
 
 // What GET /servers should say of one server.
-pub data LastReport is Json { server: Server, release: Release, reported_until: Moment }
+pub data LastReport is Json {
+  server: Server,
+  role: Role?,
+  release: Release,
+  reported_until: Moment,
+}
 
 pub fn Model.servers(self) -> List<LastReport> {
   Server.all.filter_map(server => {
@@ -198,6 +207,7 @@ pub fn Model.servers(self) -> List<LastReport> {
     latest = try own.sorted_by(sent => sent.start + sent.length).last()
     LastReport {
       server,
+      role: latest.role,
       release: latest.release,
       reported_until: time_at(latest.start + latest.length),
     }

@@ -50,12 +50,13 @@ pub fn batch(
   to: Duration,
   hits: [(Text, Int)] = [],
   server: Str = "web",
+  role: Str? = none,
 ) -> Text {
   var counts = json.object()
   for (marker, count) in hits { counts = counts.put(marker, count) }
 
-  json.object()
-    .put("server", server)
+  sender = json.object().put("server", server)
+  (if role is some(name) { sender.put("role", name) } else { sender })
     .put("id", id)
     .put("release", release)
     .put("from", "{new_year + from}")

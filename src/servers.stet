@@ -1,5 +1,5 @@
-// The route that shows what each server last reported. Any one server's batches count as
-// observation, so this is where the freelancer notices that another has gone quiet.
+// The route that shows what each server last reported. A policy waits for roles and not for
+// servers, so this is where the freelancer notices that one of them has gone quiet.
 import json { Json }
 import server/http { Request, SignedIn }
 import server/verbs { Verbs }
@@ -9,7 +9,7 @@ import ./state { database }
 
 pub fn add_routes(edit router: http.Router<Text>) { router.read("GET /servers", list) }
 
-data ServerView { server: Text, release: Text, reported_until: Moment }
+data ServerView { server: Text, role: Text?, release: Text, reported_until: Moment }
 data Servers is Json { servers: List<ServerView>, next: Text? }
 
 fn list(caller: SignedIn<Text>, request: Request, wanted: Wanted) -> Servers {
@@ -18,7 +18,12 @@ fn list(caller: SignedIn<Text>, request: Request, wanted: Wanted) -> Servers {
     rows = state.servers.all().under(viewer.account())
     page = rows.page(wanted.from, wanted.limit, ((_, server), stored) => {
       latest = viewer.open(stored)
-      ServerView { server, release: latest.release, reported_until: latest.until }
+      ServerView {
+        server,
+        role: latest.role,
+        release: latest.release,
+        reported_until: latest.until,
+      }
     })
 
     Servers { servers: page.items, next: page.next }

@@ -28,8 +28,8 @@ pub data Doubt {}
 // The periods that servers reported for one release, merged where they touch.
 pub data Uptime { periods: List<Span> }
 
-// The release and the end of a server's latest batch.
-pub data LastReport { release: Text, until: Moment }
+// The role, the release and the end of a server's latest batch.
+pub data LastReport { release: Text, until: Moment, role: Text? = none }
 
 pub data CallList { entries: List<Entry>, uploaded_at: Moment }
 
