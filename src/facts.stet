@@ -84,3 +84,26 @@ pub spec fn reported_on(
   viewer.sees(state.uptime.row((viewer.account(), release, date))) is some(uptime)
     and covers(uptime.periods, moment)
 }
+
+// Whether a batch with this role has reported that it ran the release at this moment.
+pub spec fn role_was_reporting(
+  state: State,
+  viewer: Viewer,
+  role: Str,
+  release: Str,
+  moment: Int,
+) -> Bool {
+  any date: Date { role_reported_on(state, viewer, role, release, date, moment) }
+}
+
+pub spec fn role_reported_on(
+  state: State,
+  viewer: Viewer,
+  role: Str,
+  release: Str,
+  date: Date,
+  moment: Int,
+) -> Bool {
+  viewer.sees(state.role_uptime.row((viewer.account(), role, release, date))) is some(uptime)
+    and covers(uptime.periods, moment)
+}

@@ -9,10 +9,10 @@ import server/verbs { Verbs }
 import ./access { Viewer }
 import ./batch { BadPeriod, Batch }
 import ./doubts
-import ./facts { hit_count, reported_on, was_reporting }
+import ./facts { hit_count, reported_on, role_reported_on, role_was_reporting, was_reporting }
 import ./names { FunctionName }
-import ./state { database, Hits, LastReport, Receipt, State, Uptime }
-import ./timeline { covers }
+import ./state { database, Hits, LastReport, Receipt, RoleDay, SeenRole, State, Uptime }
+import ./timeline { covers, Span }
 
 pub fn add_routes(edit router: http.Router<Text>) {
   // This is the only route that a server's key works on. A server may not wait for the reply, so a
@@ -94,7 +94,7 @@ fn record(
 
   claim (result is :resent) == (viewer.sees((old state).receipts.row(name))?.digest == some(digest))
 
-  // All of a new batch's hits are added, and its period counts for its release alone.
+  // All of a new batch's hits are added, and its period counts for its release and role alone.
   claim if result is :recorded {
     every marker: FunctionName {
       hit_count(state, viewer, marker)
@@ -103,6 +103,7 @@ fn record(
   }
 
   claim if result is :recorded { has_added_period(old state, state, viewer, batch) }
+  claim if result is :recorded { has_added_role_period(old state, state, viewer, batch) }
 
   key: (Text, Text, Text) = (viewer.account(), batch.server, batch.id)
   if state.receipts.get(key) is some(stored) {
@@ -119,6 +120,7 @@ fn record(
   }
 
   add_uptime(edit state, viewer, batch)
+  add_role_uptime(edit state, viewer, batch)
   note_server(edit state, viewer, batch)
   :recorded
 }
@@ -129,6 +131,21 @@ spec fn has_added_period(before: State, after: State, viewer: Viewer, batch: Bat
       was_reporting(after, viewer, release, moment)
         == (was_reporting(before, viewer, release, moment)
           or (release == batch.release and batch.from.micros() <= moment < batch.to.micros()))
+    }
+  }
+}
+
+spec fn has_added_role_period(before: State, after: State, viewer: Viewer, batch: Batch) -> Bool {
+  every role: Text {
+    every release: Text {
+      every moment: Int {
+        role_was_reporting(after, viewer, role, release, moment)
+          == (role_was_reporting(before, viewer, role, release, moment)
+            or (batch.role is some(own)
+              and role == own
+              and release == batch.release
+              and batch.from.micros() <= moment < batch.to.micros()))
+      }
     }
   }
 }
@@ -149,24 +166,44 @@ fn add_uptime(edit state: State, viewer: Viewer, batch: Batch) {
 
   period = timeline.between(batch.from, batch.to) else return
   key: (Text, Text, time.Date) = (viewer.account(), batch.release, time.date(batch.from))
-  var periods = if state.uptime.get(key) is some(stored) {
-    copy viewer.open(stored).periods
-  } else {
-    []
-  }
-
-  periods.push(period)
-  merged = Uptime { periods: timeline.union_of(periods).spans }
-  prove every moment: Int {
-    covers(merged.periods, moment)
-      == (period.has(moment) or reported_on(state, viewer, batch.release, key.2, moment))
-  }
-
+  merged = with_period(viewer, state.uptime.get(key), period)
   state.uptime.put(key, Private(viewer.account(), merged))
   prove every moment: Int {
     reported_on(state, viewer, batch.release, key.2, moment)
       == (period.has(moment) or reported_on(old state, viewer, batch.release, key.2, moment))
   }
+}
+
+fn add_role_uptime(edit state: State, viewer: Viewer, batch: Batch) {
+  claim has_added_role_period(old state, state, viewer, batch)
+
+  role = batch.role else return
+  if not state.roles.has(viewer.key(role)) {
+    state.roles.insert(viewer.key(role), Private(viewer.account(), SeenRole {}))
+  }
+
+  period = timeline.between(batch.from, batch.to) else return
+  key: RoleDay = (viewer.account(), role, batch.release, time.date(batch.from))
+  merged = with_period(viewer, state.role_uptime.get(key), period)
+  state.role_uptime.put(key, Private(viewer.account(), merged))
+  prove every moment: Int {
+    role_reported_on(state, viewer, role, batch.release, key.3, moment)
+      == (period.has(moment)
+        or role_reported_on(old state, viewer, role, batch.release, key.3, moment))
+  }
+}
+
+// A day's periods, with one more merged in.
+fn with_period(viewer: Viewer, row: read Private<Uptime>?, period: Span) -> Uptime {
+  claim every moment: Int {
+    covers(result.periods, moment)
+      == (period.has(moment)
+        or (viewer.sees(row) is some(earlier) and covers(earlier.periods, moment)))
+  }
+
+  var periods = if row is some(stored) { copy viewer.open(stored).periods } else { [] }
+  periods.push(period)
+  Uptime { periods: timeline.union_of(periods).spans }
 }
 
 fn note_server(edit state: State, viewer: Viewer, batch: Batch) {

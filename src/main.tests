@@ -491,6 +491,7 @@ type Refusal =
   | used_id
   | used_idempotency_key
   | quota
+  | role_quota
 
 // Has a server's batch with these hits refused for that reason, and checks the error.
 fn send_refused(server: TestClient, refusal: Refusal, hits: List<(Text, Int)>) {
@@ -515,6 +516,13 @@ fn send_refused(server: TestClient, refusal: Refusal, hits: List<(Text, Int)>) {
       }
 
       (server.post("/batches", good), 409, "conflict")
+    }
+    :role_quota => {
+      for i in 0..100 {
+        expect server.post("/batches", batch("r{i}", "v1", 0h, 0h, role: "r{i}")).status() == 201
+      }
+
+      (server.post("/batches", batch("2", "v1", 0h, 1h, hits, role: "r100")), 409, "conflict")
     }
   }
 
@@ -750,6 +758,21 @@ test "a role has 1 to 100 bytes" {
     for (role, status) in [("", 400), ("x".repeat(101), 400), ("x".repeat(100), 201)] {
       expect ann.post("/batches", batch("1", "v1", 0h, 1h, role: role)).status() == status
     }
+  })
+}
+
+test "when new roles race for an account's last place, only one gets it" {
+  with_server(() => {
+    ann = sign_up("ann")
+    for i in 0..99 {
+      _ = ann.post("/batches", batch("{i}", "v1", 0h, 1h, role: "r{i}"))
+    }
+
+    statuses = simulate(only: [], () => tasks.map_index(2, i => {
+      ann.post("/batches", batch("last {i}", "v1", 0h, 1h, role: "last {i}")).status()
+    }))
+
+    expect statuses.sorted() == [201, 409]
   })
 }
 

@@ -28,10 +28,15 @@ pub data Doubt {}
 // The periods that servers reported for one release, merged where they touch.
 pub data Uptime { periods: List<Span> }
 
+// A counted batch had this role.
+pub data SeenRole {}
+
 // The role, the release and the end of a server's latest batch.
 pub data LastReport { release: Text, until: Moment, role: Text? = none }
 
 pub data CallList { entries: List<Entry>, uploaded_at: Moment }
+
+pub type RoleDay = (Text, Text, Text, Date)
 
 pub type State {
   // By account and name.
@@ -56,6 +61,13 @@ pub type State {
   // By account, release and the UTC date on which the periods began, so that a heartbeat rewrites
   // one small row. The release needn't be registered yet.
   pub uptime: store.Table<(Text, Text, Date), Private<Uptime>, store.InMemory, UptimeIndexes> =
+    store.Table(),
+
+  // By account and role.
+  pub roles: store.Table<(Text, Text), Private<SeenRole>> = store.Table(),
+
+  // By account, role, release and date. A batch with a role adds its period here and to `uptime`.
+  pub role_uptime: store.Table<RoleDay, Private<Uptime>, store.InMemory, RoleUptimeIndexes> =
     store.Table(),
 
   // By account and server.
@@ -86,6 +98,14 @@ UptimeIndexes is store.Indexes<(Text, Text, Date), Private<Uptime>> {
   }
 }
 
+pub data RoleUptimeIndexes { periods: store.Index<Text> }
+
+RoleUptimeIndexes is store.Indexes<RoleDay, Private<Uptime>> {
+  fn add_keys(edit self, key: RoleDay, stored: Private<Uptime>) {
+    @periods.add_amount(key.0, stored.read_for_index(@periods).periods.size)
+  }
+}
+
 pub State is saved_state.Stored {
   keeps_members = true
 
@@ -100,6 +120,8 @@ pub State is saved_state.Stored {
       doubts,
       lost_doubts,
       uptime,
+      roles,
+      role_uptime,
       servers,
       policies,
       call_lists,
@@ -113,6 +135,8 @@ pub State is saved_state.Stored {
       and doubts.all_changes(before.doubts, (key, _, row) => is_own(user, key.0, row))
       and lost_doubts.all_changes(before.lost_doubts, (key, _, row) => is_own(user, key, row))
       and uptime.all_changes(before.uptime, (key, _, row) => is_own(user, key.0, row))
+      and roles.all_changes(before.roles, (key, _, row) => is_own(user, key.0, row))
+      and role_uptime.all_changes(before.role_uptime, (key, _, row) => is_own(user, key.0, row))
       and servers.all_changes(before.servers, (key, _, row) => is_own(user, key.0, row))
       and policies.all_changes(before.policies, (key, _, row) => is_own(user, key, row))
       and call_lists.all_changes(before.call_lists, (key, _, row) => is_own(user, key, row))
@@ -146,6 +170,8 @@ pub State is saved_state.Stored {
     has_new_receipt = not receipts.all_changes(before.receipts, (_, _, _) => false)
     same_evidence = hits.all_changes(before.hits, (_, _, _) => false)
       and uptime.all_changes(before.uptime, (_, _, _) => false)
+      and roles.all_changes(before.roles, (_, _, _) => false)
+      and role_uptime.all_changes(before.role_uptime, (_, _, _) => false)
 
     from_new_batch = has_new_receipt or same_evidence
     kept_from_new_batch = tx.keeps_rule("evidence only comes with a new batch", from_new_batch)
@@ -175,14 +201,27 @@ pub State is saved_state.Stored {
       message: "An account has at most 100,000,000 batches, 1,000,000 servers and 100,000 hit markers.",
     )
 
+    tx.guard_rule(
+      "an account's roles are within its quota",
+      roles.count_under(user) <= 100,
+      message: "An account's batches have at most 100 different roles.",
+    )
+
     days_are_small = uptime.all_new_values(
       before.uptime,
       row => viewer.open(row).periods.size,
       count => count <= 20_000,
     )
+      and role_uptime.all_new_values(
+        before.role_uptime,
+        row => viewer.open(row).periods.size,
+        count => count <= 20_000,
+      )
     tx.guard_rule(
       "an account's periods are within its quota",
-      days_are_small and uptime.sum_by(it => it.periods, user) <= 500_000,
+      days_are_small
+        and uptime.sum_by(it => it.periods, user) <= 500_000
+        and role_uptime.sum_by(it => it.periods, user) <= 500_000,
       message: "There are too many gaps between batches. Begin each where the last one ended.",
     )
 

@@ -39,6 +39,16 @@ fn put_uptime(edit state: State, release: Str, period_count: Size) {
   state.uptime.put(("ann", release, time.date(Moment.epoch())), Private("ann", Uptime { periods }))
 }
 
+fn put_role(edit state: State, role: Str) {
+  state.roles.put(("ann", role), Private("ann", SeenRole {}))
+}
+
+fn put_role_uptime(edit state: State, role: Str, period_count: Size) {
+  periods = List.filled(period_count, Span { start: 0, end: 1 })
+  key: RoleDay = ("ann", role, "v1", time.date(Moment.epoch()))
+  state.role_uptime.put(key, Private("ann", Uptime { periods }))
+}
+
 // Whether Ann may make this edit along with a new batch's receipt.
 fn is_allowed_with_batch(make_edit: fn(edit State)) -> Bool {
   is_allowed("ann", state => {
@@ -79,6 +89,8 @@ test "a batch of one account's can't add hits or time to another's" {
   expect is_allowed_with_bos_batch(_ => {})
   expect not is_allowed_with_bos_batch(state => put_hits(edit state, "g", 1))
   expect not is_allowed_with_bos_batch(state => put_uptime(edit state, "v1", 1))
+  expect not is_allowed_with_bos_batch(state => put_role(edit state, "cron"))
+  expect not is_allowed_with_bos_batch(state => put_role_uptime(edit state, "cron", 1))
 }
 
 test "a release's markers are never edited" {
@@ -115,6 +127,8 @@ test "evidence only comes with a new batch" {
   expect is_allowed_with_batch(state => put_hits(edit state, "f", 3))
   expect not is_allowed("ann", state => put_hits(edit state, "f", 3))
   expect not is_allowed("ann", state => put_uptime(edit state, "v1", 1))
+  expect not is_allowed("ann", state => put_role(edit state, "cron"))
+  expect not is_allowed("ann", state => put_role_uptime(edit state, "cron", 1))
 }
 
 test "a hit is never forgotten" {
@@ -139,6 +153,16 @@ test "an account's periods are within its quota" {
     state => for i in 0..26 { put_uptime(edit state, "{i}", 20_000) }
   )
   expect not is_allowed_with_batch(state => put_uptime(edit state, "v1", 20_001))
+}
+
+test "the periods of an account's roles are within their quota" {
+  expect is_allowed_with_batch(
+    state => for i in 0..25 { put_role_uptime(edit state, "{i}", 20_000) }
+  )
+  expect not is_allowed_with_batch(
+    state => for i in 0..26 { put_role_uptime(edit state, "{i}", 20_000) }
+  )
+  expect not is_allowed_with_batch(state => put_role_uptime(edit state, "cron", 20_001))
 }
 
 fn put_servers(edit state: State, count: Int) {
