@@ -63,6 +63,47 @@ pub fn union_of(take spans: List<Span>) -> Timeline {
   Timeline { spans: merged }
 }
 
+// The moments that are in both timelines.
+pub fn Timeline.shared_with(self, other: Timeline) -> Timeline {
+  claim every moment: Int {
+    covers(result.spans, moment) == (covers(@spans, moment) and covers(other.spans, moment))
+  }
+
+  var shared_spans = List<Span>(), mine = 0, theirs = 0
+  while mine < @spans.size and theirs < other.spans.size {
+    (a, b) = (@spans[mine], other.spans[theirs])
+    (start, end) = (max(a.start, b.start), min(a.end, b.end))
+    if start < end { shared_spans.push(Span { start, end }) }
+    if a.end <= b.end { mine += 1 } else { theirs += 1 }
+  }
+
+  Timeline { spans: shared_spans }
+}
+
+// The moments that are in this timeline, but not in the other.
+pub fn Timeline.without(self, other: Timeline) -> Timeline {
+  claim every moment: Int {
+    covers(result.spans, moment) == (covers(@spans, moment) and not covers(other.spans, moment))
+  }
+
+  @shared_with(other.gaps())
+}
+
+fn Timeline.gaps(self) -> Timeline {
+  claim every moment: Int {
+    covers(result.spans, moment) == (all_time.has(moment) and not covers(@spans, moment))
+  }
+
+  var gaps = List<Span>(), start = all_time.start
+  for span in @spans {
+    if start < span.start { gaps.push(Span { start, end: span.start }) }
+    start = span.end
+  }
+
+  if start < all_time.end { gaps.push(Span { start, end: all_time.end }) }
+  Timeline { spans: gaps }
+}
+
 // How many moments the timeline covers.
 pub fn Timeline.length(self) -> Int {
   claim result == @spans.sum(span => span.end - span.start)
