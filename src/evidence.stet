@@ -5,10 +5,10 @@ import ./access { Viewer }
 import ./facts
 import ./observation { Observation, Status }
 import ./policies
-import ./policy { Calendar, Policy }
+import ./policy { Calendar, Policy, Role }
 import ./state { Hits, State }
-import ./timeline { covers, Span }
-import ./watches { Watches }
+import ./timeline { covers, Span, Timeline }
+import ./watches { Reported, Watches }
 
 // For the routes that gather evidence. An account near its quotas needs more than the defaults.
 pub const route_options = http.Options { memory: 2 << 30, cpu: 2s, time_limit: 5m }
@@ -29,11 +29,15 @@ pub type Evidence {
     observed.measures(
       @calendar,
       @policy.allowed_gap_seconds,
-      moment => @watches.any_reported(releases, moment),
+      moment => @watches.counts(releases, @policy.roles, moment),
     )
   }
 
 pub spec fn Evidence.hit_count(self, marker: Str) -> Int { @hits.get(marker)?.count else 0 }
+
+pub spec fn Evidence.counts(self, marker: Str, moment: Int) -> Bool {
+  @watches.counts(@watches.containing(marker), @policy.roles, moment)
+}
 
 pub fn Evidence.is_doubted(self, marker: Str) -> Bool { @has_lost_doubts or @doubts.has(marker) }
 
@@ -43,7 +47,7 @@ pub spec fn Evidence.is_of(self, state: State, viewer: Viewer) -> Bool {
     @hit_count(marker) == facts.hit_count(state, viewer, marker)
       and @is_doubted(marker) == facts.is_doubted(state, viewer, marker)
       and every moment: Int {
-        @watches.is_watched(marker, moment) == facts.was_watched(state, viewer, marker, moment)
+        @counts(marker, moment) == facts.counts(state, viewer, marker, moment)
       }
   }
 }
@@ -59,7 +63,7 @@ pub fn gather(state: State, viewer: Viewer, now: Moment) -> Evidence {
   }
 
   Evidence {
-    watches: watches_of(state, viewer),
+    watches: watches_of(state, viewer, policy.roles),
     policy,
     calendar,
     hits: hits_of(state, viewer),
@@ -110,10 +114,14 @@ fn hits_of(state: State, viewer: Viewer) -> Map<Text, Hits> {
   hits
 }
 
-fn watches_of(state: State, viewer: Viewer) -> Watches {
+fn watches_of(state: State, viewer: Viewer, roles: [Role]) -> Watches {
   claim every marker: Text {
     every moment: Int {
-      result.is_watched(marker, moment) == facts.was_watched(state, viewer, marker, moment)
+      result.is_watched(marker, none, moment) == facts.was_watched(state, viewer, marker, moment)
+        and every role in roles {
+          result.is_watched(marker, role.name, moment)
+            == facts.role_covers(state, viewer, role.name, marker, moment)
+        }
     }
   }
 
@@ -121,7 +129,7 @@ fn watches_of(state: State, viewer: Viewer) -> Watches {
   for row in state.releases.all().under(viewer.account()) {
     invariant every marker: Text {
       every moment: Int {
-        watches.is_watched(marker, moment) == any release: Text {
+        watches.is_watched(marker, none, moment) == any release: Text {
           not _rest.rows_left().has((viewer.account(), release))
             and facts.contains(state, viewer, release, marker)
             and facts.was_reporting(state, viewer, release, moment)
@@ -129,11 +137,40 @@ fn watches_of(state: State, viewer: Viewer) -> Watches {
       }
     }
 
+    invariant every marker: Text {
+      every moment: Int {
+        every role in roles {
+          watches.is_watched(marker, role.name, moment) == any release: Text {
+            not _rest.rows_left().has((viewer.account(), release))
+              and facts.contains(state, viewer, release, marker)
+              and facts.role_was_reporting(state, viewer, role.name, release, moment)
+          }
+        }
+      }
+    }
+
     stored = row.value()
-    watches.add_release(viewer.open(stored).markers, reported_periods(state, viewer, row.key().1))
+    watches.add_release(viewer.open(stored).markers, reports_of(state, viewer, row.key().1, roles))
   }
 
   watches
+}
+
+fn reports_of(state: State, viewer: Viewer, release: Str, roles: [Role]) -> Reported {
+  claim every moment: Int {
+    result.has(none, moment) == facts.was_reporting(state, viewer, release, moment)
+      and every role in roles {
+        result.has(role.name, moment)
+          == facts.role_was_reporting(state, viewer, role.name, release, moment)
+      }
+  }
+
+  var by_role = Map<Text, Timeline>()
+  for role in roles {
+    by_role[role.name] = timeline.union_of(role_periods(state, viewer, role.name, release))
+  }
+
+  Reported { by_anyone: timeline.union_of(reported_periods(state, viewer, release)), by_role }
 }
 
 // When servers reported that they ran the release. The periods may overlap.
@@ -148,6 +185,28 @@ fn reported_periods(state: State, viewer: Viewer, release: Str) -> List<Span> {
       covers(periods, moment) == any date: time.Date {
         not _rest.rows_left().has((viewer.account(), release, date))
           and facts.reported_on(state, viewer, release, date, moment)
+      }
+    }
+
+    stored = row.value()
+    periods.extend(viewer.open(stored).periods)
+  }
+
+  periods
+}
+
+// The same, of just the batches with this role.
+fn role_periods(state: State, viewer: Viewer, role: Str, release: Str) -> List<Span> {
+  claim every moment: Int {
+    covers(result, moment) == facts.role_was_reporting(state, viewer, role, release, moment)
+  }
+
+  var periods = List<Span>()
+  for row in state.role_uptime.all().under((viewer.account(), role, release)) {
+    invariant every moment: Int {
+      covers(periods, moment) == any date: time.Date {
+        not _rest.rows_left().has((viewer.account(), role, release, date))
+          and facts.role_reported_on(state, viewer, role, release, date, moment)
       }
     }
 
@@ -184,7 +243,7 @@ pub spec fn Evidence.supports(self, function: Str, finding: Finding) -> Bool {
     and finding.observed.measures(
       @calendar,
       @policy.allowed_gap_seconds,
-      moment => @watches.is_watched(function, moment),
+      moment => @counts(function, moment),
     )
     and (finding.status is :silent)
       == (finding.hits == 0 and not @is_doubted(function) and finding.observed.meets(@policy))
@@ -207,22 +266,18 @@ pub fn Evidence.finding(edit self, function: Str) -> Finding {
 }
 
 fn Evidence.observation_of(edit self, function: Str) -> Observation {
-  claim result.measures(
-    @calendar,
-    @policy.allowed_gap_seconds,
-    moment => @watches.is_watched(function, moment),
-  )
+  claim result.measures(@calendar, @policy.allowed_gap_seconds, moment => @counts(function, moment))
 
   (releases, gap) = (@watches.releases_with(function), @policy.allowed_gap_seconds)
   if not @observed.has(releases) {
-    watched = @watches.timeline_of(function)
-    observed = observation.observe(watched, @calendar, gap)
+    counted = @watches.coverage_of(function, @policy.roles).counted()
+    observed = observation.observe(counted, @calendar, gap)
     proof observation.same_moments_measure_alike(
       observed,
       @calendar,
       gap,
-      moment => covers(watched.spans, moment),
-      moment => @watches.any_reported(releases, moment),
+      moment => covers(counted.spans, moment),
+      moment => @watches.counts(releases, @policy.roles, moment),
     )
     @observed[releases] = observed
   }
@@ -231,8 +286,8 @@ fn Evidence.observation_of(edit self, function: Str) -> Observation {
     @observed[releases],
     @calendar,
     gap,
-    moment => @watches.any_reported(releases, moment),
-    moment => @watches.is_watched(function, moment),
+    moment => @watches.counts(releases, @policy.roles, moment),
+    moment => @counts(function, moment),
   )
   @observed[releases]
 }
@@ -268,8 +323,8 @@ pub proof fn finding_is_true(
     finding.observed,
     found.calendar,
     found.policy.allowed_gap_seconds,
-    moment => found.watches.is_watched(marker, moment),
-    moment => facts.was_watched(state, viewer, marker, moment),
+    moment => found.counts(marker, moment),
+    moment => facts.counts(state, viewer, marker, moment),
   )
 
   if finding.status is :silent {

@@ -3,7 +3,7 @@
 import time { Date }
 import ./access { Viewer }
 import ./observation { day_counts, time_watched }
-import ./policy { Calendar, Day, Policy }
+import ./policy { Calendar, Day, Policy, Role }
 import ./state { State }
 import ./timeline { all_time, covers }
 
@@ -28,12 +28,12 @@ pub spec fn has_days(state: State, viewer: Viewer, marker: Str, calendar: Calend
 
 pub spec fn has_day(state: State, viewer: Viewer, marker: Str, day: Day) -> Bool {
   allowed_gap = saved_policy(state, viewer).allowed_gap_seconds
-  day_counts(day, allowed_gap, moment => was_watched(state, viewer, marker, moment))
+  day_counts(day, allowed_gap, moment => counts(state, viewer, marker, moment))
 }
 
 // In microseconds.
 pub spec fn total_watched(state: State, viewer: Viewer, marker: Str) -> Int {
-  time_watched(all_time, moment => was_watched(state, viewer, marker, moment))
+  time_watched(all_time, moment => counts(state, viewer, marker, moment))
 }
 
 pub spec fn is_listed_call(state: State, viewer: Viewer, caller: Str, callee: Str) -> Bool {
@@ -54,6 +54,21 @@ pub spec fn hit_count(state: State, viewer: Viewer, marker: Str) -> Int {
 pub spec fn is_doubted(state: State, viewer: Viewer, marker: Str) -> Bool {
   state.doubts.row((viewer.account(), marker)) is not none
     or state.lost_doubts.row(viewer.account()) is not none
+}
+
+// Whether the marker was watched at this moment, and every role that's required then covers it.
+pub spec fn counts(state: State, viewer: Viewer, marker: Str, moment: Int) -> Bool {
+  was_watched(state, viewer, marker, moment) and every role in saved_policy(state, viewer).roles {
+    if role.is_required(moment) { role_covers(state, viewer, role.name, marker, moment) }
+  }
+}
+
+// Whether a batch with this role reported a release containing the marker at this moment.
+pub spec fn role_covers(state: State, viewer: Viewer, role: Str, marker: Str, moment: Int) -> Bool {
+  any release: Text {
+    contains(state, viewer, release, marker)
+      and role_was_reporting(state, viewer, role, release, moment)
+  }
 }
 
 // Whether a release containing the marker was running and reporting at this moment.

@@ -6,8 +6,8 @@ import server/request_search
 import server/scenarios { Reply, TestClient, anonymous, day, kill, move_clock, power_loss, start }
 import server/two_worlds
 import ./model {
-  Day, Entries, Entry, Function, LastReport, Marker, Model, Release, Sent, Server, time_at, Wishes,
-  Zone,
+  Day, Entries, Entry, Function, LastReport, Marker, Model, Need, Release, Role, Sent, Server,
+  time_at, Wishes, Zone,
 }
 import ./names { FunctionName, Label }
 import ./report_model { Codebase, Report }
@@ -776,6 +776,85 @@ test "when new roles race for an account's last place, only one gets it" {
   })
 }
 
+// A policy for one day that has these items in `roles`.
+fn with_roles(items: [Str], more: Str = `"days":1,"month_ends":0`) -> Text {
+  "\{{more},\"roles\":[{items.join(",")}]}"
+}
+
+const web = `{"name":"web"}`
+const cron = `{"name":"cron"}`
+
+test "a policy's roles are kept as they were sent, and bad ones change nothing" {
+  with_server(() => {
+    ann = sign_up("ann")
+    expect ann.get("/policy").json_at("roles") == "[]"
+    eleven = List.filled_by(11, i => "\{\"name\":\"r{i}\"}")
+    expect ann.put("/policy", with_roles(eleven[..10].map(item => item[..]))).status() == 200
+
+    bounded =
+      `{"name":"cron","from":"2026-06-01T00:00:00.000Z","until":"2026-06-01T00:00:00.000001Z"}`
+    expect ann.put("/policy", with_roles([web, bounded])).status() == 200
+    bad = [
+      with_roles([web, cron, web]),
+      with_roles(eleven.map(item => item[..])),
+      with_roles([bounded.replace(".000001Z", "Z")]),
+      with_roles([bounded.replace(".000Z", ".001Z")]),
+      with_roles([`{"name":""}`]),
+    ]
+
+    for body in bad { expect ann.put("/policy", body).status() == 400 }
+
+    expect ann.get("/policy").json_at("roles") == "[{web},{bounded}]"
+  })
+}
+
+// An account whose release v1 has `fax` and `nightly`, which nothing calls.
+fn account_with_roles(policy: Str = with_roles([web, cron])) -> TestClient {
+  ann = sign_up("ann")
+  expect ann.put("/policy", policy).status() == 200
+  expect register(ann, "v1", ["fax", "nightly"]).status() == 201
+  expect upload_calls(ann, ["fax", "nightly"]).status() == 204
+  ann
+}
+
+// Sends a heartbeat from a server of its own. The times are counted from June 1.
+fn report_as(client: TestClient, role: Str?, from: Duration, to: Duration, release: Str = "v1") {
+  server = "{role else "no role"} from {from}"
+  sent = batch("1", release, june_1 + from, june_1 + to, server: server, role: role)
+  expect client.post("/batches", sent).status() == 201
+}
+
+fn expect_both(client: TestClient, status: Str, watched_seconds: Int) {
+  for function in ["fax", "nightly"] {
+    marker = client.get("/markers/{function}")
+    expect marker.text_at("status") == status
+      and marker.int_at("watched_seconds") == watched_seconds
+  }
+}
+
+test "nothing is proposed on the web servers' word after the cron machine has gone quiet" {
+  with_server(() => {
+    ann = account_with_roles()
+    report_as(ann, "web", 0h, 24h)
+    report_as(ann, "web", 24h, 48h)
+    report_as(ann, "cron", 0h, 6h)
+    for _ in 0..2 {
+      expect_both(ann, "watching", 21_600)
+      expect removable(ann).is_empty()
+      power_loss()
+      start([])
+    }
+
+    report_as(ann, "cron", 24h, 48h)
+    expect ann.get("/report").json_at("removable")
+      == `[{"functions":["fax"],"watched_seconds":108000},{"functions":["nightly"],"watched_seconds":108000}]`
+
+    _ = ann.put("/policy", with_roles([]))
+    expect ann.get("/report").json_at("removable")
+      == `[{"functions":["fax"],"watched_seconds":172800},{"functions":["nightly"],"watched_seconds":172800}]`
+  })
+}
+
 fn join(client: TestClient, name: Str) -> Reply {
   client.post("/join", "name={name}&password={name}+password", :form)
 }
@@ -833,7 +912,7 @@ type Action =
   | send(Sent)
   | send_under_used_id(Sent)
   | send_too_long(Sent)
-  | watch(Release, Zone, Day, Hole)
+  | watch(Release, Zone, Day, Hole, Role?)
   | resend_all
   | leave_out(Release, Function)  // Deletes the release, and corrects it to every other marker.
   | withdraw(Release)
@@ -869,6 +948,7 @@ fn watch_in_both(
   zone: Zone,
   which: Day,
   hole: Hole,
+  role: Role? = none,
 ) {
   (start, end) = zone.ticks_of(which)
   for (server, from, to) in [
@@ -878,7 +958,14 @@ fn watch_in_both(
     var id = 0
     while model.batches.any(sent => sent.server == server and sent.id == id) { id += 1 }
 
-    send_to_both(client, edit model, Sent { server, id, release, start: from, length: to - from })
+    send_to_both(client, edit model, Sent {
+      server,
+      id,
+      release,
+      start: from,
+      length: to - from,
+      role,
+    })
   }
 }
 
@@ -903,8 +990,16 @@ fn withdraw_in_both(client: TestClient, edit model: Model, release: Release) {
   expect client.delete("/releases/{release.name}").status() == model.withdraw(release)
 }
 
+data RoleSent is Json { name: Role, from: Moment?, until: Moment? }
+
 fn wish_in_both(client: TestClient, edit model: Model, wishes: Wishes) {
   dates = if wishes.named_date { `[{"name":"audit","date":"2026-11-01"}]` } else { "[]" }
+  roles = wishes.needs.map(need => RoleSent {
+    name: need.role,
+    from: need.from.map(tick => time_at(tick)),
+    until: need.until.map(tick => time_at(tick)),
+  })
+
   policy = json.object()
     .put("days", wishes.days)
     .put("month_ends", Int(wishes.month_end))
@@ -912,8 +1007,8 @@ fn wish_in_both(client: TestClient, edit model: Model, wishes: Wishes) {
     .put("time_zone", wishes.zone.title)
     .put("allowed_gap_seconds", 1_800 * wishes.gap_ticks)
     .put("rare_hits", wishes.rare_hits)
-  expect client.put("/policy", policy.finish()).status() == 200
-  model.wishes = wishes
+    .put("roles", roles)
+  expect client.put("/policy", policy.finish()).status() == model.wish(wishes)
 }
 
 fn list_in_both(client: TestClient, edit model: Model, entries: Entries) {
@@ -948,6 +1043,9 @@ test "the server agrees with a plain model" (wishes: Wishes, entries: Entries, a
   with_server(() => {
     ann = sign_up("ann")
     var model = Model { wishes }
+
+    // The drawn needs may be refused.
+    wish_in_both(ann, edit model, Wishes { ..wishes, needs: [] })
     wish_in_both(ann, edit model, wishes)
     list_in_both(ann, edit model, entries)
     register_in_both(ann, edit model, :v1, [:a, :b, :c, :d])
@@ -960,8 +1058,8 @@ test "the server agrees with a plain model" (wishes: Wishes, entries: Entries, a
           send_to_both(ann, edit model, Sent { ..sent, id: model.batches.last()?.id else 0 })
         :send_too_long(sent) =>
           expect ann.post("/batches", body_of(sent, longer_by: 25h)).status() == model.refuse(sent)
-        :watch(release, zone, which, hole) =>
-          watch_in_both(ann, edit model, release, zone, which, hole)
+        :watch(release, zone, which, hole, role) =>
+          watch_in_both(ann, edit model, release, zone, which, hole, role)
         :resend_all => for sent in copy model.batches { send_to_both(ann, edit model, sent) }
         :leave_out(release, left) => {
           withdraw_in_both(ann, edit model, release)
@@ -982,11 +1080,23 @@ test "the server agrees with a plain model" (wishes: Wishes, entries: Entries, a
 
     // Few sequences watch both of the client's days by chance. So each ends by doing that, with a
     // hole that's just too long, then one that's just allowed, and then none.
-    for hole in [model.wishes.gap_ticks + 1, model.wishes.gap_ticks, 0] {
+    last = copy model.wishes
+    wish_in_both(ann, edit model, Wishes { ..last, needs: [] })
+    for hole in [last.gap_ticks + 1, last.gap_ticks, 0] {
       for which in Day.all {
-        watch_in_both(ann, edit model, :v1, model.wishes.zone, which, hole)
+        watch_in_both(ann, edit model, :v1, last.zone, which, hole)
         expect_agreement(ann, model)
       }
+    }
+
+    // Then the roles are needed again, and catch up one at a time.
+    wish_in_both(ann, edit model, last)
+    for need in last.needs {
+      for which in Day.all {
+        watch_in_both(ann, edit model, :v1, last.zone, which, last.gap_ticks, need.role)
+      }
+
+      expect_agreement(ann, model)
     }
   })
 }
@@ -1051,7 +1161,8 @@ fn set_up_customer(name: Str) -> Customer {
   _ = owner.put(
     "/policy",
     """
-      \{"days":1,"month_ends":0,"dates":[\{"name":"{name}'s audit","date":"2027-01-01"}]}
+      \{"days":1,"month_ends":0,"dates":[\{"name":"{name}'s audit","date":"2027-01-01"}],
+      "roles":[\{"name":"{name}-cron","from":"2026-01-01T00:00:00Z","until":"2028-01-01T00:00:00Z"}]}
       """,
   )
 

@@ -36,10 +36,8 @@ data Summary is Json {
 fn summarize(edit found: Evidence, function: Str) -> Summary {
   claim result.hits == found.hit_count(function)
   claim result.watched_seconds
-    == observation.time_watched(
-      timeline.all_time,
-      moment => found.watches.is_watched(function, moment),
-    ) / 1_000_000
+    == observation.time_watched(timeline.all_time, moment => found.counts(function, moment))
+      / 1_000_000
 
   finding = found.finding(function)
   Summary {
@@ -102,7 +100,8 @@ fn show(caller: SignedIn<Text>, request: Request, function: Str) -> Detail {
     if not found.has_marker(function) { fail error.not_found() }
 
     summary = summarize(edit found, function)
-    (watched, gap) = (found.watches.timeline_of(function), found.policy.allowed_gap_seconds)
+    coverage = found.watches.coverage_of(function, found.policy.roles)
+    (watched, gap) = (coverage.counted(), found.policy.allowed_gap_seconds)
     month_ends = found.calendar.month_ends.filter(day => watched.length_within(day.span) > 0)
     Detail {
       summary: format.Flat { value: summary },

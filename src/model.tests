@@ -52,6 +52,10 @@ pub data Sent {
 pub type Days = Int where 1 <= it <= 2
 pub type Gap = Int where 0 <= it <= 2
 
+// A role is required from tick `from` up to tick `until`.
+pub data Need { role: Role, from: Tick? = none, until: Tick? = none }
+pub type Needs = List<Need> where it.size <= 3
+
 // The client may want October 31 watched as a month end, and November 1 as a named date.
 pub data Wishes {
   days: Days,
@@ -60,6 +64,19 @@ pub data Wishes {
   zone: Zone,
   gap_ticks: Gap,
   rare_hits: Count,
+  needs: Needs = [],
+}
+
+// Returns the status that the freelancer should get.
+pub fn Model.wish(edit self, wishes: Wishes) -> Int {
+  needs = wishes.needs
+  if Set.of(needs.map(need => need.role)).size < needs.size { return 400 }
+  if needs.any(need => need.from is some(from) and need.until is some(until) and until <= from) {
+    return 400
+  }
+
+  @wishes = wishes
+  200
 }
 
 // One entry of a call list.
@@ -140,7 +157,7 @@ pub fn Model.markers(self) -> List<Marker> {
 }
 
 fn Model.marker(self, function: Function) -> Marker {
-  watched = @watched(function)
+  watched = @counted(function)
   has_month_end = @has_day(watched, :month_end)
   has_date = @wishes.named_date and @has_day(watched, :named_date)
   var lacks = List<Lack>()
@@ -176,10 +193,28 @@ table status_of(was_hit: Bool, often: Bool, is_planted: Bool, watched_enough: Bo
   false | _     | true  | true  => :silent
 }
 
-// The ticks in which some server reported a release that has the function's marker.
-fn Model.watched(self, function: Function) -> Set<Int> {
+// The watched ticks that no role missed.
+fn Model.counted(self, function: Function) -> Set<Int> {
+  var ticks = @watched(function, @batches)
+  for need in @wishes.needs { ticks = ticks.difference(Set.of(@missed(function, need))) }
+
+  ticks
+}
+
+// The watched ticks in which the role was required, but didn't cover the function, in order.
+fn Model.missed(self, function: Function, need: Need) -> List<Int> {
+  covered = @watched(function, @batches.filter(sent => sent.role == some(need.role)))
+  @watched(function, @batches).keys().sorted().filter(tick => {
+    is_early = need.from is some(from) and tick < from
+    is_late = need.until is some(until) and tick >= until
+    not is_early and not is_late and not covered.has(tick)
+  })
+}
+
+// The ticks in which one of these batches reported a release that has the function's marker.
+fn Model.watched(self, function: Function, batches: [Sent]) -> Set<Int> {
   var ticks = Set<Int>()
-  for sent in @batches {
+  for sent in batches {
     if @releases.get(sent.release) is some(markers) and markers.has(function) {
       for tick in sent.start..sent.start + sent.length { ticks.add(tick) }
     }

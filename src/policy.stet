@@ -4,7 +4,7 @@ import time { Date }
 import tzdata
 import zone
 import ./names { Label }
-import ./timeline { Span }
+import ./timeline { all_time, covers, Span, Timeline }
 
 pub type Days = Int where 1 <= it <= 3_660
 pub type MonthEnds = Int where 0 <= it <= 120
@@ -14,6 +14,33 @@ pub type RareHits = Int where it >= 0
 pub data NamedDate { name: Label, date: Date }
 pub type NamedDates = List<NamedDate> where it.size <= 366
 
+// A kind of server whose silence the client needs, from `from` up to but not including `until`.
+pub data Role { name: Label, from: Moment? = none, until: Moment? = none }
+  where is_in_order(from, until), "must have an `until` that's after its `from`"
+
+fn is_in_order(from: Moment?, until: Moment?) -> Bool {
+  (from else return true) < (until else return true)
+}
+
+pub type Roles = List<Role>
+  where it.size <= 10,
+    it.all(role => it.count(other => other.name == role.name) == 1), "can't repeat a name"
+
+pub spec fn Role.is_required(self, moment: Int) -> Bool {
+  (if @from is some(from) { from.micros() <= moment })
+    and (if @until is some(until) { moment < until.micros() })
+}
+
+// The moments at which the role is required.
+pub fn Role.required(self) -> Timeline {
+  claim every moment: Int {
+    covers(result.spans, moment) == (all_time.has(moment) and @is_required(moment))
+  }
+
+  (start, end) = (@from?.micros() else all_time.start, @until?.micros() else all_time.end)
+  timeline.union_of(if start < end { [Span { start, end }] } else { [] })
+}
+
 pub data Policy is Json {
   days: Days = 90,
   month_ends: MonthEnds = 2,
@@ -21,6 +48,7 @@ pub data Policy is Json {
   time_zone: Label = "UTC",
   allowed_gap_seconds: GapSeconds = 0,  // How much of a month end or a named date may be missed.
   rare_hits: RareHits = 10,             // The most hits that a rare caller has.
+  roles: Roles = [],
 }
 
 // A date, and its moments in the client's time zone.
