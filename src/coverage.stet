@@ -26,3 +26,6 @@ pub fn Coverage.counted(self) -> Timeline {
 
   counted
 }
+
+// The moments that would have counted, but for the role at this place in the policy.
+pub fn Coverage.missed(self, role: Int) -> Timeline { @watched.shared_with(@absences[role]) }

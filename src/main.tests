@@ -6,7 +6,7 @@ import server/request_search
 import server/scenarios { Reply, TestClient, anonymous, day, kill, move_clock, power_loss, start }
 import server/two_worlds
 import ./model {
-  Day, Entries, Entry, Function, LastReport, Marker, Model, Need, Release, Role, Sent, Server,
+  Day, Entries, Entry, Function, LastReport, Marker, Missed, Model, Release, Role, Sent, Server,
   time_at, Wishes, Zone,
 }
 import ./names { FunctionName, Label }
@@ -832,6 +832,11 @@ fn expect_both(client: TestClient, status: Str, watched_seconds: Int) {
   }
 }
 
+// What a page says that each of the policy's roles has missed.
+fn missed(client: TestClient, path: Str) -> List<Int> {
+  json.parse(client.get(path).body).at("roles").items().map(role => role.at("missed_seconds").int())
+}
+
 test "nothing is proposed on the web servers' word after the cron machine has gone quiet" {
   with_server(() => {
     ann = account_with_roles()
@@ -841,17 +846,51 @@ test "nothing is proposed on the web servers' word after the cron machine has go
     for _ in 0..2 {
       expect_both(ann, "watching", 21_600)
       expect removable(ann).is_empty()
+      page = ann.get("/markers/fax")
+      expect page.json_at("roles.0") == `{"role":"web","missed_seconds":0,"gaps":[]}`
+      expect page.json_at("roles.1.gaps")
+        == `[{"from":"2026-06-01T06:00:00.000Z","to":"2026-06-03T00:00:00.000Z"}]`
+      expect marker_named(ann, "fax").body == page.body
       power_loss()
       start([])
     }
 
     report_as(ann, "cron", 24h, 48h)
+    expect missed(ann, "/markers/fax") == [0, 64_800]
     expect ann.get("/report").json_at("removable")
       == `[{"functions":["fax"],"watched_seconds":108000},{"functions":["nightly"],"watched_seconds":108000}]`
 
     _ = ann.put("/policy", with_roles([]))
     expect ann.get("/report").json_at("removable")
       == `[{"functions":["fax"],"watched_seconds":172800},{"functions":["nightly"],"watched_seconds":172800}]`
+  })
+}
+
+test "a marker's page shows a role's latest 20 gaps, joined where they touch" {
+  with_server(() => {
+    ann = account_with_roles()
+    report_as(ann, "web", 0h, 24h)
+    for hour in 0..24 { report_as(ann, "cron", 1h * hour, 1h * hour + 30m) }
+
+    report_as(ann, "web", 24h, 25h)
+    page = ann.get("/markers/fax")
+    expect page.int_at("roles.1.missed_seconds") == 46_800
+      and page.int_at("roles.1.gaps.size") == 20
+    expect page.json_at("roles.1.gaps.0")
+      == `{"from":"2026-06-01T04:30:00.000Z","to":"2026-06-01T05:00:00.000Z"}`
+    expect page.json_at("roles.1.gaps.19")
+      == `{"from":"2026-06-01T23:30:00.000Z","to":"2026-06-02T01:00:00.000Z"}`
+  })
+}
+
+test "a role that misses a microsecond keeps a day from counting, and the gap is shown" {
+  with_server(() => {
+    ann = account_with_roles()
+    report_as(ann, "web", 0h, 24h)
+    report_as(ann, "cron", 1us, 24h)
+    expect_both(ann, "watching", 86_399)
+    expect ann.get("/markers/fax").json_at("roles.1")
+      == `{"role":"cron","missed_seconds":0,"gaps":[{"from":"2026-06-01T00:00:00.000Z","to":"2026-06-01T00:00:00.000001Z"}]}`
   })
 }
 
@@ -1029,6 +1068,9 @@ fn expect_agreement(client: TestClient, model: Model) {
     reply = client.get("/markers/{function.name}")
     alone: Marker? = if reply.status() == 404 { none } else { json.decode<Marker>(reply.body) }
     expect alone == model.markers().first_where(marker => marker.function == function)
+    if alone is not none {
+      expect json.decode<List<Missed>>(reply.json_at("roles")) == model.missed_by_role(function)
+    }
   }
 
   shown = client.get("/report")

@@ -75,11 +75,26 @@ fn view_day(day: Day, watched: Timeline, allowed_gap: GapSeconds) -> DayView {
   }
 }
 
+data Gap { from: Moment, to: Moment }
+
+// `gaps` has only the latest of the periods that the role missed.
+data RoleView { role: Text, missed_seconds: Int, gaps: List<Gap> }
+
+fn view_role(role: Str, missed: Timeline) -> RoleView {
+  RoleView {
+    role,
+    missed_seconds: timeline.whole_seconds(missed.length()),
+    gaps: missed.spans.last_items(20)
+      .map(span => Gap { from: timeline.moment_at(span.start), to: timeline.moment_at(span.end) }),
+  }
+}
+
 // This has each named date, and each month end of which any part was watched.
 data Detail is Json {
   summary: format.Flat<Summary>,
   month_ends: List<DayView>,
   dates: List<DayView>,
+  roles: List<RoleView>,
 }
 
 fn show_by_path(caller: SignedIn<Text>, request: Request, function: WithSlashes) -> Detail {
@@ -110,6 +125,10 @@ fn show(caller: SignedIn<Text>, request: Request, function: Str) -> Detail {
         ..view_day(found.calendar.named[at], watched, gap),
         name: found.policy.dates[at].name,
       }),
+      roles: List.filled_by(
+        found.policy.roles.size,
+        at => view_role(found.policy.roles[at].name, coverage.missed(at)),
+      ),
     }
   })
 }

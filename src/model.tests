@@ -228,6 +228,24 @@ fn Model.has_day(self, watched: Set<Int>, day: Day) -> Bool {
   end - start - watched.count(tick => start <= tick < end) <= @wishes.gap_ticks
 }
 
+// What one marker's page should say of one role.
+pub data Missed is Json { role: Role, missed_seconds: Int, gaps: List<Period> }
+pub data Period { from: Moment, to: Moment }
+
+pub fn Model.missed_by_role(self, function: Function) -> List<Missed> {
+  @wishes.needs.map(need => {
+    ticks = @missed(function, need)
+    firsts = ticks.filter(tick => not ticks.has(tick - 1))
+    lasts = ticks.filter(tick => not ticks.has(tick + 1))
+    gaps = List.filled_by(firsts.size, at => Period {
+      from: time_at(firsts[at]),
+      to: time_at(lasts[at] + 1),
+    })
+
+    Missed { role: need.role, missed_seconds: 1_800 * ticks.size, gaps: copy gaps.last_items(20) }
+  })
+}
+
 // What GET /servers should say of one server.
 pub data LastReport is Json {
   server: Server,

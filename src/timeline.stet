@@ -13,6 +13,10 @@ pub fn between(from: Moment, to: Moment) -> Span? {
   if from < to { Span { start: from.micros(), end: to.micros() } } else { none }
 }
 
+pub fn moment_at(instant: Instant) -> Moment {
+  Moment.checked_from_micros(instant) else panic("an Instant has a Moment's range")
+}
+
 // Rounds a length down to whole seconds, so that a total is never overstated.
 pub fn whole_seconds(length: Int) -> Int { length / 1_000_000 }
 
