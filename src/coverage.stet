@@ -1,4 +1,6 @@
 // What the roles that a policy requires make of one marker's time.
+import ./observation { Observation }
+import ./policy { Calendar, Policy }
 import ./timeline { covers, Timeline }
 
 // `watched` is when any server reported a release with the marker. Each of the policy's roles has
@@ -29,3 +31,21 @@ pub fn Coverage.counted(self) -> Timeline {
 
 // The moments that would have counted, but for the role at this place in the policy.
 pub fn Coverage.missed(self, role: Int) -> Timeline { @watched.shared_with(@absences[role]) }
+
+// A marker would have been watched enough if the policy named no roles. `missed` has each role's
+// microseconds, in the policy's order.
+pub data Waiting { missed: List<Int> }
+
+pub data Measurement { observed: Observation, waiting: Waiting? }
+
+pub fn Coverage.measure(self, calendar: Calendar, policy: Policy) -> Measurement {
+  gap = policy.allowed_gap_seconds
+  observed = observation.observe(@counted(), calendar, gap)
+  is_waiting = not @absences.is_empty()
+    and not observed.lacks(policy).is_empty()
+    and observation.observe(@watched, calendar, gap).lacks(policy).is_empty()
+  if not is_waiting { return Measurement { observed, waiting: none } }
+
+  missed = List.filled_by(@absences.size, role => @missed(role).length())
+  Measurement { observed, waiting: Waiting { missed } }
+}

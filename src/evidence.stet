@@ -2,6 +2,7 @@
 import time
 import server/http
 import ./access { Viewer }
+import ./coverage { Measurement, Waiting }
 import ./facts
 import ./observation { Observation, Status }
 import ./policies
@@ -22,11 +23,11 @@ pub type Evidence {
   has_lost_doubts: Bool,
 
   // By the releases that contain a marker. Markers are planted in bulk, so many share an entry.
-  observed: Map<List<Int>, Observation> = Map(),
+  measured: Map<List<Int>, Measurement> = Map(),
 }
   claim @calendar.is_for(@policy)
-  claim every releases, observed in @observed {
-    observed.measures(
+  claim every releases, measured in @measured {
+    measured.observed.measures(
       @calendar,
       @policy.allowed_gap_seconds,
       moment => @watches.counts(releases, @policy.roles, moment),
@@ -235,7 +236,13 @@ pub fn Evidence.unknown_markers(self) -> List<Text> {
   @markers().filter(marker => @watches.releases_with(marker).is_empty())
 }
 
-pub data Finding { status: Status, hits: Int, last_hit: Moment?, observed: Observation }
+pub data Finding {
+  status: Status,
+  hits: Int,
+  last_hit: Moment?,
+  observed: Observation,
+  waiting: Waiting? = none,  // Set if only the policy's roles keep it from being silent.
+}
 
 // Whether the finding has the function's own hits and time, and calls it silent just when it is.
 pub spec fn Evidence.supports(self, function: Str, finding: Finding) -> Bool {
@@ -253,7 +260,7 @@ pub fn Evidence.finding(edit self, function: Str) -> Finding {
   claim @supports(function, result)
   claim if result.status is :silent { not @hits.has(function) and result.observed.meets(@policy) }
 
-  observed = @observation_of(function)
+  Measurement { observed, waiting } = @measurement_of(function)
   hits = @hits.get(function)
   count = hits?.count else 0
   status: Status = if @has_marker(function) {
@@ -262,34 +269,28 @@ pub fn Evidence.finding(edit self, function: Str) -> Finding {
     :unmarked
   }
 
-  Finding { status, hits: count, last_hit: hits?.latest, observed }
+  Finding {
+    status,
+    hits: count,
+    last_hit: hits?.latest,
+    observed,
+    waiting: if status is :watching { waiting } else { none },
+  }
 }
 
-fn Evidence.observation_of(edit self, function: Str) -> Observation {
-  claim result.measures(@calendar, @policy.allowed_gap_seconds, moment => @counts(function, moment))
-
-  (releases, gap) = (@watches.releases_with(function), @policy.allowed_gap_seconds)
-  if not @observed.has(releases) {
-    counted = @watches.coverage_of(function, @policy.roles).counted()
-    observed = observation.observe(counted, @calendar, gap)
-    proof observation.same_moments_measure_alike(
-      observed,
-      @calendar,
-      gap,
-      moment => covers(counted.spans, moment),
-      moment => @watches.counts(releases, @policy.roles, moment),
-    )
-    @observed[releases] = observed
-  }
-
-  proof observation.same_moments_measure_alike(
-    @observed[releases],
+fn Evidence.measurement_of(edit self, function: Str) -> Measurement {
+  claim result.observed.measures(
     @calendar,
-    gap,
-    moment => @watches.counts(releases, @policy.roles, moment),
+    @policy.allowed_gap_seconds,
     moment => @counts(function, moment),
   )
-  @observed[releases]
+
+  releases = @watches.releases_with(function)
+  if not @measured.has(releases) {
+    @measured[releases] = @watches.coverage_of(function, @policy.roles).measure(@calendar, @policy)
+  }
+
+  @measured[releases]
 }
 
 // By marker, in order.

@@ -6,8 +6,8 @@ import server/request_search
 import server/scenarios { Reply, TestClient, anonymous, day, kill, move_clock, power_loss, start }
 import server/two_worlds
 import ./model {
-  Day, Entries, Entry, Function, LastReport, Marker, Missed, Model, Release, Role, Sent, Server,
-  time_at, Wishes, Zone,
+  Day, Entries, Entry, Function, LastReport, Marker, Missed, Model, Release, Role, Roles, Sent,
+  Server, time_at, Wishes, Zone,
 }
 import ./names { FunctionName, Label }
 import ./report_model { Codebase, Report }
@@ -832,6 +832,10 @@ fn expect_both(client: TestClient, status: Str, watched_seconds: Int) {
   }
 }
 
+const both = `["fax","nightly"]`
+
+fn waiting(client: TestClient) -> Text { client.get("/report").json_at("waiting") }
+
 // What a page says that each of the policy's roles has missed.
 fn missed(client: TestClient, path: Str) -> List<Int> {
   json.parse(client.get(path).body).at("roles").items().map(role => role.at("missed_seconds").int())
@@ -846,6 +850,13 @@ test "nothing is proposed on the web servers' word after the cron machine has go
     for _ in 0..2 {
       expect_both(ann, "watching", 21_600)
       expect removable(ann).is_empty()
+      report = ann.get("/report")
+      expect report.json_at("waiting") == both
+      expect report.json_at("roles.0")
+        == `{"role":"web","reported_until":"2026-06-03T00:00:00.000Z","missed_seconds":0}`
+      expect report.json_at("roles.1")
+        == `{"role":"cron","reported_until":"2026-06-01T06:00:00.000Z","missed_seconds":151200}`
+
       page = ann.get("/markers/fax")
       expect page.json_at("roles.0") == `{"role":"web","missed_seconds":0,"gaps":[]}`
       expect page.json_at("roles.1.gaps")
@@ -857,10 +868,12 @@ test "nothing is proposed on the web servers' word after the cron machine has go
 
     report_as(ann, "cron", 24h, 48h)
     expect missed(ann, "/markers/fax") == [0, 64_800]
+    expect waiting(ann) == "[]" and missed(ann, "/report") == [0, 0]
     expect ann.get("/report").json_at("removable")
       == `[{"functions":["fax"],"watched_seconds":108000},{"functions":["nightly"],"watched_seconds":108000}]`
 
     _ = ann.put("/policy", with_roles([]))
+    expect ann.get("/report").json_at("unnamed_roles") == `["cron","web"]`
     expect ann.get("/report").json_at("removable")
       == `[{"functions":["fax"],"watched_seconds":172800},{"functions":["nightly"],"watched_seconds":172800}]`
   })
@@ -1078,6 +1091,7 @@ fn expect_agreement(client: TestClient, model: Model) {
     == Codebase { markers: model.markers(), entries: model.entries }.report()
   expect json.decode<List<Release>>(shown.json_at("unregistered_releases")) == model.unregistered()
   expect json.decode<List<Function>>(shown.json_at("unknown_markers")) == model.unknown_markers()
+  expect json.decode<Roles>(shown.body) == model.roles()
 }
 
 test "the server agrees with a plain model" (wishes: Wishes, entries: Entries, actions: Actions) {

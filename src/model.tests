@@ -246,6 +246,33 @@ pub fn Model.missed_by_role(self, function: Function) -> List<Missed> {
   })
 }
 
+// What the report should say of roles.
+pub data Roles is Json { waiting: List<Function>, roles: List<Progress>, unnamed_roles: List<Role> }
+pub data Progress { role: Role, reported_until: Moment?, missed_seconds: Int }
+
+pub fn Model.roles(self) -> Roles {
+  without_roles = Model { ..self, wishes: Wishes { ..@wishes, needs: [] } }
+  waiting = Function.all.filter(function => {
+    @marker(function).status is :watching and without_roles.marker(function).status is :silent
+  })
+
+  Roles {
+    waiting,
+    roles: @wishes.needs.map(need => {
+      with_time = @batches.filter(sent => sent.role == some(need.role) and sent.length > 0)
+      Progress {
+        role: need.role,
+        reported_until: with_time.map(sent => time_at(sent.start + sent.length)).max(),
+        missed_seconds: 1_800
+          * (waiting.map(function => @missed(function, need).size).max() else 0),
+      }
+    }),
+    unnamed_roles: Role.all.filter(role => {
+      @batches.any(sent => sent.role == some(role)) and @wishes.needs.all(need => need.role != role)
+    }),
+  }
+}
+
 // What GET /servers should say of one server.
 pub data LastReport is Json {
   server: Server,

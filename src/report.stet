@@ -12,6 +12,7 @@ import ./observation { Status }
 import ./rare_callers
 import ./releases
 import ./removal
+import ./roles { Progress }
 import ./state { CallList, database, State }
 import ./timeline
 
@@ -25,9 +26,12 @@ data Report is Json {
   held: List<Held>,
   rare_callers: List<Lead>,
   doubtful: List<Text>,
+  waiting: List<Text>,  // Functions that would be silent if the policy named no roles.
+  roles: List<Progress>,
   unlisted: List<Text>,  // Silent functions that the call list doesn't name.
   unknown_markers: List<Text>,
   unregistered_releases: List<Text>,
+  unnamed_roles: List<Text>,
 }
 
 // `watched_seconds` is that of the function that was watched least.
@@ -82,14 +86,24 @@ fn report_for(state: State, viewer: Viewer, now: Moment) -> Report {
     evidence.finding_is_true(gathered, marker, finding, state, viewer)
   }
 
-  report_on(list, found, gathered.unknown_markers(), releases.unregistered(state, viewer))
+  named = gathered.policy.roles
+  report_on(
+    list,
+    found,
+    roles.progress(state, viewer, named, found),
+    gathered.unknown_markers(),
+    releases.unregistered(state, viewer),
+    roles.unnamed(state, viewer, named),
+  )
 }
 
 fn report_on(
   list: CallList,
   found: Findings,
+  take progress: List<Progress>,
   take unknown_markers: List<Text>,
   take unregistered_releases: List<Text>,
+  take unnamed_roles: List<Text>,
 ) -> Report {
   claim every group in result.removable {
     every function in group.functions { found.get(function)?.status == some(Status.silent) }
@@ -135,9 +149,12 @@ fn report_on(
       keep_alive: lead.kept_alive.map(name => describe(name, found)),
     }),
     doubtful: with_status(found, :doubtful).keys(),
+    waiting: found.filter_map((function, finding) => finding.waiting.map(_ => function)),
+    roles: progress,
     unlisted: staying.filter(function => not calls_among.functions.has(function)),
     unknown_markers,
     unregistered_releases,
+    unnamed_roles,
   }
 }
 
