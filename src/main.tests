@@ -6,8 +6,8 @@ import server/request_search
 import server/scenarios { Reply, TestClient, anonymous, day, kill, move_clock, power_loss, start }
 import server/two_worlds
 import ./model {
-  Day, Entries, Entry, Function, LastReport, Marker, Missed, Model, Release, Role, Roles, Sent,
-  Server, time_at, Wishes, Zone,
+  Day, Entries, Entry, Function, LastReport, Marker, Missed, Model, Need, Release, Role, Roles,
+  Sent, Server, Tick, time_at, Wishes, Zone,
 }
 import ./names { FunctionName, Label }
 import ./report_model { Codebase, Report }
@@ -907,6 +907,139 @@ test "a role that misses a microsecond keeps a day from counting, and the gap is
   })
 }
 
+test "roles have to cover the same moments, and no other batch stands in for one" {
+  with_server(() => {
+    ann = account_with_roles()
+    report_as(ann, "web", 0h, 24h)
+    report_as(ann, "cron", 24h, 48h)
+    for has_no_role in [false, true] {
+      if has_no_role { report_as(ann, none, 0h, 24h) }
+      expect_both(ann, "watching", 0)
+      expect missed(ann, "/report") == [86_400, 86_400]
+        and missed(ann, "/markers/fax") == [86_400, 86_400]
+    }
+
+    misspelled = batch("1", "v1", june_1, june_1 + 24h, [("nightly", 1)], role: "Cron")
+    expect ann.post("/batches", misspelled).status() == 201
+    expect ann.get("/markers/nightly").text_at("status") == "rare"
+    expect waiting(ann) == `["fax"]` and ann.get("/markers/fax").int_at("watched_seconds") == 0
+    expect ann.get("/report").json_at("unnamed_roles") == `["Cron"]`
+  })
+}
+
+test "roles may be on different releases, but each has to be registered and contain the marker" {
+  with_server(() => {
+    ann = account_with_roles()
+    _ = register(ann, "v2", ["fax", "nightly", "fresh"])
+    _ = upload_calls(ann, ["fresh fax", "nightly"])
+    report_as(ann, "web", 0h, 24h, "v2")
+    report_as(ann, "cron", 0h, 24h, "v1")
+    report = ann.get("/report")
+    expect report.json_at("removable") == `[{"functions":["nightly"],"watched_seconds":86400}]`
+    expect report.json_at("held")
+      == `[{"function":"fax","callers":[{"function":"fresh","status":"watching","hits":0}]}]`
+    expect ann.get("/markers/fresh").int_at("watched_seconds") == 0
+    expect waiting(ann) == `["fresh"]` and missed(ann, "/report") == [0, 86_400]
+
+    expect ann.delete("/releases/v1").status() == 204
+    expect waiting(ann) == `["fax","fresh","nightly"]`
+    expect ann.get("/report").text_at("roles.1.reported_until") == "2026-06-02T00:00:00.000Z"
+    again = register(ann, "v1", ["fax", "nightly"])
+    expect again.status() == 409 and again.text_at("error") == "release_has_past"
+  })
+}
+
+test "the allowed gap is for a day as a whole, and not for each role" {
+  with_server(() => {
+    wishes = `"days":1,"month_ends":1,"allowed_gap_seconds":60`
+    ann = account_with_roles(with_roles([web, cron], wishes))
+    june_30 = day * 29
+    for role in ["web", "cron"] { report_as(ann, role, june_30 - 24h, june_30) }
+
+    report_as(ann, "web", june_30 + 40s, june_30 + 24h)
+    report_as(ann, "cron", june_30, june_30 + 12h)
+    report_as(ann, "cron", june_30 + 12h + 40s, june_30 + 24h)
+    expect_both(ann, "watching", 172_720)
+    for function in ["fax", "nightly"] {
+      page = ann.get("/markers/{function}")
+      expect page.json_at("lacks") == `["month_ends"]`
+      expect page.json_at("month_ends")
+        == `[{"date":"2026-06-30","watched_seconds":86320,"counts":false}]`
+    }
+
+    expect waiting(ann) == both and missed(ann, "/report") == [40, 40]
+
+    _ = ann.put("/policy", with_roles([web, cron], wishes.replace("60", "80")))
+    expect removable(ann) == [["fax"], ["nightly"]]
+  })
+}
+
+test "a role is required only from its `from` up to its `until`" {
+  with_server(() => {
+    (from, until) = (`"from":"2026-06-02T00:00:00Z"`, `"until":"2026-06-03T00:00:00Z"`)
+    (web_from, cron_from) = ("\{\"name\":\"web\",{from}}", "\{\"name\":\"cron\",{from}}")
+    (cron_until, cron_between) =
+      ("\{\"name\":\"cron\",{until}}", "\{\"name\":\"cron\",{from},{until}}")
+    ann = account_with_roles(with_roles([web_from, cron_between], `"days":4,"month_ends":0`))
+    report_as(ann, none, 0h, 24h)
+    report_as(ann, "web", 24h, 48h)
+    report_as(ann, "web", 48h, 72h)
+    report_as(ann, "cron", 24h, 48h)
+    expect_both(ann, "watching", 259_200)
+    expect waiting(ann) == "[]"
+
+    three_days = `"days":3,"month_ends":0`
+    _ = ann.put("/policy", with_roles([web_from, cron_between], three_days))
+    expect removable(ann) == [["fax"], ["nightly"]]
+
+    _ = ann.put("/policy", with_roles([web_from, cron_from], three_days))
+    expect_both(ann, "watching", 172_800)
+    expect waiting(ann) == both and missed(ann, "/report") == [0, 86_400]
+
+    _ = ann.put("/policy", with_roles([web, cron_until], three_days))
+    expect_both(ann, "watching", 172_800)
+    expect missed(ann, "/report") == [86_400, 86_400]
+  })
+}
+
+test "a role gets no time from a batch that's refused, or that has none" {
+  with_server(() => {
+    ann = account_with_roles()
+    sent = batch("1", "v1", june_1, june_1 + 24h, [("nightly", 2)], role: "cron")
+    for (body, status) in [
+      (sent, 201),
+      (sent, 200),
+      (sent.replace(`"cron"`, `"web"`), 409),
+      (sent.replace(`"cron"`, `"mail"`), 409),
+      (batch("2", "v1", june_1, june_1 + 25h, role: "web"), 400),
+      (batch("3", "v1", june_1, june_1, role: "web"), 201),
+      (batch("4", "v1", june_1, june_1, role: "idle"), 201),
+    ] {
+      expect ann.post("/batches", body).status() == status
+    }
+
+    report = ann.get("/report")
+    expect report.json_at("roles.0") == `{"role":"web","missed_seconds":86400}`
+    expect report.json_at("unnamed_roles") == `["idle"]`
+  })
+}
+
+test "an account's batches have at most 100 roles" {
+  with_server(() => {
+    ann = account_with_roles()
+    for i in 1..=100 { report_as(ann, "r{i}", 0h, 1h) }
+
+    expect ann.post("/batches", batch("1", "v1", 0h, 1h, [("fax", 1)], role: "r101")).status()
+      == 409
+    expect ann.get("/markers/fax").text_at("status") == "doubtful"
+    expect json.decode<List<Text>>(ann.get("/report").json_at("unnamed_roles"))
+      == List.filled_by(100, i => "r{i + 1}").sorted()
+
+    report_as(ann, "r1", 1h, 2h)
+    report_as(ann, none, 1h, 2h)
+  })
+}
+
 fn join(client: TestClient, name: Str) -> Reply {
   client.post("/join", "name={name}&password={name}+password", :form)
 }
@@ -1205,6 +1338,67 @@ test "a release is registered and deleted as in the model" (steps: Deploys) {
   })
 }
 
+// Shifts are long and begin on a coarse grid, so that roles often overlap, touch and fill a day.
+type Slot = Int where 0 <= it <= 5
+type Slots = Int where 1 <= it <= 4
+data Shift { role: Role?, release: Release, start: Slot, length: Slots }
+data Duty { from: Slot?, length: Slots? }
+
+// The first test against the model seldom has several roles reporting at once.
+test "naming one more role agrees with the model, and adds no time and no proposal" (
+  shifts: [Shift; 12],
+  duties: [Duty; 3],
+  entries: Entries,
+) {
+  set_time_limit(120s)
+  with_server(() => {
+    ann = sign_up("ann")
+    var wishes = Wishes {
+      days: 1,
+      month_end: false,
+      named_date: false,
+      zone: :utc,
+      gap_ticks: 0,
+      rare_hits: 1,
+    }
+
+    var model = Model { wishes }
+    wish_in_both(ann, edit model, wishes)
+    list_in_both(ann, edit model, entries)
+    register_in_both(ann, edit model, :v1, [:a, :b, :c, :d])
+    register_in_both(ann, edit model, :v2, [:a, :b, :e])
+    for id, shift in shifts {
+      Shift { role, release, start, length } = shift
+      send_to_both(ann, edit model, Sent {
+        server: :web,
+        id,
+        release,
+        start: 12 * start,
+        length: 12 * length,
+        role,
+      })
+    }
+
+    for at, duty in duties {
+      (times, proposed) = (watched_seconds(ann), removable(ann).flat_map(group => group))
+      until = duty.length.map(length => Tick(12 * ((duty.from else 0) + length)))
+      wishes.needs = wishes.needs
+        + [Need { role: Role.all[at], from: duty.from.map(slot => Tick(12 * slot)), until }]
+      wish_in_both(ann, edit model, wishes)
+      expect_agreement(ann, model)
+
+      for place, seconds in watched_seconds(ann) { expect seconds <= times[place] }
+
+      expect removable(ann).all(group => group.all(function => proposed.has(function)))
+    }
+  })
+}
+
+fn watched_seconds(client: TestClient) -> List<Int> {
+  json.decode<List<Marker>>(client.get("/markers").json_at("markers"))
+    .map(marker => marker.watched_seconds)
+}
+
 // The tests below find each route by themselves. If one of them can't make a request work, send
 // that route one here.
 fn set_up_customer(name: Str) -> Customer {
@@ -1259,10 +1453,12 @@ test "nobody else can tell that Ann has a release" {
 // Everything that an account can save, under names that any other account may use too.
 fn save_evidence(client: TestClient, hits: Int) -> Reply {
   _ = register(client, "v2", ["f", "g", "only_{hits}"])
-  _ = client.put("/policy", "\{\"days\":1,\"month_ends\":0,\"rare_hits\":{hits}}")
+  _ = client.put("/policy", with_roles([cron], "\"days\":1,\"month_ends\":0,\"rare_hits\":{hits}"))
   _ = upload_calls(client, ["f g", "only_{hits}"])
   _ = new_server(client)
   _ = client.post("/batches", batch("3", "v2", 0h, 25h, [("doubt_{hits}", 1)]))
+  _ = client.post("/batches", batch("4", "v2", 0h, 12h * hits, role: "cron"))
+  _ = client.post("/batches", batch("5", "v2", 0h, 1h, role: "role_{hits}"))
   client.post("/batches", batch("2", "v2", 0h, 12h * hits, [("f", hits), ("hit_{hits}", 1)]))
 }
 
