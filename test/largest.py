@@ -17,6 +17,7 @@ MARKERS = 20_000
 RELEASES = 100 if FULL else 3
 GAPS = 499_000 if FULL else 1_000
 DOUBTS = 100_000
+ROLES = [f"r{n:02}".ljust(100, "x") for n in range(100)]
 START = datetime(2020, 1, 1, tzinfo=timezone.utc)
 LOGIN = {"name": "ann", "password": "a long password"}
 
@@ -45,9 +46,9 @@ def call(token, method, path, body=None, status=200, connection=None):
     return text and json.loads(text)
 
 
-def batch(batch_id, release, begin, length, hits=()):
+def batch(batch_id, release, begin, length, hits=(), role=None):
     return {"server": "web", "id": batch_id, "release": release, "from": begin.isoformat(),
-            "to": (begin + length).isoformat(), "hits": dict(hits)}
+            "to": (begin + length).isoformat(), "hits": dict(hits), **({"role": role} if role else {})}
 
 
 def name(number):
@@ -58,7 +59,8 @@ def send_gaps(key, numbers):
     """Sends heartbeats that don't touch, so that each is stored as a period of its own."""
     link = connect()
     for n in numbers:
-        body = batch(f"gap{n}", f"v{n % RELEASES}", START + timedelta(days=100, minutes=n), timedelta(seconds=59))
+        body = batch(f"gap{n}", f"v{n % RELEASES}", START + timedelta(days=100, minutes=n), timedelta(seconds=59),
+                     role=ROLES[n % 10])
         call(key, "POST", "/batches", body, 201, link)
 
 
@@ -90,6 +92,32 @@ def fill(token, key):
     return hits, rest
 
 
+def check_roles(token, key):
+    """Fills the quota of roles, and requires the ten that took turns at the heartbeats."""
+    link = connect()
+    for role in ROLES[10:]:
+        call(key, "POST", "/batches", batch(role, "v0", START, timedelta(hours=1), role=role), 201, link)
+    call(key, "POST", "/batches", batch("one more", "v0", START, timedelta(hours=1), role="one more"), 409)
+
+    policy = call(token, "GET", "/policy")
+    roles = [{"name": role, "from": "0001-01-01T00:00:00Z", "until": "9999-12-31T23:59:59Z"} for role in ROLES[:10]]
+    call(token, "PUT", "/policy", {**policy, "roles": roles})
+    missed = [90 * 86_400 + (GAPS - GAPS // 10) * 59] * 10
+
+    page = call(token, "GET", f"/markers/{name(0)}")
+    assert page["watched_seconds"] == 0
+    assert [role["missed_seconds"] for role in page["roles"]] == missed
+    assert [len(role["gaps"]) for role in page["roles"]] == [20] * 10
+    assert len(call(token, "GET", "/markers?limit=1000")["markers"]) == 1_000
+    assert call(token, "GET", "/servers")["servers"][0]["role"] == ROLES[9]
+
+    report = call(token, "GET", "/report")
+    assert report["removable"] == [] and len(report["waiting"]) == MARKERS - 1
+    assert [role["missed_seconds"] for role in report["roles"]] == missed
+    assert report["unnamed_roles"] == ROLES[10:]
+    call(token, "PUT", "/policy", policy)
+
+
 def main():
     server = start()
     try:
@@ -114,6 +142,7 @@ def main():
         assert len(report["doubtful"]) == DOUBTS
         assert len(report["unknown_markers"]) == MARKERS + DOUBTS
         assert [len(lead["keep_alive"]) for lead in report["rare_callers"]] == [9_999 + unmarked]
+        check_roles(token, key)
 
         everything = {"markers": [name(n) for n in range(MARKERS)]}
         call(token, "DELETE", "/releases/v0", status=204)
