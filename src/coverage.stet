@@ -7,13 +7,14 @@ import ./timeline { covers, Timeline }
 // an absence, which is when it was required but didn't report such a release.
 pub data Coverage { watched: Timeline, absences: List<Timeline> }
 
+pub spec fn Coverage.counts(self, moment: Int) -> Bool {
+  covers(@watched.spans, moment)
+    and every absence in @absences { not covers(absence.spans, moment) }
+}
+
 // The moments that count as evidence.
 pub fn Coverage.counted(self) -> Timeline {
-  claim every moment: Int {
-    covers(result.spans, moment)
-      == (covers(@watched.spans, moment)
-        and every absence in @absences { not covers(absence.spans, moment) })
-  }
+  claim every moment: Int { covers(result.spans, moment) == @counts(moment) }
 
   var counted = copy @watched
   for at, absence in @absences {
@@ -39,8 +40,18 @@ pub data Waiting { missed: List<Int> }
 pub data Measurement { observed: Observation, waiting: Waiting? }
 
 pub fn Coverage.measure(self, calendar: Calendar, policy: Policy) -> Measurement {
-  gap = policy.allowed_gap_seconds
-  observed = observation.observe(@counted(), calendar, gap)
+  claim result.observed.measures(calendar, policy.allowed_gap_seconds, moment => @counts(moment))
+
+  (counted, gap) = (@counted(), policy.allowed_gap_seconds)
+  observed = observation.observe(counted, calendar, gap)
+  proof observation.same_moments_measure_alike(
+    observed,
+    calendar,
+    gap,
+    moment => covers(counted.spans, moment),
+    moment => @counts(moment),
+  )
+
   is_waiting = not @absences.is_empty()
     and not observed.lacks(policy).is_empty()
     and observation.observe(@watched, calendar, gap).lacks(policy).is_empty()

@@ -167,7 +167,14 @@ fn reports_of(state: State, viewer: Viewer, release: Str, roles: [Role]) -> Repo
   }
 
   var by_role = Map<Text, Timeline>()
-  for role in roles {
+  for at, role in roles {
+    invariant every done in roles[..at] {
+      by_role.get(done.name) is some(reported) and every moment: Int {
+        covers(reported.spans, moment)
+          == facts.role_was_reporting(state, viewer, done.name, release, moment)
+      }
+    }
+
     by_role[role.name] = timeline.union_of(role_periods(state, viewer, role.name, release))
   }
 
@@ -287,9 +294,25 @@ fn Evidence.measurement_of(edit self, function: Str) -> Measurement {
 
   releases = @watches.releases_with(function)
   if not @measured.has(releases) {
-    @measured[releases] = @watches.coverage_of(function, @policy.roles).measure(@calendar, @policy)
+    covered = @watches.coverage_of(function, @policy.roles)
+    measured = covered.measure(@calendar, @policy)
+    proof observation.same_moments_measure_alike(
+      measured.observed,
+      @calendar,
+      @policy.allowed_gap_seconds,
+      moment => covered.counts(moment),
+      moment => @watches.counts(releases, @policy.roles, moment),
+    )
+    @measured[releases] = measured
   }
 
+  proof observation.same_moments_measure_alike(
+    @measured[releases].observed,
+    @calendar,
+    @policy.allowed_gap_seconds,
+    moment => @watches.counts(releases, @policy.roles, moment),
+    moment => @counts(function, moment),
+  )
   @measured[releases]
 }
 

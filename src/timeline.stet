@@ -75,6 +75,18 @@ pub fn Timeline.shared_with(self, other: Timeline) -> Timeline {
 
   var shared_spans = List<Span>(), mine = 0, theirs = 0
   while mine < @spans.size and theirs < other.spans.size {
+    invariant every moment: Int {
+      (covers(@spans, moment) and covers(other.spans, moment))
+        == (covers(shared_spans, moment)
+          or (covers(@spans[mine..], moment) and covers(other.spans[theirs..], moment)))
+    }
+
+    invariant every done in shared_spans {
+      if mine < @spans.size and theirs < other.spans.size {
+        done.end < max(@spans[mine].start, other.spans[theirs].start)
+      }
+    }
+
     (a, b) = (@spans[mine], other.spans[theirs])
     (start, end) = (max(a.start, b.start), min(a.end, b.end))
     if start < end { shared_spans.push(Span { start, end }) }

@@ -106,6 +106,10 @@ fn Watches.timeline_of(self, marker: Str, role: Str? = none) -> Timeline {
 }
 
 pub fn Watches.coverage_of(self, marker: Str, roles: [Role]) -> Coverage {
+  claim every moment: Int {
+    result.counts(moment) == @counts(@containing(marker), roles, moment)
+  }
+
   Coverage {
     watched: @timeline_of(marker),
     absences: roles.map(role => role.required().without(@timeline_of(marker, role.name))),
