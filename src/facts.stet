@@ -122,3 +122,34 @@ pub spec fn role_reported_on(
   viewer.sees(state.role_uptime.row((viewer.account(), role, release, date))) is some(uptime)
     and covers(uptime.periods, moment)
 }
+
+// `after` is the same rows under a policy that names more roles.
+pub proof fn naming_roles_only_takes_away(
+  before: State,
+  after: State,
+  viewer: Viewer,
+  marker: Str,
+) {
+  spec (earlier, later) = (saved_policy(before, viewer), saved_policy(after, viewer))
+
+  require identical(after, State { ..before, policies: after.policies })
+  require identical(later, Policy { ..earlier, roles: later.roles })
+  require every role in earlier.roles { later.roles.has(role) }
+
+  claim total_watched(after, viewer, marker) <= total_watched(before, viewer, marker)
+  claim if is_silent(after, viewer, marker) { is_silent(before, viewer, marker) }
+
+  prove every moment: Int {
+    if counts(after, viewer, marker, moment) { counts(before, viewer, marker, moment) }
+  }
+
+  prove every day: Day {
+    if has_day(after, viewer, marker, day) { has_day(before, viewer, marker, day) }
+  }
+
+  prove every calendar: Calendar {
+    if calendar.is_for(later) and has_days(after, viewer, marker, calendar) {
+      calendar.is_for(earlier) and has_days(before, viewer, marker, calendar)
+    }
+  }
+}
