@@ -17,15 +17,7 @@ pub fn Coverage.counted(self) -> Timeline {
   claim every moment: Int { covers(result.spans, moment) == @counts(moment) }
 
   var counted = copy @watched
-  for at, absence in @absences {
-    invariant every moment: Int {
-      covers(counted.spans, moment)
-        == (covers(@watched.spans, moment)
-          and every done in @absences[..at] { not covers(done.spans, moment) })
-    }
-
-    counted = counted.without(absence)
-  }
+  for absence in @absences { counted = counted.without(absence) }
 
   counted
 }

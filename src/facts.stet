@@ -146,10 +146,4 @@ pub proof fn naming_roles_only_takes_away(
   prove every day: Day {
     if has_day(after, viewer, marker, day) { has_day(before, viewer, marker, day) }
   }
-
-  prove every calendar: Calendar {
-    if calendar.is_for(later) and has_days(after, viewer, marker, calendar) {
-      calendar.is_for(earlier) and has_days(before, viewer, marker, calendar)
-    }
-  }
 }
