@@ -1024,6 +1024,20 @@ test "a role gets no time from a batch that's refused, or that has none" {
   })
 }
 
+test "whatever fails, a role's time is saved together with its batch's hits" {
+  with_server(() => {
+    ann = account_with_roles(with_roles([cron]))
+    report_as(ann, none, 0h, 24h)
+    sent = batch("1", "v1", june_1, june_1 + 1h, [("fax", 1)], role: "cron")
+    replies = simulate(() => tasks.map_index(2, _ => ann.post("/batches", sent)))
+
+    marker = ann.get("/markers/fax")
+    saved = (marker.int_at("hits"), marker.int_at("watched_seconds"))
+    is_acknowledged = replies.any(reply => reply.end is :status(200 | 201))
+    expect saved == (1, 3600) or (saved == (0, 0) and not is_acknowledged)
+  })
+}
+
 test "an account's batches have at most 100 roles" {
   with_server(() => {
     ann = account_with_roles()
