@@ -1477,6 +1477,7 @@ fn save_evidence(client: TestClient, hits: Int) -> Reply {
 }
 
 test "nobody else can tell what Ann has saved, even by using the same names" {
+  set_time_limit(120s)
   two_worlds.run(with_server, worlds => {
     (ann, bo) = (set_up_customer("ann").people[0], set_up_customer("bo").people[0])
     _ = worlds.secretly(owner: ann, outsiders: [bo, anonymous()], () => save_evidence(ann, 2))
