@@ -19,6 +19,9 @@ None.
    that contains it.
 10. Naming a role never adds time to a marker, and never gets a function proposed that otherwise
     wouldn't be.
+11. A report for a part never proposes a function that's outside it, or that the full report doesn't
+    propose.
+12. Each of the part's silent functions is in exactly one of `removable`, `held` and `unlisted`.
 
 ## Other rules
 - Names are compared exactly. A function's has up to 300 bytes, and a release's, a server's, a
@@ -53,6 +56,10 @@ None.
 - A report before the first call list gets 409. A function that's listed only as a callee is listed.
 - A function without a marker is never proposed, and keeps all that it calls.
 - Rare callers are reported together if any call joins them or the code that they keep alive.
+- Rule 2 holds for a part too. A function of the part is `held` if a caller outside the part needs
+  it, even one that the full report proposes, and that caller is shown as `silent`.
+- A prefix gets 400 if it isn't UTF-8 once it's decoded, as with half of a character, or if it's sent
+  twice. A bad prefix gets 400 even before the first call list. A `+` in one is a space.
 - `GET /calls` shows each entry's `entry` as it was sent, and leaves it out where it wasn't.
 - A release or a batch names up to 20,000 markers, each with up to 10,000,000,000 hits, in 8 MiB. A
   call list has up to 500,000 entries and calls together, in 16 MiB. A policy names up to 366 dates,
