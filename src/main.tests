@@ -423,9 +423,14 @@ fn watched_account(markers: List<Text>, calls: [Text], hits: [(Text, Int)] = [])
   ann
 }
 
+// Without a prefix, this is the full report.
+fn report_path(prefix: Str?) -> Text {
+  if prefix is some(start) { "/report?prefix={start.percent_encode()}" } else { "/report" }
+}
+
 // The functions of each removable group.
-fn removable(client: TestClient) -> List<List<Text>> {
-  report = json.parse(client.get("/report").body)
+fn removable(client: TestClient, prefix: Str? = none) -> List<List<Text>> {
+  report = json.parse(client.get(report_path(prefix)).body)
   report.at("removable").items().map(group => group.at("functions").decode<List<Text>>())
 }
 
@@ -1051,6 +1056,107 @@ test "an account's batches have at most 100 roles" {
 
     report_as(ann, "r1", 1h, 2h)
     report_as(ann, none, 1h, 2h)
+  })
+}
+
+test "a part is the functions whose names begin with exactly the prefix" {
+  with_server(() => {
+    ann = watched_account(
+      ["bill.fax", "bill.dial", "billing.old", "Bill.tax", "shop.cart"],
+      ["bill.fax bill.dial", "billing.old", "Bill.tax", "shop.cart"],
+    )
+
+    part = ann.get(report_path("bill."))
+    expect part.text_at("prefix") == "bill."
+    expect part.json_at("removable")
+      == `[{"functions":["bill.dial","bill.fax"],"watched_seconds":86400}]`
+    expect removable(ann, "bill") == [["bill.dial", "bill.fax"], ["billing.old"]]
+    for prefix in ["bill*", "ill.", " bill.", " ", "bill.fax.more"] {
+      nothing = ann.get(report_path(prefix))
+      expect nothing.status() == 200 and nothing.json_at("removable") == "[]"
+      expect nothing.text_at("prefix") == prefix
+    }
+
+    full = ann.get("/report")
+    expect full.int_at("removable.size") == 4 and not full.contains("prefix")
+    expect ann.get(each("/report?prefix=", "/report?prefix", "/report?other=%FF")).body == full.body
+  })
+}
+
+test "only a part's own calls join its groups, and only its own functions' time is shown" {
+  with_server(() => {
+    ann = watched_account(["bill.a", "bill.b", "shop.pad"], ["bill.a shop.pad", "bill.b shop.pad"])
+    _ = register(ann, "v2", ["bill.a", "bill.b"])
+    report_as(ann, none, 24h, 48h, "v2")
+    expect ann.get("/report").json_at("removable")
+      == `[{"functions":["bill.a","bill.b","shop.pad"],"watched_seconds":86400}]`
+
+    part = ann.get(report_path("bill."))
+    expect part.json_at("removable")
+      == `[{"functions":["bill.a"],"watched_seconds":172800},{"functions":["bill.b"],"watched_seconds":172800}]`
+    expect not part.contains("shop.pad")
+  })
+}
+
+// The pull request can't delete `shop.old`, so it would be left calling a function that's gone.
+test "a caller outside the part holds what it calls, even if the full report proposes it" {
+  with_server(() => {
+    ann = watched_account(
+      ["bill.a", "bill.b", "bill.c", "shop.old"],
+      ["bill.a shop.old bill.b", "shop.old bill.b", "bill.b bill.c"],
+    )
+    expect removable(ann) == [["bill.a", "bill.b", "bill.c", "shop.old"]]
+    expect removable(ann, "bill.") == [["bill.a"]]
+
+    part = ann.get(report_path("bill."))
+    expect part.int_at("held.size") == 2
+    expect part.json_at("held.0")
+      == `{"function":"bill.b","callers":[{"function":"shop.old","status":"silent","hits":0}]}`
+    expect part.json_at("held.1")
+      == `{"function":"bill.c","callers":[{"function":"bill.b","status":"silent","hits":0}]}`
+  })
+}
+
+test "a part has only its own doubtful and unlisted functions, but every warning" {
+  with_server(() => {
+    ann = watched_account(["bill.a", "bill.b", "shop.a", "shop.b"], ["main"], [("Bill.c", 1)])
+    too_long = batch("2", "v1", june_1, june_1 + 25h, [("bill.a", 1), ("shop.a", 1)])
+    expect ann.post("/batches", too_long).status() == 400
+    report_as(ann, none, 0h, 24h, "v9")
+
+    part = ann.get(report_path("bill."))
+    expect part.json_at("doubtful") == `["bill.a"]` and part.json_at("unlisted") == `["bill.b"]`
+    expect part.json_at("unknown_markers") == `["Bill.c"]`
+    expect part.json_at("unregistered_releases") == `["v9"]`
+    expect part.text_at("calls_uploaded_at") == ann.get("/report").text_at("calls_uploaded_at")
+  })
+}
+
+test "a prefix is percent-encoded text of up to 300 bytes" {
+  with_server(() => {
+    ann = sign_up("ann")
+    names: List<Text> = ["./é/a.js:f", "./e/a.js:f"]
+    _ = ann.put("/policy", with_roles([]))
+    _ = register(ann, "v1", names)
+    report_as(ann, none, 0h, 24h)
+    early = ann.get("/report?prefix=.%2F%C3%A9%2F")
+    expect early.status() == 409 and early.text_at("error") == "no_call_list"
+    expect ann.get(report_path("x".repeat(301))).status() == 400
+
+    _ = upload_calls(ann, names)
+    expect ann.get("/report?prefix=.%2F%C3%A9%2F").json_at("removable")
+      == `[{"functions":["./é/a.js:f"],"watched_seconds":86400}]`
+    expect removable(ann, "./é/a.js:f") == [["./é/a.js:f"]]
+    expect ann.get("/report?prefix=a+b%2B").text_at("prefix") == "a b+"
+
+    for longest in ["x".repeat(300), "é".repeat(150)] {
+      expect ann.get(report_path(longest)).status() == 200
+      expect ann.get(report_path(longest + "x")).status() == 400
+    }
+
+    for bad in [".%2F%C3", "%ZZ", "a&prefix=b"] {
+      expect ann.get("/report?prefix={bad}").status() == 400
+    }
   })
 }
 

@@ -8,6 +8,7 @@ import ./call_graph { CallGraph }
 import ./calls
 import ./evidence { Findings }
 import ./facts
+import ./names { Prefix }
 import ./observation { Status }
 import ./rare_callers
 import ./releases
@@ -21,6 +22,7 @@ pub fn add_routes(edit router: http.Router<Text>) {
 }
 
 data Report is Json {
+  prefix: Text?,  // None in the full report.
   calls_uploaded_at: Moment,
   removable: List<Group>,
   held: List<Held>,
@@ -44,16 +46,19 @@ data Lead { callers: List<FunctionView>, keep_alive: List<FunctionView> }
 
 data FunctionView { function: Text, status: Status, hits: Int, last_hit: Moment? }
 
-fn show(caller: SignedIn<Text>, request: Request) -> Report {
+// The part to report on is the functions whose names begin with the prefix.
+data Part is http.Query { prefix: Prefix = "" }
+
+fn show(caller: SignedIn<Text>, request: Request, part: Part) -> Report {
   claim if succeeds {
     any report_for returned made { identical(made, result) }
   }
 
   now = Clock.now()
-  database.read(request, state => report_for(state, access.viewer_for(caller), now))
+  database.read(request, state => report_for(state, access.viewer_for(caller), now, part.prefix))
 }
 
-fn report_for(state: State, viewer: Viewer, now: Moment) -> Report {
+fn report_for(state: State, viewer: Viewer, now: Moment, prefix: Str) -> Report {
   // The saved rows bear out every proposal, and the time that's shown with it.
   claim if succeeds {
     every group in result.removable {
@@ -90,6 +95,7 @@ fn report_for(state: State, viewer: Viewer, now: Moment) -> Report {
   report_on(
     list,
     found,
+    prefix,
     roles.progress(state, viewer, named, found),
     gathered.unknown_markers(),
     releases.unregistered(state, viewer),
@@ -100,6 +106,7 @@ fn report_for(state: State, viewer: Viewer, now: Moment) -> Report {
 fn report_on(
   list: CallList,
   found: Findings,
+  prefix: Str,
   take progress: List<Progress>,
   take unknown_markers: List<Text>,
   take unregistered_releases: List<Text>,
@@ -123,18 +130,21 @@ fn report_on(
   }
 
   calls_among = CallGraph(list.entries)
-  silent = with_status(found, :silent)
+  silent = with_status(found, :silent, prefix)
   groups = removal.removable_groups(calls_among, silent)
   going = Set.of(groups.flat_map(group => group))
   staying = silent.difference(going).keys()
+
+  // Rare callers are found as for the full report, where all that it proposes keeps nothing alive.
   leads = rare_callers.find(
     calls_among,
     with_status(found, :rare),
     call_graph.entry_points(list.entries),
-    going,
+    if prefix.is_empty() { going } else { going_in_full_report(calls_among, found) },
   )
 
   Report {
+    prefix: if prefix.is_empty() { none } else { prefix },
     calls_uploaded_at: list.uploaded_at,
     removable: groups.map(functions => Group {
       functions,
@@ -148,7 +158,7 @@ fn report_on(
       callers: lead.callers.map(name => describe(name, found)),
       keep_alive: lead.kept_alive.map(name => describe(name, found)),
     }),
-    doubtful: with_status(found, :doubtful).keys(),
+    doubtful: with_status(found, :doubtful, prefix).keys(),
     waiting: found.filter_map((function, finding) => finding.waiting.map(_ => function)),
     roles: progress,
     unlisted: staying.filter(function => not calls_among.functions.has(function)),
@@ -158,12 +168,17 @@ fn report_on(
   }
 }
 
-fn with_status(found: Findings, status: Status) -> Set<Text> {
+fn going_in_full_report(calls_among: CallGraph, found: Findings) -> Set<Text> {
+  groups = removal.removable_groups(calls_among, with_status(found, :silent))
+  Set.of(groups.flat_map(group => group))
+}
+
+fn with_status(found: Findings, status: Status, prefix: Str = "") -> Set<Text> {
   claim every function in result { found.get(function)?.status == some(status) }
 
   var chosen = Set<Text>()
   for function, finding in found {
-    if finding.status == status { chosen.add(function) }
+    if finding.status == status and function.starts_with(prefix) { chosen.add(function) }
   }
 
   chosen

@@ -34,7 +34,8 @@ fn expect_agreement(statuses: [model.Status], entries: Entries) {
     entry: entry.is_entry_point,
   })
 
-  made = report_on(CallList { entries: listed, uploaded_at: Moment.epoch() }, found, [], [], [], [])
+  made =
+    report_on(CallList { entries: listed, uploaded_at: Moment.epoch() }, found, "", [], [], [], [])
   expect json.decode<report_model.Report>(json.encode(made))
     == Codebase { markers, entries }.report()
 }
