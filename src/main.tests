@@ -679,8 +679,8 @@ test "the report warns of a marker that no release contains" {
 }
 
 // Each item of `rare_callers`, as "callers: what they keep alive".
-fn rare_callers(client: TestClient) -> List<Text> {
-  json.parse(client.get("/report").body).at("rare_callers").items().map(lead => {
+fn rare_callers(client: TestClient, prefix: Str? = none) -> List<Text> {
+  json.parse(client.get(report_path(prefix)).body).at("rare_callers").items().map(lead => {
     sides = ["callers", "keep_alive"].map(
       side => lead.at(side).items().map(view => Text(view.at("function").text())).join(" ")
     )
@@ -1114,6 +1114,40 @@ test "a caller outside the part holds what it calls, even if the full report pro
       == `{"function":"bill.b","callers":[{"function":"shop.old","status":"silent","hits":0}]}`
     expect part.json_at("held.1")
       == `{"function":"bill.c","callers":[{"function":"bill.b","status":"silent","hits":0}]}`
+  })
+}
+
+test "a part's report has each item of `rare_callers` that names one of its functions, whole" {
+  with_server(() => {
+    ann = watched_account(
+      ["shop.export", "mail.send", "bill.round", "shop.csv", "mail.sign"],
+      ["main shop.export mail.send", "shop.export bill.round shop.csv", "mail.send mail.sign"],
+      [("shop.export", 2), ("mail.send", 2)],
+    )
+
+    part = ann.get(report_path("bill."))
+    expect part.json_at("removable") == "[]" and part.int_at("held.size") == 1
+    expect part.text_at("held.0.function") == "bill.round"
+    expect part.int_at("held.0.callers.size") == 1
+    expect part.text_at("held.0.callers.0.function") == "shop.export"
+    expect part.text_at("held.0.callers.0.status") == "rare"
+    expect rare_callers(ann, "bill.") == ["shop.export: bill.round shop.csv"]
+    expect part.json_at("rare_callers.0") == ann.get("/report").json_at("rare_callers.0")
+
+    expect rare_callers(ann, "mail.send") == ["mail.send: mail.sign"]
+    expect rare_callers(ann, "main").is_empty()
+  })
+}
+
+test "code that only the full report proposes doesn't hide a rare caller from a part's" {
+  with_server(() => {
+    ann = watched_account(
+      ["bill.export", "bill.round", "shop.old"],
+      ["bill.export bill.round", "shop.old bill.round"],
+      [("bill.export", 1)],
+    )
+    expect rare_callers(ann) == ["bill.export: bill.round"]
+    expect rare_callers(ann, "bill.") == rare_callers(ann)
   })
 }
 

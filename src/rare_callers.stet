@@ -6,6 +6,11 @@ import ./call_graph { CallGraph }
 // A rare function in the middle of a chain is in both lists.
 pub data Dependents { callers: List<Text>, kept_alive: List<Text> }
 
+pub fn Dependents.names_any_with(self, prefix: Str) -> Bool {
+  @callers.any(name => name.starts_with(prefix))
+    or @kept_alive.any(name => name.starts_with(prefix))
+}
+
 // `going` is the functions that are proposed for removal, whose calls keep nothing alive.
 pub fn find(
   calls: CallGraph,

@@ -154,7 +154,7 @@ fn report_on(
       callers = calls_among.callers_of(function).filter(name => not going.has(name))
       Held { function, callers: callers.sorted().map(name => describe(name, found)) }
     }),
-    rare_callers: leads.map(lead => Lead {
+    rare_callers: leads.filter(lead => lead.names_any_with(prefix)).map(lead => Lead {
       callers: lead.callers.map(name => describe(name, found)),
       keep_alive: lead.kept_alive.map(name => describe(name, found)),
     }),
