@@ -1151,6 +1151,32 @@ test "code that only the full report proposes doesn't hide a rare caller from a 
   })
 }
 
+test "a part's report says what each role missed for its own waiting functions" {
+  with_server(() => {
+    ann = sign_up("ann")
+    _ = ann.put("/policy", with_roles([cron]))
+    _ = register(ann, "v1", ["bill.a"])
+    _ = register(ann, "v2", ["bill.a", "shop.b"])
+    _ = upload_calls(ann, ["bill.a", "shop.b"])
+    report_as(ann, "web", 0h, 24h, "v2")
+    report_as(ann, "cron", 0h, 18h, "v1")
+
+    cases: List<(Str?, Str, Int)> = [
+      (none, `["bill.a","shop.b"]`, 86_400),
+      ("bill.", `["bill.a"]`, 21_600),
+      ("mail.", "[]", 0),
+    ]
+
+    for (prefix, functions, seconds) in cases {
+      report = ann.get(report_path(prefix))
+      expect report.json_at("waiting") == functions
+      expect missed(ann, report_path(prefix)) == [seconds]
+      expect report.text_at("roles.0.reported_until") == "2026-06-01T18:00:00.000Z"
+      expect report.json_at("unnamed_roles") == `["web"]`
+    }
+  })
+}
+
 test "a part has only its own doubtful and unlisted functions, but every warning" {
   with_server(() => {
     ann = watched_account(["bill.a", "bill.b", "shop.a", "shop.b"], ["main"], [("Bill.c", 1)])

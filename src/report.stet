@@ -96,7 +96,7 @@ fn report_for(state: State, viewer: Viewer, now: Moment, prefix: Str) -> Report 
     list,
     found,
     prefix,
-    roles.progress(state, viewer, named, found),
+    roles.progress(state, viewer, named, found, prefix),
     gathered.unknown_markers(),
     releases.unregistered(state, viewer),
     roles.unnamed(state, viewer, named),
@@ -159,7 +159,9 @@ fn report_on(
       keep_alive: lead.kept_alive.map(name => describe(name, found)),
     }),
     doubtful: with_status(found, :doubtful, prefix).keys(),
-    waiting: found.filter_map((function, finding) => finding.waiting.map(_ => function)),
+    waiting: found
+      .filter_map((function, finding) => finding.waiting.map(_ => function))
+      .filter(function => function.starts_with(prefix)),
     roles: progress,
     unlisted: staying.filter(function => not calls_among.functions.has(function)),
     unknown_markers,

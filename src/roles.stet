@@ -5,12 +5,22 @@ import ./policy { Role }
 import ./state { State }
 import ./timeline
 
-// `missed_seconds` is the most that the role missed for any one function that's waiting.
+// `missed_seconds` is the most that the role missed for any one function in the report's
+// `waiting`.
 pub data Progress { role: Text, reported_until: Moment?, missed_seconds: Int }
 
-pub fn progress(state: State, viewer: Viewer, roles: [Role], found: Findings) -> List<Progress> {
+pub fn progress(
+  state: State,
+  viewer: Viewer,
+  roles: [Role],
+  found: Findings,
+  prefix: Str,
+) -> List<Progress> {
   List.filled_by(roles.size, at => {
-    missed = found.filter_map((_, finding) => (try finding.waiting).missed[at])
+    missed = found.filter_map((function, finding) => {
+      if function.starts_with(prefix) { (try finding.waiting).missed[at] } else { none }
+    })
+
     Progress {
       role: roles[at].name,
       reported_until: reported_until(state, viewer, roles[at].name),
