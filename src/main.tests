@@ -6,8 +6,8 @@ import server/request_search
 import server/scenarios { Reply, TestClient, anonymous, day, kill, move_clock, power_loss, start }
 import server/two_worlds
 import ./model {
-  Day, Entries, Entry, Function, LastReport, Marker, Missed, Model, Need, Release, Role, Roles,
-  Sent, Server, Tick, time_at, Wishes, Zone,
+  Day, Entries, Entry, Function, LastReport, Marker, Missed, Model, Need, Part, Release, Role,
+  Roles, Sent, Server, Tick, time_at, Wishes, Zone,
 }
 import ./names { FunctionName, Label }
 import ./report_model { Codebase, Report }
@@ -1399,12 +1399,16 @@ fn expect_agreement(client: TestClient, model: Model) {
     }
   }
 
-  shown = client.get("/report")
+  expect_report(client, model, :whole)
+}
+
+fn expect_report(client: TestClient, model: Model, part: Part) {
+  shown = client.get(report_path(if part is :whole { none } else { part.prefix }))
   expect json.decode<Report>(shown.body)
-    == Codebase { markers: model.markers(), entries: model.entries }.report()
+    == Codebase { markers: model.markers(), entries: model.entries }.report(part)
   expect json.decode<List<Release>>(shown.json_at("unregistered_releases")) == model.unregistered()
   expect json.decode<List<Function>>(shown.json_at("unknown_markers")) == model.unknown_markers()
-  expect json.decode<Roles>(shown.body) == model.roles()
+  expect json.decode<Roles>(shown.body) == model.roles(part)
 }
 
 test "the server agrees with a plain model" (wishes: Wishes, entries: Entries, actions: Actions) {
@@ -1417,8 +1421,8 @@ test "the server agrees with a plain model" (wishes: Wishes, entries: Entries, a
     wish_in_both(ann, edit model, Wishes { ..wishes, needs: [] })
     wish_in_both(ann, edit model, wishes)
     list_in_both(ann, edit model, entries)
-    register_in_both(ann, edit model, :v1, [:a, :b, :c, :d])
-    register_in_both(ann, edit model, :v2, [:a, :b])
+    register_in_both(ann, edit model, :v1, [:a, :ab, :abc, :b])
+    register_in_both(ann, edit model, :v2, [:a, :ab])
 
     for action in actions {
       match action {
@@ -1467,6 +1471,8 @@ test "the server agrees with a plain model" (wishes: Wishes, entries: Entries, a
 
       expect_agreement(ann, model)
     }
+
+    for part in Part.all { expect_report(ann, model, part) }
   })
 }
 
@@ -1529,6 +1535,7 @@ test "naming one more role agrees with the model, and adds no time and no propos
   shifts: [Shift; 12],
   duties: [Duty; 3],
   entries: Entries,
+  part: Part,
 ) {
   set_time_limit(120s)
   with_server(() => {
@@ -1545,8 +1552,8 @@ test "naming one more role agrees with the model, and adds no time and no propos
     var model = Model { wishes }
     wish_in_both(ann, edit model, wishes)
     list_in_both(ann, edit model, entries)
-    register_in_both(ann, edit model, :v1, [:a, :b, :c, :d])
-    register_in_both(ann, edit model, :v2, [:a, :b, :e])
+    register_in_both(ann, edit model, :v1, [:a, :ab, :abc, :b])
+    register_in_both(ann, edit model, :v2, [:a, :ab, :ba])
     for id, shift in shifts {
       Shift { role, release, start, length } = shift
       send_to_both(ann, edit model, Sent {
@@ -1566,6 +1573,7 @@ test "naming one more role agrees with the model, and adds no time and no propos
         + [Need { role: Role.all[at], from: duty.from.map(slot => Tick(12 * slot)), until }]
       wish_in_both(ann, edit model, wishes)
       expect_agreement(ann, model)
+      expect_report(ann, model, part)
 
       for place, seconds in watched_seconds(ann) { expect seconds <= times[place] }
 

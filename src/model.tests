@@ -3,8 +3,19 @@
 // month end.
 import json { Json }
 
-pub type Function = a | b | c | d | e
+// Some of the names begin with others, and some have others further in.
+pub type Function = a | ab | abc | b | ba
 pub Function is Json
+
+pub table Part | prefix: Str | functions: List<Function> {
+  whole        | ""          | [:a, :ab, :abc, :b, :ba]
+  a            | "a"         | [:a, :ab, :abc]
+  ab           | "ab"        | [:ab, :abc]
+  abc          | "abc"       | [:abc]
+  b            | "b"         | [:b, :ba]
+  c            | "c"         | []
+}
+
 pub type Release = v1 | v2
 pub Release is Json
 pub type Server = cron | web
@@ -250,9 +261,9 @@ pub fn Model.missed_by_role(self, function: Function) -> List<Missed> {
 pub data Roles is Json { waiting: List<Function>, roles: List<Progress>, unnamed_roles: List<Role> }
 pub data Progress { role: Role, reported_until: Moment?, missed_seconds: Int }
 
-pub fn Model.roles(self) -> Roles {
+pub fn Model.roles(self, part: Part) -> Roles {
   without_roles = Model { ..self, wishes: Wishes { ..@wishes, needs: [] } }
-  waiting = Function.all.filter(function => {
+  waiting = part.functions.filter(function => {
     @marker(function).status is :watching and without_roles.marker(function).status is :silent
   })
 

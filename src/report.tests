@@ -1,12 +1,12 @@
 import ./call_graph { Entry }
 import ./evidence { Finding }
-import ./model { Entries, Function, Marker }
+import ./model { Entries, Function, Marker, Part }
 import ./names { FunctionName }
 import ./observation { Observation }
 import ./report_model { Codebase }
 
-// Expects the model's report when the functions, in order, have these statuses.
-fn expect_agreement(statuses: [model.Status], entries: Entries) {
+// Expects the model's report when the functions, in order, have these statuses, and returns it.
+fn expect_agreement(statuses: [model.Status], entries: Entries, part: Part) -> report_model.Report {
   var markers = List<Marker>(), found = Findings()
   for at, function in Function.all {
     status = statuses[at]
@@ -34,14 +34,31 @@ fn expect_agreement(statuses: [model.Status], entries: Entries) {
     entry: entry.is_entry_point,
   })
 
-  made =
-    report_on(CallList { entries: listed, uploaded_at: Moment.epoch() }, found, "", [], [], [], [])
-  expect json.decode<report_model.Report>(json.encode(made))
-    == Codebase { markers, entries }.report()
+  list = CallList { entries: listed, uploaded_at: Moment.epoch() }
+  made = report_on(list, found, part.prefix, [], [], [], [])
+  shown = json.decode<report_model.Report>(json.encode(made))
+  expect shown == Codebase { markers, entries }.report(part)
+  shown
 }
 
 test "a report agrees with the model's" (statuses: [model.Status; 5], entries: Entries) {
-  expect_agreement(statuses, entries)
+  for part in Part.all { _ = expect_agreement(statuses, entries, part) }
+}
+
+test "a part's report proposes nothing more than the full one, and has each silent function once" (
+  is_silent: [Bool; 5],
+  entries: Entries,
+  part: Part,
+) {
+  statuses = is_silent.map(silent => if silent { model.Status.silent } else { :busy })
+  full = expect_agreement(statuses, entries, :whole).removable.flat_map(group => group.functions)
+  shown = expect_agreement(statuses, entries, part)
+  proposed = shown.removable.flat_map(group => group.functions)
+  expect proposed.all(function => part.functions.has(function) and full.has(function))
+
+  placed = proposed + shown.held.map(held => held.function) + shown.unlisted
+  expect placed.sorted_by(function => Int(function))
+    == part.functions.filter(function => is_silent[Int(function)])
 }
 
 // The rarer shapes, such as a rare caller inside a cycle, seldom come up by chance.
@@ -49,6 +66,7 @@ test "a report agrees with the model's for every way that three functions can ca
   three = Function.all.first_items(3)
   statuses: List<model.Status> = [:unmarked, :silent, :rare, :busy]
   entry_points = three.first_items(each(0..=3))
+  part = each(Part.whole, Part.ab, Part.abc)
   for calls in 0..64 {
     entries = three.map(name => {
       others = three.filter(other => other != name)
@@ -62,9 +80,10 @@ test "a report agrees with the model's for every way that three functions can ca
     })
 
     for chosen in 0..64 {
-      expect_agreement(
+      _ = expect_agreement(
         [statuses[chosen % 4], statuses[chosen / 4 % 4], statuses[chosen / 16], :silent, :unmarked],
         entries,
+        part,
       )
     }
   }

@@ -1,9 +1,10 @@
 // A slow, plain version of the report, which calls none of the server's code. It tries every set of
 // functions where the server searches a graph.
 import json { Json }
-import ./model { Entries, Function, Marker, Status }
+import ./model { Entries, Function, Marker, Part, Status }
 
 pub data Report is Json {
+  prefix: Text?,
   removable: List<Group>,
   held: List<Held>,
   rare_callers: List<Lead>,
@@ -18,11 +19,12 @@ pub data View { function: Function, status: Status, hits: Int, last_hit: Moment?
 
 pub data Codebase { markers: List<Marker>, entries: Entries }
 
-pub fn Codebase.report(self) -> Report {
-  silent = @with_status(:silent)
-  going = @going()
+pub fn Codebase.report(self, part: Part) -> Report {
+  silent = @with_status(:silent).filter(function => part.functions.has(function))
+  going = @going(part)
   staying = silent.filter(function => not going.has(function))
   Report {
+    prefix: if part is :whole { none } else { part.prefix },
     removable: @groups(going).map(functions => Group {
       functions,
       watched_seconds: functions.map(function => @marker(function).watched_seconds).sorted()[0],
@@ -31,16 +33,19 @@ pub fn Codebase.report(self) -> Report {
       function,
       callers: @views(@callers(function).filter(caller => not going.has(caller))),
     }),
-    rare_callers: @leads(going),
-    doubtful: @with_status(:doubtful),
+    rare_callers: @leads(@going(:whole)).filter(lead => {
+      (lead.callers + lead.keep_alive).any(view => part.functions.has(view.function))
+    }),
+    doubtful: @with_status(:doubtful).filter(function => part.functions.has(function)),
     unlisted: silent.filter(function => not @is_listed(function)),
   }
 }
 
-// Those that are in some set of silent, listed functions that has no caller outside it.
-fn Codebase.going(self) -> List<Function> {
+// Those that are in some set of the part's silent, listed functions that has no caller outside it.
+fn Codebase.going(self, part: Part) -> List<Function> {
   in_any_set(chosen => chosen.all(member => {
-    @marker(member).status is :silent
+    part.functions.has(member)
+      and @marker(member).status is :silent
       and @is_listed(member)
       and @callers(member).all(caller => chosen.has(caller))
   }))
