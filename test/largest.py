@@ -92,6 +92,23 @@ def fill(token, key):
     return hits, rest
 
 
+def check_parts(token, full):
+    """Every marker begins with f, and only the chain's start can go without its caller."""
+    assert call(token, "GET", "/report?prefix=f") == {**full, "prefix": "f"}
+
+    second_thousand = call(token, "GET", "/report?prefix=f01")
+    assert second_thousand["removable"] == second_thousand["doubtful"] == []
+    assert [held["function"] for held in second_thousand["held"]] == [name(n) for n in range(1_000, 2_000)]
+    assert second_thousand["unknown_markers"] == full["unknown_markers"]
+
+    # The rare caller's unmarked callees are named in hex, so f01 is one of them.
+    assert second_thousand["rare_callers"] == full["rare_callers"]
+
+    longest = call(token, "GET", f"/report?prefix={name(0)}")
+    assert [group["functions"] for group in longest["removable"]] == [[name(0)]]
+    assert longest["rare_callers"] == []
+
+
 def check_roles(token, key):
     """Fills the quota of roles, and requires the ten that took turns at the heartbeats."""
     link = connect()
@@ -115,6 +132,7 @@ def check_roles(token, key):
     assert report["removable"] == [] and len(report["waiting"]) == MARKERS - 1
     assert [role["missed_seconds"] for role in report["roles"]] == missed
     assert report["unnamed_roles"] == ROLES[10:]
+    assert call(token, "GET", "/report?prefix=f") == {**report, "prefix": "f"}
     call(token, "PUT", "/policy", policy)
 
 
@@ -142,6 +160,7 @@ def main():
         assert len(report["doubtful"]) == DOUBTS
         assert len(report["unknown_markers"]) == MARKERS + DOUBTS
         assert [len(lead["keep_alive"]) for lead in report["rare_callers"]] == [9_999 + unmarked]
+        check_parts(token, report)
         check_roles(token, key)
 
         everything = {"markers": [name(n) for n in range(MARKERS)]}
