@@ -96,13 +96,52 @@ pub fn CallGraph.reach(self, starts: [Text], barred: Set<Text> = Set()) -> Set<T
     }
   }
 
+  claim @is_search(starts, result.keys())
+
   graph.reachable(starts, caller => @callees_of(caller).filter(callee => not barred.has(callee)))
+}
+
+// Whether each function that was visited is a start, or is called by an earlier one.
+pub spec fn CallGraph.is_search(self, starts: [Text], visited: [Text]) -> Bool {
+  opaque
+  every at, function in visited {
+    starts.has(function) or any earlier in 0..at { @has_call(visited[earlier], function) }
+  }
+}
+
+// Whether nothing outside these functions calls one of them.
+pub spec fn CallGraph.has_all_callers(self, functions: Set<Text>) -> Bool {
+  every callee in functions {
+    every caller: Text {
+      if @has_call(caller, callee) { functions.has(caller) }
+    }
+  }
+}
+
+// A search that starts outside such functions has none of them among the first `count` it visits.
+pub proof fn search_stays_out(
+  calls: CallGraph,
+  starts: [Text],
+  visited: [Text],
+  apart: Set<Text>,
+  count: Int,
+) {
+  require 0 <= count <= visited.size
+  require calls.has_all_callers(apart), every start in starts { not apart.has(start) }
+  require calls.is_search(starts, visited)
+
+  claim every at in 0..count { not apart.has(visited[at]) }
+
+  if count > 0 { search_stays_out(calls, starts, visited, apart, count - 1) }
 }
 
 // Splits the members into the smallest groups that have no calls between them. Each group is
 // sorted, and they're in the order of their first names.
 pub fn CallGraph.groups(self, members: Set<Text>) -> List<List<Text>> {
   claim every group in result { @is_group(group, members) }
+  claim every member in members {
+    any group in result { group.has(member) }
+  }
 
   var found = List<List<Text>>(), placed = Set<Text>()
   for member in members.keys().sorted() {
@@ -126,7 +165,7 @@ pub spec fn CallGraph.is_group(self, group: [Text], members: Set<Text>) -> Bool 
 
 fn CallGraph.group_of(self, member: Text, members: Set<Text>) -> List<Text> {
   proved require members.has(member)
-  claim @is_group(result, members)
+  claim @is_group(result, members) and result.has(member)
 
   joined = graph.reachable([member], function => @neighbors(function, members))
   prove every callee in joined { members.has(callee) }

@@ -18,6 +18,59 @@ pub fn removable_groups(calls: CallGraph, silent: Set<Text>) -> List<List<Text>>
     }
   }
 
-  kept = calls.reach(calls.functions.difference(silent).keys())
-  calls.groups(calls.functions.difference(kept))
+  // Any silent, listed functions that nothing else calls are proposed.
+  claim every chosen: Set<Text> {
+    if can_go(calls, silent, chosen) {
+      every function in chosen {
+        any group in result { group.has(function) }
+      }
+    }
+  }
+
+  calls.groups(removable(calls, silent))
+}
+
+// The largest set of functions that can go.
+fn removable(calls: CallGraph, silent: Set<Text>) -> Set<Text> {
+  claim can_go(calls, silent, result)
+  claim every chosen: Set<Text> {
+    if can_go(calls, silent, chosen) {
+      every function in chosen { result.has(function) }
+    }
+  }
+
+  needed = calls.functions.difference(silent).keys()
+  kept = calls.reach(needed)
+  prove every chosen: Set<Text> {
+    if can_go(calls, silent, chosen) {
+      every function in kept { not chosen.has(function) }
+    }
+  } by {
+    call_graph.search_stays_out(calls, needed, kept.keys(), chosen, kept.keys().size)
+  }
+
+  going = calls.functions.difference(kept)
+  prove every function: Text {
+    going.has(function) == (calls.functions.has(function) and not kept.has(function))
+  }
+
+  prove every caller: Text {
+    every callee: Text {
+      if calls.has_call(caller, callee) { calls.functions.has(caller) }
+    }
+  }
+
+  prove every caller: Text {
+    every callee: Text {
+      if calls.has_call(caller, callee) and kept.has(caller) { kept.has(callee) }
+    }
+  }
+
+  prove calls.has_all_callers(going)
+  going
+}
+
+spec fn can_go(calls: CallGraph, silent: Set<Text>, chosen: Set<Text>) -> Bool {
+  calls.has_all_callers(chosen)
+    and every function in chosen { silent.has(function) and calls.functions.has(function) }
 }
