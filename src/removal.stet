@@ -18,20 +18,15 @@ pub fn removable_groups(calls: CallGraph, silent: Set<Text>) -> List<List<Text>>
     }
   }
 
-  // Any silent, listed functions that nothing else calls are proposed.
-  claim every chosen: Set<Text> {
-    if can_go(calls, silent, chosen) {
-      every function in chosen {
-        any group in result { group.has(function) }
-      }
-    }
+  claim every function: Text {
+    removable(calls, silent).has(function) == any group in result { group.has(function) }
   }
 
   calls.groups(removable(calls, silent))
 }
 
 // The largest set of functions that can go.
-fn removable(calls: CallGraph, silent: Set<Text>) -> Set<Text> {
+pub fn removable(calls: CallGraph, silent: Set<Text>) -> Set<Text> {
   claim can_go(calls, silent, result)
   claim every chosen: Set<Text> {
     if can_go(calls, silent, chosen) {
@@ -73,4 +68,16 @@ fn removable(calls: CallGraph, silent: Set<Text>) -> Set<Text> {
 spec fn can_go(calls: CallGraph, silent: Set<Text>, chosen: Set<Text>) -> Bool {
   calls.has_all_callers(chosen)
     and every function in chosen { silent.has(function) and calls.functions.has(function) }
+}
+
+pub proof fn more_silent_removes_more(
+  calls: CallGraph,
+  fewer: Set<Text>,
+  more: Set<Text>,
+  function: Str,
+) {
+  require every name in fewer { more.has(name) }
+  claim if removable(calls, fewer).has(function) { removable(calls, more).has(function) }
+
+  prove can_go(calls, more, removable(calls, fewer))
 }

@@ -80,6 +80,12 @@ fn report_for(state: State, viewer: Viewer, now: Moment, prefix: Str) -> Report 
     }
   }
 
+  claim if succeeds {
+    every group in result.removable {
+      every function in group.functions { function.starts_with(prefix) }
+    }
+  }
+
   list = calls.list_of(state, viewer)
     else fail error.conflict("upload a call list first", code: "no_call_list")
   var gathered = evidence.gather(state, viewer, now)
@@ -129,21 +135,48 @@ fn report_on(
     }
   }
 
+  claim every group in result.removable {
+    every function in group.functions { function.starts_with(prefix) }
+  }
+
+  claim every function: Text {
+    result.proposes(function)
+      == removal.removable(CallGraph(list.entries), with_status(found, :silent, prefix))
+        .has(function)
+  }
+
+  claim every function, finding in found {
+    if finding.status is :silent and function.starts_with(prefix) {
+      result.lists_with(function) == 1
+    }
+  }
+
   calls_among = CallGraph(list.entries)
   silent = with_status(found, :silent, prefix)
   groups = removal.removable_groups(calls_among, silent)
   going = Set.of(groups.flat_map(group => group))
   staying = silent.difference(going).keys()
+  prove every function: Text {
+    going.has(function) == any group in groups { group.has(function) }
+  }
+
+  prove every function: Text {
+    staying.has(function) == (silent.has(function) and not going.has(function))
+  }
 
   // Rare callers are found as for the full report, where all that it proposes keeps nothing alive.
   leads = rare_callers.find(
     calls_among,
     with_status(found, :rare),
     call_graph.entry_points(list.entries),
-    if prefix.is_empty() { going } else { going_in_full_report(calls_among, found) },
+    if prefix.is_empty() {
+      going
+    } else {
+      removal.removable(calls_among, with_status(found, :silent))
+    },
   )
 
-  Report {
+  made = Report {
     prefix: if prefix.is_empty() { none } else { prefix },
     calls_uploaded_at: list.uploaded_at,
     removable: groups.map(functions => Group {
@@ -168,15 +201,53 @@ fn report_on(
     unregistered_releases,
     unnamed_roles,
   }
+
+  prove every function: Text { made.proposes(function) == going.has(function) }
+  prove every function: Text {
+    made.unlisted.has(function)
+      == (staying.has(function) and not calls_among.functions.has(function))
+  }
+
+  prove every function: Text {
+    made.holds(function) == (staying.has(function) and calls_among.functions.has(function))
+  }
+
+  made
 }
 
-fn going_in_full_report(calls_among: CallGraph, found: Findings) -> Set<Text> {
-  groups = removal.removable_groups(calls_among, with_status(found, :silent))
-  Set.of(groups.flat_map(group => group))
+spec fn Report.proposes(self, function: Str) -> Bool {
+  any group in @removable { group.functions.has(function) }
+}
+
+spec fn Report.holds(self, function: Str) -> Bool {
+  any held in @held { held.function == function }
+}
+
+// How many of `removable`, `held` and `unlisted` have the function.
+spec fn Report.lists_with(self, function: Str) -> Int {
+  Int(@proposes(function)) + Int(@holds(function)) + Int(@unlisted.has(function))
+}
+
+pub proof fn a_part_adds_no_proposal(list: CallList, found: Findings, prefix: Str, function: Str) {
+  claim if report_on(list, found, prefix, [], [], [], []) returns part {
+    if report_on(list, found, "", [], [], [], []) returns full {
+      if part.proposes(function) { full.proposes(function) }
+    }
+  }
+
+  removal.more_silent_removes_more(
+    CallGraph(list.entries),
+    with_status(found, :silent, prefix),
+    with_status(found, :silent),
+    function,
+  )
 }
 
 fn with_status(found: Findings, status: Status, prefix: Str = "") -> Set<Text> {
-  claim every function in result { found.get(function)?.status == some(status) }
+  claim every function: Text {
+    result.has(function)
+      == (found.get(function)?.status == some(status) and function.starts_with(prefix))
+  }
 
   var chosen = Set<Text>()
   for function, finding in found {
