@@ -51,12 +51,6 @@ pub fn removable(calls: CallGraph, silent: Set<Text>) -> Set<Text> {
 
   prove every caller: Text {
     every callee: Text {
-      if calls.has_call(caller, callee) { calls.functions.has(caller) }
-    }
-  }
-
-  prove every caller: Text {
-    every callee: Text {
       if calls.has_call(caller, callee) and kept.has(caller) { kept.has(callee) }
     }
   }

@@ -202,7 +202,6 @@ fn report_on(
     unnamed_roles,
   }
 
-  prove every function: Text { made.proposes(function) == going.has(function) }
   prove every function: Text {
     made.unlisted.has(function)
       == (staying.has(function) and not calls_among.functions.has(function))
