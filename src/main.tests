@@ -1658,7 +1658,7 @@ test "nobody else can tell what Ann has saved, even by using the same names" {
     expect save_evidence(bo, 1).status() == 201
     worlds.also_get([
       "/markers/only_2", "/markers/hit_2", "/marker?function=only_2", "/marker?function=hit_2",
-      "/markers/doubt_2", "/marker?function=doubt_2",
+      "/markers/doubt_2", "/marker?function=doubt_2", "/report?prefix=only_2",
     ])
   })
 }
