@@ -64,3 +64,55 @@ tested. The committed program has none of them.
 - `unnamed_roles` lists every account's roles.
 - The report skips some markers, so that a part's silent function is in none of the three lists.
 - Month ends are left out unless the policy names a role, so that naming one makes a function `silent`.
+
+## 2027-01-09, of ca09d02
+**No bug found.** This review looked where the one above didn't, all on the built program:
+- 5,000 random call lists and policies, each also sent to the build from before parts. Without a prefix,
+  the answers were the same. No rare caller's item left a call to what it keeps alive.
+- 1,000 of those codebases cleared part by part, with a new call list each time. No call was left to a
+  deleted function, and nothing went that the full report didn't propose.
+- Senders that hang up, upload for 70 s, pipeline or stop halfway. The `idempotency-key` header across
+  releases, accounts and keys, another account's cursors, and a policy's first and last dates.
+- With 150,000 batches saved, each data file removed, swapped for an older one, or with a bit flipped.
+  The service either refused to start or had every hit, and no resend counted twice.
+- Amid 32 senders: the data folder moved, replaced or reached by a link, writes failing as on a full
+  disk, a stop, and a handover to a second process. No acknowledged batch was lost.
+- The first version's data in this one, and back again, which is refused.
+- 10,000 releases, a report of 880 MB (5 s), lists far over their limits, and 64 registrations at once
+  in a full account, while another account's batches each took under a second.
+
+### More gaps for the owner to decide
+Each follows from a rule that README.md or NOTES.md gives, so none is counted as a bug. The worst is
+first, and the seven above are still open. The policy is as above.
+
+8. **A new function inherits the silence of a deleted one with the same name.** `fax` is silent in `v1`
+   for June 1, and is removed from the code and the call list. Later, `v3` has a new `fax`, and the call
+   list names it again. It's removable at once, with 86400, though `v3` has never reported. Should a
+   marker that leaves and comes back start again?
+9. **`GET /servers` can't show that a server kept up,** though README.md sends you there for that.
+   - `c1` and `c2` have the role `cron`, and the policy asks for it and for a month end. `c1` reports
+     June 1 to July 1, and `c2` only the first and the last of those days. Both are shown as reported
+     until July 2, and `nightly` is removable, though `c2` missed 29 days and the month end.
+   - A batch whose `from` equals its `to`, as README.md advises after a refusal, moves a server's
+     `reported_until` too. One hour on June 1 and such a batch on July 1 show as July 1 there, and as
+     June 1 at 01:00 for the role in the report.
+
+   Should the list show each server's missed time?
+10. **Restoring a backup loses acknowledged hits, and the report then proposes their functions.** Copy
+    the stopped service's data, send `{"nightly": 1}` (201), restore the copy, and report the next day.
+    `nightly` is removable with no warning. README.md says nothing of backups, or of resending after a
+    restore. Two of eight plain copies of a busy service's folder were refused as damaged.
+11. **A call list that's older than the code gives no warning.** After the upload, `v2` adds `fresh`,
+    which gets 5,000 hits. The report names it nowhere, since `unlisted` has only silent functions, and
+    whatever it calls can still be proposed. Should the report list the markers that ran but aren't in
+    the call list?
+12. **Dead functions that call each other across parts can't be cleared part by part.** `bill.a` and
+    `shop.b` are silent, and call each other. The full report proposes both, but each part's holds its
+    own for good, so README.md's "Remove that caller first" goes in a circle. This happened in 29 of the
+    1,000 codebases.
+13. **With an `idempotency-key` header, a counted batch can look refused.** Send `{"a": 6, "b": 1}`
+    (201), and then the same batch and header with `b` before `a`, as a sender that encodes it again
+    might. It gets 409 `key_reused`, but 200 without the header. README.md says that such an error means
+    the hits weren't counted. Sending them under a new id gives `a` 12 hits, and makes it `busy`.
+14. **With an allowed gap, a day can count before it's over.** With a gap of 3600 and today as a named
+    date, `nightly` was removable at 23:53, so a job at 23:55 hadn't had its turn.
