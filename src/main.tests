@@ -571,6 +571,54 @@ test "past 100,000 remembered names, every marker without a hit is doubtful" {
   })
 }
 
+// An account with a policy of one day, whose release v1 has `fax` and `nightly`, and no batches.
+fn unwatched_account() -> TestClient { account_with_roles(with_roles([])) }
+
+type Flaw =
+  | numeric_id
+  | empty_role
+  | time_without_zone
+  | no_release
+  | unknown_field
+  | long_name
+  | too_many_names
+  | quoted_counts
+
+// The cron machine's batch for June 1, which says that `nightly` ran and `fax` didn't.
+fn batch_with(flaw: Flaw) -> Text {
+  good = batch("7", "v1", june_1, june_1 + 24h, [("nightly", 1), ("fax", 0)], server: "cron")
+  match flaw {
+    :numeric_id => good.replace(`"7"`, "7")
+    :empty_role => good.replace(`"id"`, `"role":"","id"`)
+    :time_without_zone => good.replace("2026-06-01T00:00:00.000Z", "2026-06-01 00:00:00")
+    :no_release => good.replace(`"release":"v1",`, "")
+    :unknown_field => good.replace(`"id"`, `"host":"c1","id"`)
+    :long_name => good.replace(`"fax"`, "\"{"x".repeat(301)}\":1,\"fax\"")
+    :too_many_names =>
+      good.replace(`"fax"`, List.filled_by(19_999, i => "\"{i}\":0,").join("") + `"fax"`)
+    :quoted_counts => good.replace(`1,"fax":0`, `"1","fax":"0"`)
+  }
+}
+
+test "a function that a malformed batch says ran is doubtful, and nothing else is saved" {
+  with_server(() => {
+    ann = unwatched_account()
+    expect ann.post("/batches", batch("1", "v1", june_1, june_1 + 24h)).status() == 201
+    expect new_server(ann).0.post("/batches", batch_with(each(Flaw.all))).status() == 400
+
+    for _ in 0..2 {
+      report = ann.get("/report")
+      expect report.json_at("doubtful") == `["nightly"]` and removable(ann) == [["fax"]]
+      expect report.json_at("unknown_markers") == "[]" and report.json_at("unnamed_roles") == "[]"
+      expect ann.get("/markers/nightly").int_at("hits") == 0
+      servers = ann.get("/servers")
+      expect servers.int_at("servers.size") == 1 and servers.text_at("servers.0.server") == "web"
+      power_loss()
+      start([])
+    }
+  })
+}
+
 test "a malformed batch leaves no doubt" {
   with_server(() => {
     ann = watched_account(["a"], ["a"])
