@@ -619,26 +619,113 @@ test "a function that a malformed batch says ran is doubtful, and nothing else i
   })
 }
 
-test "a malformed batch leaves no doubt" {
+// What a sender may write for a count, and whether that says that the function ran.
+table Count   | written: Str  | is_hit: Bool {
+  zero        | "0"           | false
+  float_zero  | "-0.00"       | false
+  quoted_zero | `"0"`         | false
+  one         | "1"           | true
+  quoted_one  | `"1"`         | true
+  negative    | "-2"          | true
+  fraction    | "0.5"         | true
+  tiny        | "1e-999"      | true
+  huge        | "10000000001" | true
+  null        | "null"        | true
+  no          | "false"       | true
+  blank       | `""`          | true
+  nested      | `{"c":0}`     | true
+}
+
+table HitName | text: Text            | can_be_function: Bool {
+  a           | "a"                   | true
+  b           | "b"                   | true
+  escaped     | "\"\n\\"              | true
+  longest     | "é".repeat(150)       | true
+  too_long    | "é".repeat(150) + "x" | false
+  empty       | ""                    | false
+}
+
+// `host` isn't one of a batch's.
+type Field = server | id | role | release | from | to | host
+
+// Each of these fields is given this value, or is left out.
+type Damage = Map<Field, json.Sample?> where it.size <= 2
+
+fn damaged_batch(damage: Damage, counts: Map<HitName, Count>, has_hits_first: Bool) -> Text {
+  var fields = json.parse(batch("2", "v1", 0h, 1h, server: "cron")).tree()
+  _ = fields.remove("hits")
+  for field, value in damage {
+    _ = fields.remove(field.name)
+    if value is some(sample) { _ = fields.put(field.name, sample.tree()) }
+  }
+
+  named = counts.map((name, count) => "{json.quote(name.text)}:{count.written}")
+  (hits, others) = ("\"hits\":\{{named.join(",")}}", fields.json())
+  if has_hits_first { "\{{hits},{others[1..]}" } else { "{others[..others.size - 1]},{hits}}" }
+}
+
+test "however a batch is damaged, just what it says ran is kept, and it adds nothing if refused" (
+  damage: Damage,
+  counts: Map<HitName, Count>,
+  has_hits_first: Bool,
+) {
+  set_time_limit(120s)
+  with_server(() => {
+    ann = watched_account(["a", "b"], ["a", "b"])
+    servers = ann.get("/servers").body
+    status = ann.post("/batches", damaged_batch(damage, counts, has_hits_first)).status()
+    expect status is 201 | 400
+
+    ran = counts.filter_map((name, count) => {
+      if name.can_be_function and count.is_hit { Text(name.text) } else { none }
+    })
+
+    for function in ["a", "b"] {
+      expect removable(ann).has([function]) == not ran.has(function)
+    }
+
+    if status == 400 {
+      report = ann.get("/report")
+      expect json.decode<List<Text>>(report.json_at("doubtful")) == ran.sorted()
+      expect report.json_at("unnamed_roles") == "[]" and ann.get("/servers").body == servers
+      expect report.json_at("unregistered_releases") == "[]"
+      expect ann.get("/markers/a").int_at("watched_seconds") == 86_400
+    }
+  })
+}
+
+test "a body that isn't JSON, repeats a name or has no object of hits leaves no doubt" {
   with_server(() => {
     ann = watched_account(["a"], ["a"])
-    too_long = batch("2", "v1", 0h, 25h, [("a", 1), ("b", 2)])
-    malformed = each(too_long.replace(`"b":2`, `"b":-2`), too_long.replace(`"to"`, `"until"`))
-    expect ann.post("/batches", malformed).status() == 400
-    expect removable(ann) == [["a"]]
+    bodies = [
+      `{"hits": {"a": 1}`,
+      `{"hits": {"a": 1}} and more`,
+      `{"hits": {"a": 1, "a": 1}}`,
+      `{"hits": {"a": 1}, "hits": {"a": 1}}`,
+      `{"hits": {"a": 1}, "host": {"name": 1, "name": 2}}`,
+      `{"hits": ["a"]}`,
+      `[{"hits": {"a": 1}}]`,
+      `{"hit": {"a": 1}}`,
+    ]
+
+    for body in bodies { expect ann.post("/batches", body).status() == 400 }
+
+    expect anonymous().post("/batches", `{"id": 7, "hits": {"a": 1}}`).status() == 401
+    expect removable(ann) == [["a"]] and ann.get("/report").json_at("doubtful") == "[]"
   })
 }
 
 test "whatever fails, a batch's names are saved before its sender hears that it was refused" {
   with_server(() => {
-    ann = watched_account(["a", "b", "c"], ["a", "b", "c"])
+    ann = watched_account(["a", "b", "c", "d"], ["a", "b", "c", "d"])
     bodies = [
       batch("2", "v1", 0h, 25h, [("a", 1)]),
       batch("1", "v1", 0h, 1h, [("b", 1)]),
       batch("3", "v1", 0h, 0h, [("b", 1)]),
+      batch("", "v1", 0h, 1h, [("d", 1)]),
     ]
 
-    replies = simulate(() => tasks.map_index(3, i => ann.post("/batches", bodies[i])))
+    replies = simulate(() => tasks.map_index(4, i => ann.post("/batches", bodies[i])))
     power_loss()
     start([])
 
@@ -647,6 +734,7 @@ test "whatever fails, a batch's names are saved before its sender hears that it 
     if replies[0].end is :status(400) { expect not groups.has(["a"]) }
     if replies[1].end is :status(409) { expect not groups.has(["b"]) }
     if replies[2].end is :status(201) { expect ann.get("/markers/b").text_at("status") == "rare" }
+    if replies[3].end is :status(400) { expect not groups.has(["d"]) }
   })
 }
 
