@@ -11,8 +11,9 @@ None.
    that the client asked: the days, the month ends and the named dates.
 4. A refused or resent batch never changes a hit count, any time watched or any role's time.
 5. A hit that was acknowledged is never lost, and a batch's time never counts without its hits.
-6. A function that a server said had run is never proposed, even if its batch was refused for its
-   period, a reused id or a quota.
+6. A function that a signed-in server said had run is never proposed, even if its batch was refused or
+   malformed, so long as that's a JSON object of up to 8 MiB that repeats no name, and its `hits` is an
+   object.
 7. A deleted release's past never counts again unless the freelancer says that it's a correction.
 8. Nobody sees or changes another account's evidence, and a server's key can only send batches.
 9. A moment never counts for a marker unless every role that's required then was reporting a release
@@ -37,7 +38,10 @@ None.
 - Batches may come late and in any order. A late hit takes a proposal back.
 - A server and id that come again with other contents get 409, and add no hits or time. The role is
   part of the contents.
-- A `role` of null is no role. An empty one makes the batch malformed, so its names aren't remembered.
+- A `role` of null is no role. An empty one makes the batch malformed.
+- A count of `0.0` or `-0` is 0, in a malformed batch too. There any other value but `"0"` is taken for a
+  hit, even `null`, `false` or `"0.0"`.
+- A batch that begins with a byte order mark is malformed, and its names are remembered.
 - A batch that's refused for its `idempotency-key` header is remembered as any other refused one is.
 - If a refused batch's names can't be saved, as when memory is full, it gets that 5xx instead.
 - A function that already has a counted hit stays `rare` or `busy` when a refused batch names it, and

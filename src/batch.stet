@@ -20,6 +20,29 @@ pub data Batch is Json {
   hits: HitCounts = Map(),
 }
 
+// The functions that the batch says ran.
+pub fn Batch.ran(self) -> List<FunctionName> {
+  claim every function: FunctionName { result.has(function) == ((@hits.get(function) else 0) > 0) }
+
+  @hits.filter_map((function, count) => if count > 0 { function } else { none })
+}
+
+// The same, of a body that isn't a Batch. Any count that isn't plainly 0 may stand for a hit.
+pub fn ran_in_malformed(body: [u8]) -> List<FunctionName> {
+  doc = json.parse(body) catch _ { return [] }
+  hits = doc.at("hits").as_object() else return []
+  hits.filter_map(hit => if is_zero(hit.value) { none } else { FunctionName.of(hit.name) })
+}
+
+fn is_zero(count: json.Node) -> Bool {
+  match count.value() {
+    // A Batch takes 0.0 and -0 for 0 too.
+    :number(written) => written.bytes.all(c => c is '0' | '.' | '-')
+    :text(written) => written == "0"
+    else => false
+  }
+}
+
 pub type BadPeriod = ends_before_start | too_long | in_the_future | too_old
 
 const year_2000 = Moment.from_seconds(946_684_800)

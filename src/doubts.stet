@@ -1,23 +1,20 @@
 // Remembers the functions that refused batches said had run, so that they're never proposed.
 import server/private_rows { Private }
 import ./access { Viewer }
-import ./batch { HitCounts }
 import ./facts { is_doubted }
+import ./names { FunctionName }
 import ./state { Doubt, State }
 
-pub fn remember(edit state: State, viewer: Viewer, hits: HitCounts) {
+pub fn remember(edit state: State, viewer: Viewer, ran: [FunctionName]) {
   // Each function that ran has a counted hit or is doubted, however many names there are.
-  claim every function, count in hits {
-    if count > 0 {
-      state.hits.row((viewer.account(), function)) is not none
-        or is_doubted(state, viewer, function)
-    }
+  claim every function in ran {
+    state.hits.row((viewer.account(), function)) is not none or is_doubted(state, viewer, function)
   }
 
   // No other is doubted, unless the account has run out of room.
   claim every function: Text {
     if is_doubted(state, viewer, function) and not is_doubted(old state, viewer, function) {
-      (any named, count in hits { named == function and count > 0 })
+      (any named in ran { named == function })
         or state.doubts.count_in(:under(viewer.account())) >= 100_000
     }
   }
@@ -32,12 +29,12 @@ pub fn remember(edit state: State, viewer: Viewer, hits: HitCounts) {
   if state.lost_doubts.has(viewer.account()) { return }
 
   var remembered = state.doubts.count_under(viewer.account())
-  for function, count in hits {
+  for function in ran {
     invariant remembered == state.doubts.count_in(:under(viewer.account()))
 
     // A counted hit is never forgotten, so a function that has one needs no room here.
     key = viewer.key(function)
-    if count == 0 or state.hits.has(key) or state.doubts.has(key) { continue }
+    if state.hits.has(key) or state.doubts.has(key) { continue }
 
     if remembered >= 100_000 {
       state.lost_doubts.insert(viewer.account(), Private(viewer.account(), Doubt {}))

@@ -2,7 +2,7 @@
 import error
 import json { Json }
 import time
-import server/http { Request, Response, SignedIn }
+import server/http { Body, Later, Request, Response, SignedIn }
 import server/private_rows { Private }
 import server/saved_state
 import server/verbs { Verbs }
@@ -17,35 +17,47 @@ import ./timeline { covers, Span }
 pub fn add_routes(edit router: http.Router<Text>) {
   // This is the only route that a server's key works on. A server may not wait for the reply, so a
   // batch is saved even if its sender has gone.
-  options = http.Options { max_body: 8 << 20, caller_kinds: ["_", "key"], slow: :finish }
+  options = http.Options { max_body: 8 << 20, cpu: 2s, caller_kinds: ["_", "key"], slow: :finish }
   router.with(options, group => group.write("POST /batches", receive))
 }
 
 data Received is Json { resent: Bool }
 
-fn receive(caller: SignedIn<Text>, request: Request, batch: Batch) -> Response {
+fn receive(caller: SignedIn<Text>, request: Request, body: Body, sent: Later<Batch>) -> Response {
+  claim after Later<Batch>.read failed error.Error { status: 400, .. } { remember called }
+
+  well_formed = sent.read() catch malformed {
+    if malformed.status < 500 { remember(caller, batch.ran_in_malformed(body.bytes)) }
+    fail malformed
+  }
+
+  accept_or_remember(caller, request, well_formed)
+}
+
+fn accept_or_remember(caller: SignedIn<Text>, request: Request, batch: Batch) -> Response {
   // What's recorded is the batch as it was sent, and only `record` judges its period.
   claim before record(_, _, recorded, _, _) { identical(recorded, batch) }
   claim before refuse(_) { record returned :refused(_) }
 
   // A refusal is followed by a change, and what's remembered is the batch's own hits.
-  claim before doubts.remember(_, _, hits) { identical(hits, batch.hits) }
+  claim before doubts.remember(_, _, ran) {
+    every function: FunctionName { ran.has(function) == ((batch.hits.get(function) else 0) > 0) }
+  }
+
   claim after accept failed error.Error { status: 400 | 409, .. } {
     saved_state.Database.change called
   }
 
   accept(caller, request, batch) catch refusal {
-    // A refused change saves nothing, so this takes one of its own. If that fails too, as it does
-    // for a key that was just revoked, the sender gets its error instead.
-    if refusal.status < 500 {
-      database.change(
-        caller,
-        (state, tx) => doubts.remember(edit state, access.writer_for(tx), batch.hits),
-      )
-    }
-
+    if refusal.status < 500 { remember(caller, batch.ran()) }
     fail refusal
   }
+}
+
+// A refused change saves nothing, so this takes one of its own. If that fails too, as it does for a
+// key that was just revoked, the sender gets its error instead.
+fn remember(caller: SignedIn<Text>, ran: [FunctionName]) {
+  database.change(caller, (state, tx) => doubts.remember(edit state, access.writer_for(tx), ran))
 }
 
 fn accept(caller: SignedIn<Text>, request: Request, batch: Batch) -> Response {

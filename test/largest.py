@@ -136,6 +136,16 @@ def check_roles(token, key):
     call(token, "PUT", "/policy", policy)
 
 
+def check_malformed():
+    """Sends 8 MiB of short names, which is over 700,000. A new account has room for 100,000."""
+    token = call(None, "POST", "/join", {**LOGIN, "name": "bob"})["token"]
+    call(token, "PUT", "/calls", {"functions": []}, 204)
+    for count, doubtful in [(0, 0), (1, DOUBTS)]:
+        crowded = batch("1", "v0", START, timedelta(0), ((f"{n:06}", count) for n in range(762_500)))
+        call(token, "POST", "/batches", crowded, 400)
+        assert len(call(token, "GET", "/report")["doubtful"]) == doubtful
+
+
 def main():
     server = start()
     try:
@@ -174,6 +184,7 @@ def main():
             more = batch(f"more{part}", "v0", START, timedelta(0), ((name(part * MARKERS + n), 1) for n in range(MARKERS)))
             call(key, "POST", "/batches", more, status)
         assert call(token, "GET", "/report")["removable"] == []
+        check_malformed()
 
         server.terminate()
         assert server.wait(30) == 0
