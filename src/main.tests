@@ -619,6 +619,25 @@ test "a function that a malformed batch says ran is doubtful, and nothing else i
   })
 }
 
+test "an empty list of hits is the same as an empty object, and no other list is" {
+  with_server(() => {
+    ann = unwatched_account()
+    heartbeat = batch("1", "v1", june_1, june_1 + 24h)
+    expect ann.post("/batches", heartbeat.replace("\{}", each("[]", "[ ]"))).status() == 201
+    for same in [heartbeat, heartbeat.replace(`,"hits":{}`, "")] {
+      expect ann.post("/batches", same).status() == 200
+    }
+
+    for hits in [`["nightly"]`, `[["nightly",1]]`, "[[]]", `""`] {
+      refused = ann.post("/batches", batch("2", "v1", 0h, 1h).replace("\{}", hits))
+      expect refused.status() == 400 and refused.text_at("message") == "hits: must be an object"
+    }
+
+    expect removable(ann) == [["fax"], ["nightly"]]
+      and ann.get("/report").json_at("doubtful") == "[]"
+  })
+}
+
 // What a sender may write for a count, and whether that says that the function ran.
 table Count   | written: Str  | is_hit: Bool {
   zero        | "0"           | false
