@@ -1,6 +1,7 @@
 // What a server sends: "I ran this release for this period, and these are all the hits that I saw."
 // A heartbeat is a batch without hits. The period and its hits travel together, so a batch that's
 // lost adds no time to any marker's silence.
+import format
 import json { Json }
 import sha256
 import ./names { FunctionName, Label }
@@ -8,6 +9,26 @@ import ./names { FunctionName, Label }
 // Even if every batch that an account may send had this many, the total would fit in an Int.
 pub type HitCount = Int where 0 <= it <= 10_000_000_000
 pub type HitCounts = Map<FunctionName, HitCount> where it.size <= 20_000
+
+// A batch's `hits`. Some senders write an empty map as [], so that's read as {} is.
+pub data SentHits { counts: HitCounts = Map() }
+
+pub SentHits is Json {
+  fn put_to(self, edit out: json.Out, depth: format.Levels) {
+    Json.put_to(@counts, edit out, depth)
+  }
+
+  fn get_from<I: format.Reader of json.In>(edit input: I, _: format.Levels) -> SentHits? {
+    // Anything but a list is read as a map, and gets a map's errors.
+    cases: List<Int?> = format.Kind.all.map(kind => some(Int(kind is :list)))
+    if try input.case_by_kind(cases, [:map]) == 0 {
+      return SentHits { counts: try input.own(own => json.get<HitCounts>(edit own)) }
+    }
+
+    list = try input.own(own => json.get<json.RawJson>(edit own))
+    input.read_or_unfit(if list.json() == "[]" { SentHits {} } else { none }, "must be an object")
+  }
+}
 
 // `server` and `id` together name the batch.
 pub data Batch is Json {
@@ -17,14 +38,16 @@ pub data Batch is Json {
   release: Label,
   from: Moment,
   to: Moment,
-  hits: HitCounts = Map(),
+  hits: SentHits = SentHits {},
 }
 
 // The functions that the batch says ran.
 pub fn Batch.ran(self) -> List<FunctionName> {
-  claim every function: FunctionName { result.has(function) == ((@hits.get(function) else 0) > 0) }
+  claim every function: FunctionName {
+    result.has(function) == ((@hits.counts.get(function) else 0) > 0)
+  }
 
-  @hits.filter_map((function, count) => if count > 0 { function } else { none })
+  @hits.counts.filter_map((function, count) => if count > 0 { function } else { none })
 }
 
 // The same, of a body that isn't a Batch. Any count that isn't plainly 0 may stand for a hit.
@@ -59,7 +82,7 @@ pub fn Batch.refusal(self, now: Moment) -> BadPeriod? {
 
 // Tells a resent batch from another with the same name, however its JSON was laid out.
 pub fn Batch.digest(self) -> [u8; 32] {
-  hits = @hits.map((marker, count) => (marker, count)).sorted()
+  hits = @hits.counts.map((marker, count) => (marker, count)).sorted()
   contents = (@release, @from.micros(), @to.micros(), hits)
 
   // A batch without a role has to keep the digest that was saved before there were roles.

@@ -41,7 +41,9 @@ fn accept_or_remember(caller: SignedIn<Text>, request: Request, batch: Batch) ->
 
   // A refusal is followed by a change, and what's remembered is the batch's own hits.
   claim before doubts.remember(_, _, ran) {
-    every function: FunctionName { ran.has(function) == ((batch.hits.get(function) else 0) > 0) }
+    every function: FunctionName {
+      ran.has(function) == ((batch.hits.counts.get(function) else 0) > 0)
+    }
   }
 
   claim after accept failed error.Error { status: 400 | 409, .. } {
@@ -110,7 +112,7 @@ fn record(
   claim if result is :recorded {
     every marker: FunctionName {
       hit_count(state, viewer, marker)
-        == hit_count(old state, viewer, marker) + (batch.hits.get(marker) else 0)
+        == hit_count(old state, viewer, marker) + (batch.hits.counts.get(marker) else 0)
     }
   }
 
@@ -125,7 +127,7 @@ fn record(
   if batch.refusal(now) is some(reason) { return :refused(reason) }
 
   state.receipts.insert(key, Private(viewer.account(), Receipt { digest }))
-  for marker, count in batch.hits {
+  for marker, count in batch.hits.counts {
     if count > 0 {
       add_hits(edit state, viewer, marker, Hits { count, latest: batch.to })
     }
