@@ -793,16 +793,35 @@ test "a deleted release's past counts again only for a correction" {
   })
 }
 
-test "a release that first reports after it was deleted can be registered again" {
+test "a release that's deleted before its first batch arrives needs a correction too" {
   with_server(() => {
-    ann = sign_up("ann")
-    _ = register(ann, "v1", ["a"])
-    _ = ann.post("/batches", batch("1", "v1", 0h, 0h, [("a", 1)]))
-    _ = ann.post("/batches", batch("2", "v1", 0h, 25h))
-    _ = ann.post("/batches", batch("3", "v10", 0h, 1h))
+    ann = unwatched_account()
+    _ = upload_calls(ann, ["fax", "nightly", "fresh"])
     expect ann.delete("/releases/v1").status() == 204
-    expect ann.post("/batches", batch("4", "v1", 0h, 1h)).status() == 201
-    expect register(ann, "v1", ["b"]).status() == 201
+
+    lists: List<List<Text>> = [["fax", "nightly", "fresh"], ["fax", "nightly"]]
+    for round in 0..3 {
+      if round == 1 { report_as(ann, none, 0h, 24h) }
+      if round == 2 {
+        power_loss()
+        start([])
+      }
+
+      for markers in lists {
+        for reply in [register(ann, "v1", markers), register_named(ann, "v1", markers)] {
+          expect reply.status() == 409 and reply.text_at("error") == "release_has_past"
+        }
+      }
+    }
+
+    expect removable(ann).is_empty()
+    expect ann.get("/report").json_at("unregistered_releases") == `["v1"]`
+    expect correct(ann, "v1", lists[0]).status() == 201
+    expect removable(ann) == [["fax"], ["fresh"], ["nightly"]]
+
+    // A name that was never registered hasn't been deleted.
+    expect ann.delete("/releases/v2").status() == 404
+    expect register(ann, "v2", ["fax"]).status() == 201
   })
 }
 
