@@ -789,7 +789,7 @@ test "a deleted release's past counts again only for a correction" {
 
     expect register(ann, "v2", ["fax"]).status() == 201
     expect ann.delete("/releases/v2").status() == 204
-    expect register(ann, "v2", ["fresh"]).status() == 201
+    expect register(ann, "v2", ["fresh"]).text_at("error") == "release_has_past"
   })
 }
 
@@ -825,19 +825,18 @@ test "a release that's deleted before its first batch arrives needs a correction
   })
 }
 
-test "when a batch and a deletion race, time that counted before isn't counted for new markers" {
+test "when a batch, a new list and a deletion race, no time counts for the new list" {
   with_server(() => {
     ann = sign_up("ann")
     _ = register(ann, "v1", ["a"])
     replies = simulate(only: [], () => tasks.map_index(3, i => match i {
       0 => ann.post("/batches", batch("1", "v1", 0h, 1h))
-      1 => ann.get("/markers/a")
+      1 => register(ann, "v1", ["b"])
       else => ann.delete("/releases/v1")
     }))
 
-    if replies[1].status() == 200 and replies[1].int_at("watched_seconds") > 0 {
-      expect register(ann, "v1", ["b"]).status() == 409
-    }
+    expect replies.map(reply => reply.status()) == [201, 409, 204]
+    expect register(ann, "v1", ["b"]).status() == 409
   })
 }
 

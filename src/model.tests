@@ -99,7 +99,7 @@ pub data Model {
   wishes: Wishes,
   entries: Entries = [],
   releases: Map<Release, List<Function>> = Map(),
-  deleted_with_past: Set<Release> = Set(),
+  deleted: Set<Release> = Set(),
   batches: List<Sent> = [],
   refused: List<Sent> = [],
 }
@@ -133,14 +133,14 @@ pub fn Model.register(
     return if listed == markers { 200 } else { 409 }
   }
 
-  if @deleted_with_past.has(release) and not is_correction { return 409 }
+  if @deleted.has(release) and not is_correction { return 409 }
   @releases[release] = markers
   201
 }
 
 pub fn Model.withdraw(edit self, release: Release) -> Int {
   if @releases.swap_remove(release) is none { return 404 }
-  if @has_reported_time(release) { @deleted_with_past.add(release) }
+  @deleted.add(release)
   204
 }
 

@@ -154,10 +154,9 @@ pub State is saved_state.Stored {
     proved require kept_releases_fixed
 
     // Nor may that happen by deleting a release and registering it again, which looks for this row.
+    // One that hasn't reported needs it too, since a batch can arrive at any time.
     pasts_noted = pasts.all_old_rows(before.pasts, _ => false)
-      and releases.all_changes(before.releases, (key, _, row) => {
-        row is not none or uptime.count_under(key) == 0 or pasts.has(key)
-      })
+      and releases.all_changes(before.releases, (key, _, row) => row is not none or pasts.has(key))
 
     kept_pasts_noted = tx.keeps_rule("a deleted release's past is noted for ever", pasts_noted)
     proved require kept_pasts_noted

@@ -98,12 +98,11 @@ test "a release's markers are never edited" {
 }
 
 test "a deleted release's past is noted for ever" {
-  expect is_allowed("ann", state => state.releases.remove(("ann", "v1")))
   expect not is_allowed("ann", state => state.pasts.remove(("ann", "v0")))
 
-  is_noted = each(false, true)
+  (has_reported, is_noted) = (each(false, true), each(false, true))
   expect is_noted == is_allowed_with_batch(state => {
-    put_uptime(edit state, "v1", 1)
+    if has_reported { put_uptime(edit state, "v1", 1) }
     state.releases.remove(("ann", "v1"))
     if is_noted { put_past(edit state, "v1") }
   })
