@@ -14,7 +14,7 @@ None.
 6. A function that a signed-in server said had run is never proposed, even if its batch was refused or
    malformed, so long as that's a JSON object of up to 8 MiB that repeats no name, and its `hits` is an
    object.
-7. A deleted release's past never counts again unless the freelancer says that it's a correction.
+7. Time never counts for a deleted release's new list unless the freelancer says that it's a correction.
 8. Nobody sees or changes another account's evidence, and a server's key can only send batches.
 9. A moment never counts for a marker unless every role that's required then was reporting a release
    that contains it.
@@ -50,8 +50,9 @@ None.
 - A hit counts even if its release is unknown or doesn't list the marker. A count of 0 isn't a hit.
 - `last_hit` is the end of the latest batch with a hit, and `watched_seconds` is rounded down.
 - A release can be registered after it has reported, and its earlier time then counts.
-- A deleted release needs no correction if its first time arrived only after the deletion, or if it
-  was deleted by a version that kept no record of deletions.
+- A deleted release needs no correction if an earlier version deleted it and kept no record of that.
+  The first kept none, and the next only for a release that had reported time.
+- Deleted names count toward no quota, so deleting never fails for one.
 - Time that was watched still counts after a marker has left the current release.
 - A named date that's still to come, or was missed, holds a function back until the policy drops it.
 - A role that the policy names needn't have reported yet. One without a `from` is required for the

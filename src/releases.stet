@@ -95,7 +95,7 @@ fn add(
 
   if state.pasts.has(viewer.key(label)) and not is_correction {
     fail error.conflict(
-      "this release was deleted after it had reported, so use a new name or say it's a correction",
+      "this release was deleted, so use a new name or say it's a correction",
       code: "release_has_past",
     )
   }
@@ -144,9 +144,7 @@ fn withdraw(caller: SignedIn<Text>, request: Request, name: Str) -> Response {
     key = access.writer_for(tx).key(name)
     if not state.releases.has(key) { fail error.not_found() }
     state.releases.remove(key)
-    if state.uptime.count_under(key) > 0 and not state.pasts.has(key) {
-      state.pasts.insert(key, Private(tx.user_id, Past {}))
-    }
+    if not state.pasts.has(key) { state.pasts.insert(key, Private(tx.user_id, Past {})) }
 
     // That row mustn't stop a release from being deleted to make room.
     tx.allow_when_full()

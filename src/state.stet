@@ -13,7 +13,7 @@ import ./timeline { Span }
 // The functions that have a marker in one release, sorted and without repeats.
 pub data Release { markers: List<FunctionName> }
 
-// A release was deleted after it had reported some time.
+// A release was deleted, so what it ran until then may have had other markers.
 pub data Past {}
 
 // What's kept of a batch, so that it's recognized however late it's resent.

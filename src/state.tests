@@ -115,6 +115,10 @@ test "an account's releases are within its quota" {
   expect not is_allowed("ann", state => put_release(edit state, "v2", 2_000_000))
 }
 
+test "deleted releases count toward no quota" {
+  expect is_allowed("ann", state => for i in 0..=10_000 { put_past(edit state, "{i}") })
+}
+
 test "a receipt is kept for ever" {
   expect not is_allowed("ann", state => state.receipts.remove(("ann", "web", "1")))
 
