@@ -1131,7 +1131,6 @@ test "the allowed gap is for a day as a whole, and not for each role" {
   with_server(() => {
     wishes = `"days":1,"month_ends":1,"allowed_gap_seconds":60`
     ann = account_with_roles(with_roles([web, cron], wishes))
-    june_30 = day * 29
     for role in ["web", "cron"] { report_as(ann, role, june_30 - 24h, june_30) }
 
     report_as(ann, "web", june_30 + 40s, june_30 + 24h)
@@ -1148,6 +1147,58 @@ test "the allowed gap is for a day as a whole, and not for each role" {
     expect waiting(ann) == both and missed(ann, "/report") == [40, 40]
 
     _ = ann.put("/policy", with_roles([web, cron], wishes.replace("60", "80")))
+    expect removable(ann) == [["fax"], ["nightly"]]
+  })
+}
+
+const june_30 = day * 29  // counted from June 1
+const with_an_hours_gap = `"days":1,"month_ends":1,"allowed_gap_seconds":3600`
+
+test "a day doesn't count for a marker until its last moment, or a later one, does" {
+  with_server(() => {
+    dates = `"dates":[{"name":"audit","date":"2026-06-30"}]`
+    ann = account_with_roles(with_roles([], "{with_an_hours_gap},{dates}"))
+    report_as(ann, none, june_30 - 24h, june_30)
+    report_as(ann, none, june_30, june_30 + 23h)
+    for has_empty_batch in [false, true] {
+      if has_empty_batch { report_as(ann, none, june_30 + 48h, june_30 + 48h) }
+      expect_both(ann, "watching", 169_200)
+      for function in ["fax", "nightly"] {
+        page = ann.get("/markers/{function}")
+        expect page.json_at("lacks") == `["month_ends","dates"]`
+        expect page.json_at("month_ends")
+          == `[{"date":"2026-06-30","watched_seconds":82800,"counts":false}]`
+        expect page.json_at("dates")
+          == `[{"name":"audit","date":"2026-06-30","watched_seconds":82800,"counts":false}]`
+      }
+
+      expect waiting(ann) == "[]"
+    }
+
+    _ = register(ann, "v2", ["fax"])
+    report_as(ann, none, june_30 + 24h, june_30 + 24h + 1m, "v2")
+    expect ann.get("/report").json_at("removable")
+      == `[{"functions":["fax"],"watched_seconds":169260}]`
+    expect ann.get("/markers/nightly").text_at("status") == "watching"
+
+    report_as(ann, none, june_30 + 23h + 30m, june_30 + 24h)
+    expect ann.get("/report").json_at("removable")
+      == `[{"functions":["fax"],"watched_seconds":171060},{"functions":["nightly"],"watched_seconds":171000}]`
+  })
+}
+
+test "a day isn't over until every role has reported its end" {
+  with_server(() => {
+    ann = account_with_roles(with_roles([web, cron], with_an_hours_gap))
+    for from in [june_30 - 24h, june_30, june_30 + 24h] { report_as(ann, "web", from, from + 24h) }
+
+    report_as(ann, "cron", june_30 - 24h, june_30)
+    report_as(ann, "cron", june_30, june_30 + 23h + 30m)
+    expect_both(ann, "watching", 171_000)
+    expect waiting(ann) == both and missed(ann, "/report") == [0, 88_200]
+
+    report_as(ann, "cron", june_30 + 24h, june_30 + 25h)
+    expect_both(ann, "silent", 174_600)
     expect removable(ann) == [["fax"], ["nightly"]]
   })
 }
