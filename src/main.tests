@@ -1748,6 +1748,45 @@ test "a release is registered and deleted as in the model" (steps: Deploys) {
   })
 }
 
+// A server reports a day but for some ticks at its end, and then maybe one tick near that end.
+data Evening { role: Role?, release: Release, short_by: Hole, then: Hole? }
+type Evenings = List<Evening> where 1 <= it.size <= 3
+
+// The first test against the model leaves its holes in the middle of a day.
+test "a day's end is awaited as in the model" (wishes: Wishes, which: Day, evenings: Evenings) {
+  set_time_limit(120s)
+  with_server(() => {
+    ann = sign_up("ann")
+    var model = Model { wishes }
+    wish_in_both(ann, edit model, Wishes { ..wishes, needs: [] })
+    wish_in_both(ann, edit model, wishes)
+    list_in_both(ann, edit model, Function.all.map(name => Entry { name, calls: [] }))
+    register_in_both(ann, edit model, :v1, [:a, :ab])
+    register_in_both(ann, edit model, :v2, [:a, :b])
+
+    (start, end) = wishes.zone.ticks_of(which)
+    for evening in evenings {
+      var periods: List<(Int, Int)> = [
+        (start - 24, start + 20),
+        (start + 20, end - evening.short_by),
+      ]
+      if evening.then is some(ticks) { periods.push((end - 2 + ticks, end - 1 + ticks)) }
+      for (from, to) in periods {
+        send_to_both(ann, edit model, Sent {
+          server: :web,
+          id: model.batches.size,
+          release: evening.release,
+          start: from,
+          length: to - from,
+          role: evening.role,
+        })
+      }
+
+      expect_agreement(ann, model)
+    }
+  })
+}
+
 // Shifts are long and begin on a coarse grid, so that roles often overlap, touch and fill a day.
 type Slot = Int where 0 <= it <= 5
 type Slots = Int where 1 <= it <= 4

@@ -237,6 +237,7 @@ fn Model.watched(self, function: Function, batches: [Sent]) -> Set<Int> {
 fn Model.has_day(self, watched: Set<Int>, day: Day) -> Bool {
   (start, end) = @wishes.zone.ticks_of(day)
   end - start - watched.count(tick => start <= tick < end) <= @wishes.gap_ticks
+    and watched.any(tick => tick >= end - 1)
 }
 
 // What one marker's page should say of one role.

@@ -6,8 +6,12 @@ const second = 1_000_000
 
 // Whether the day was watched from end to end, apart from the gap that the client allows.
 pub fn is_watched(day: Day, watched: Timeline, allowed_gap: GapSeconds) -> Bool {
-  claim result
-    == (day.span.end - day.span.start - watched.length_within(day.span) <= allowed_gap * 1_000_000)
+  claim result == day_counts(day, allowed_gap, moment => covers(watched.spans, moment))
+
+  // Whatever gap is allowed, what's still to come of a day is never taken for a part of it.
+  claim every now: Int {
+    if result and (every span in watched.spans { span.end <= now }) { day.span.end <= now }
+  }
 
   // Unless a gap is allowed, there's no moment of the day at which a job could have run unseen.
   claim if result and allowed_gap == 0 {
@@ -31,8 +35,10 @@ pub spec fn time_watched(period: Span, was_watched: fn(Int) -> Bool) -> Int {
   range_list(period.start, period.end).count(moment => was_watched(moment))
 }
 
+// Whether little enough of the day was missed, and its last moment or a later one was watched.
 pub spec fn day_counts(day: Day, allowed_gap: GapSeconds, was_watched: fn(Int) -> Bool) -> Bool {
   day.span.end - day.span.start - time_watched(day.span, was_watched) <= allowed_gap * 1_000_000
+    and any moment: Int { moment >= day.span.end - 1 and was_watched(moment) }
 }
 
 // Whether this is what a marker gets for being watched at just these moments.
