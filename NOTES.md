@@ -8,7 +8,8 @@ None.
    and no moment counts twice, however many servers reported it.
 2. A function is never proposed for removal while a listed caller outside its group remains.
 3. A function is never proposed if it has been hit, has no marker, or hasn't been watched for all
-   that the client asked: the days, the month ends and the named dates.
+   that the client asked: the days, the month ends and the named dates. Such a day counts for a marker
+   only once its last moment, or a later one, does.
 4. A refused or resent batch never changes a hit count, any time watched or any role's time.
 5. A hit that was acknowledged is never lost, and a batch's time never counts without its hits.
 6. A function that a signed-in server said had run is never proposed, even if its batch was refused or
@@ -33,6 +34,8 @@ None.
 - A marker stands for its whole function, so it belongs on the function's first line.
 - A new batch covers at most 24 hours, begins in 2000 or later, and ends at most 5 minutes ahead of
   the service's clock. Any other gets 400, and neither its time nor its hits count.
+- A day's end is judged by the servers' reports. So a batch that ends ahead of the service's clock can
+  complete a day up to 5 minutes early.
 - A batch whose `from` equals its `to` adds hits and no time. Its role is among the account's 100,
   and can be in `unnamed_roles`, but its `reported_until` stays as it was.
 - Batches may come late and in any order. A late hit takes a proposal back.

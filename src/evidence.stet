@@ -326,7 +326,23 @@ pub fn Evidence.findings(edit self) -> Findings {
   }
 
   var all = Findings()
-  for marker in @markers() { all[marker] = @finding(marker) }
+  for marker in @markers() {
+    invariant every done, earlier in all { @supports(done, earlier) }
+
+    spec before = self
+    finding = @finding(marker)
+    prove every done, earlier in all { @supports(done, earlier) } by {
+      observation.same_moments_measure_alike(
+        earlier.observed,
+        @calendar,
+        @policy.allowed_gap_seconds,
+        moment => before.counts(done, moment),
+        moment => @counts(done, moment),
+      )
+    }
+
+    all[marker] = finding
+  }
 
   all
 }

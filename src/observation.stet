@@ -4,7 +4,8 @@ import ./timeline { covers, Span, Timeline }
 
 const second = 1_000_000
 
-// Whether the day was watched from end to end, apart from the gap that the client allows.
+// Whether the day is over, and was watched from end to end, apart from the gap that the client
+// allows.
 pub fn is_watched(day: Day, watched: Timeline, allowed_gap: GapSeconds) -> Bool {
   claim result == day_counts(day, allowed_gap, moment => covers(watched.spans, moment))
 
@@ -24,7 +25,8 @@ pub fn is_watched(day: Day, watched: Timeline, allowed_gap: GapSeconds) -> Bool 
     timeline.gap_shows(watched, day.span, moment)
   }
 
-  day.span.length() - watched.length_within(day.span) <= allowed_gap * second
+  watched.reaches(day.span.end - 1)
+    and day.span.length() - watched.length_within(day.span) <= allowed_gap * second
 }
 
 // `length` is in microseconds, and the other two count the days that were watched.

@@ -30,6 +30,15 @@ test "a month end counts only if the client's whole day was watched" {
   expect status_after(with_restart, Policy { ..policy, allowed_gap_seconds: 60 }) is :silent
 }
 
+test "the allowed gap can be at a day's end, but only once a later moment was watched" {
+  start = at("2027-01-31T00:00:00Z")
+  (end, policy) = (start + 24h, Policy { days: 1, month_ends: 1, allowed_gap_seconds: 3_600 })
+  expect status_after([(start - 1h, end - 1us)], policy) is :watching
+  expect status_after([(start - 1h, end - 1h), (end - 1us, end)], policy) is :silent
+  expect status_after([(start - 1h, end - 1h), (end + 900h, end + 900h + 1us)], policy) is :silent
+  expect status_after([(start - 2h, end - 1h - 1us), (end, end + 1h)], policy) is :watching
+}
+
 test "every named date has to be watched, even one that's still to come" {
   start = at("2027-02-10T00:00:00Z")
   audit = NamedDate { name: "audit", date: time.date(start) }

@@ -120,6 +120,15 @@ fn Timeline.gaps(self) -> Timeline {
   Timeline { spans: gaps }
 }
 
+// Whether the timeline covers this moment, or a later one.
+pub fn Timeline.reaches(self, moment: Int) -> Bool {
+  claim result == any later: Int { later >= moment and covers(@spans, later) }
+
+  last = @spans.last() else return false
+  prove covers(@spans, last.end - 1)
+  last.end > moment
+}
+
 // How many moments the timeline covers.
 pub fn Timeline.length(self) -> Int {
   claim result == @spans.sum(span => span.end - span.start)
