@@ -123,6 +123,12 @@ pub spec fn role_reported_on(
     and covers(uptime.periods, moment)
 }
 
+// Whether the server is listed as having reported until after this moment.
+pub spec fn has_reported_past(state: State, viewer: Viewer, server: Str, moment: Int) -> Bool {
+  viewer.sees(state.servers.row((viewer.account(), server)))?.until is some(until)
+    and moment < until.micros()
+}
+
 // `after` is the same rows under a policy that names more roles.
 pub proof fn naming_roles_only_takes_away(
   before: State,

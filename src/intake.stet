@@ -9,7 +9,9 @@ import server/verbs { Verbs }
 import ./access { Viewer }
 import ./batch { BadPeriod, Batch }
 import ./doubts
-import ./facts { hit_count, reported_on, role_reported_on, role_was_reporting, was_reporting }
+import ./facts {
+  has_reported_past, hit_count, reported_on, role_reported_on, role_was_reporting, was_reporting,
+}
 import ./names { FunctionName }
 import ./state { database, Hits, LastReport, Receipt, RoleDay, SeenRole, State, Uptime }
 import ./timeline { covers, Span }
@@ -118,6 +120,17 @@ fn record(
 
   claim if result is :recorded { has_added_period(old state, state, viewer, batch) }
   claim if result is :recorded { has_added_role_period(old state, state, viewer, batch) }
+
+  // A server has reported until the last moment that it covered, and no further.
+  claim if result is :recorded {
+    every server: Text {
+      every moment: Int {
+        has_reported_past(state, viewer, server, moment)
+          == (has_reported_past(old state, viewer, server, moment)
+            or (server == batch.server and batch.from < batch.to and moment < batch.to.micros()))
+      }
+    }
+  }
 
   key: (Text, Text, Text) = (viewer.account(), batch.server, batch.id)
   if state.receipts.get(key) is some(stored) {

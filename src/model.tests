@@ -290,18 +290,19 @@ pub data LastReport is Json {
   server: Server,
   role: Role?,
   release: Release,
-  reported_until: Moment,
+  reported_until: Moment?,
 }
 
 pub fn Model.servers(self) -> List<LastReport> {
   Server.all.filter_map(server => {
     own = @batches.filter(sent => sent.server == server)
-    latest = try own.sorted_by(sent => sent.start + sent.length).last()
+    with_time = own.filter(sent => sent.length > 0).sorted_by(sent => sent.start + sent.length)
+    latest = try (with_time.last() else own.last())
     LastReport {
       server,
       role: latest.role,
       release: latest.release,
-      reported_until: time_at(latest.start + latest.length),
+      reported_until: with_time.last().map(sent => time_at(sent.start + sent.length)),
     }
   })
 }
