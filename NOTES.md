@@ -38,6 +38,8 @@ None.
   complete a day up to 5 minutes early.
 - A batch whose `from` equals its `to` adds hits and no time. Its role is among the account's 100,
   and can be in `unnamed_roles`, but its `reported_until` stays as it was.
+- A server's `reported_until` that an earlier version took from such a batch stays, until the server
+  reports time that ends at least as late.
 - Batches may come late and in any order. A late hit takes a proposal back.
 - A server and id that come again with other contents get 409, and add no hits or time. The role is
   part of the contents.

@@ -235,10 +235,14 @@ fn with_period(viewer: Viewer, row: read Private<Uptime>?, period: Span) -> Upti
 
 fn note_server(edit state: State, viewer: Viewer, batch: Batch) {
   key = viewer.key(batch.server)
-  if state.servers.get(key) is some(stored) and viewer.open(stored).until > batch.to { return }
+  has_time = batch.from < batch.to
+  if state.servers.get(key) is some(stored) and viewer.open(stored).until is some(until) {
+    if not has_time or batch.to < until { return }
+  }
+
   state.servers.put(key, Private(viewer.account(), LastReport {
     release: batch.release,
-    until: batch.to,
+    until: if has_time { batch.to } else { none },
     role: batch.role,
   }))
 }

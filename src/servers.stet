@@ -1,5 +1,5 @@
-// The route that shows what each server last reported. A policy waits for roles and not for
-// servers, so this is where the freelancer notices that one of them has gone quiet.
+// The route that shows what each server last reported. That tells the freelancer whether one is
+// quiet now, but not whether it missed any time before.
 import json { Json }
 import server/http { Request, SignedIn }
 import server/verbs { Verbs }
@@ -9,7 +9,7 @@ import ./state { database }
 
 pub fn add_routes(edit router: http.Router<Text>) { router.read("GET /servers", list) }
 
-data ServerView { server: Text, role: Text?, release: Text, reported_until: Moment }
+data ServerView { server: Text, role: Text?, release: Text, reported_until: Moment? }
 data Servers is Json { servers: List<ServerView>, next: Text? }
 
 fn list(caller: SignedIn<Text>, request: Request, wanted: Wanted) -> Servers {

@@ -31,8 +31,9 @@ pub data Uptime { periods: List<Span> }
 // A counted batch had this role.
 pub data SeenRole {}
 
-// The role, the release and the end of a server's latest batch.
-pub data LastReport { release: Text, until: Moment, role: Text? = none }
+// The role, the release and the end of a server's latest batch with some time. Until it sends one,
+// this has the role and release of the last batch that was counted, and no `until`.
+pub data LastReport { release: Text, until: Moment?, role: Text? = none }
 
 pub data CallList { entries: List<Entry>, uploaded_at: Moment }
 
