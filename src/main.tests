@@ -126,6 +126,44 @@ test "a resent batch never changes a hit count, even a year and a power failure 
   })
 }
 
+test "an idempotency key has no say in whether a batch is a resend" {
+  with_server(() => {
+    ann = unwatched_account()
+    keyed = ann.with_header("idempotency-key", "k")
+    hits: List<(Text, Int)> = [("fax", 6), ("nightly", 1)]
+    expect keyed.post("/batches", batch("1", "v1", june_1, june_1 + 24h, hits)).status() == 201
+    for same in [hits.reversed(), hits] {
+      resent = keyed.post("/batches", batch("1", "v1", june_1, june_1 + 24h, same))
+      expect resent.status() == 200 and resent.body == `{"resent":true}`
+    }
+
+    other = batch("1", "v1", june_1, june_1 + 24h, [("fax", 1)], server: "web2")
+    expect keyed.post("/batches", other).status() == 201
+    fax = ann.get("/markers/fax")
+    expect fax.int_at("hits") == 7 and fax.text_at("status") == "rare"
+  })
+}
+
+test "a count of 0 is the same contents as leaving the name out" {
+  with_server(() => {
+    ann = unwatched_account()
+    sent: List<(List<(Text, Int)>, Int)> = [
+      ([("fax", 2), ("nightly", 0)], 201),
+      ([("fax", 2)], 200),
+      ([("fax", 2), ("ghost", 0)], 200),
+      ([("fax", 3)], 409),
+    ]
+
+    for (hits, status) in sent {
+      reply = ann.post("/batches", batch("1", "v1", june_1, june_1 + 24h, hits))
+      expect reply.status() == status
+      if status == 409 { expect reply.text_at("error") == "batch_differs" }
+    }
+
+    expect ann.get("/markers/fax").int_at("hits") == 2 and removable(ann) == [["nightly"]]
+  })
+}
+
 // After a power failure, a machine may start with a stale clock, just when servers are resending.
 test "a batch that was counted is still a resend after the service's clock goes back" {
   with_server(() => {
