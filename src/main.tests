@@ -6,8 +6,8 @@ import server/request_search
 import server/scenarios { Reply, TestClient, anonymous, day, kill, move_clock, power_loss, start }
 import server/two_worlds
 import ./model {
-  Day, Entries, Entry, Function, LastReport, Marker, Missed, Model, Need, Part, Release, Role,
-  Roles, Sent, Server, Tick, time_at, Wishes, Zone,
+  Day, Entries, Entry, FewHits, Function, LastReport, Marker, Missed, Model, Need, Part, Release,
+  Role, Roles, Sent, Server, Tick, time_at, Wishes, Zone,
 }
 import ./names { FunctionName, Label }
 import ./report_model { Codebase, Report }
@@ -560,15 +560,7 @@ test "a batch under a used id leaves its names and nothing else, and a stranger'
   })
 }
 
-type Refusal =
-  | too_long
-  | backwards
-  | too_old
-  | in_the_future
-  | used_id
-  | used_idempotency_key
-  | quota
-  | role_quota
+type Refusal = too_long | backwards | too_old | in_the_future | used_id | quota | role_quota
 
 // Has a server's batch with these hits refused for that reason, and checks the error.
 fn send_refused(server: TestClient, refusal: Refusal, hits: List<(Text, Int)>) {
@@ -581,11 +573,6 @@ fn send_refused(server: TestClient, refusal: Refusal, hits: List<(Text, Int)>) {
     :in_the_future =>
       (server.post("/batches", batch("2", "v1", day * 60, day * 61, hits)), 400, "in_the_future")
     :used_id => (server.post("/batches", batch("1", "v1", 0h, 1h, hits)), 409, "batch_differs")
-    :used_idempotency_key => {
-      keyed = server.with_header("idempotency-key", "k")
-      expect keyed.post("/batches", batch("k", "v1", 0h, 0h)).status() == 201
-      (keyed.post("/batches", good), 409, "key_reused")
-    }
     :quota => {
       for part in 0..5 {
         expect server.post("/batches", batch("part {part}", "v1", 0h, 0h, many_hits(part))).status()
@@ -1772,6 +1759,53 @@ test "the server agrees with a plain model" (wishes: Wishes, entries: Entries, a
   })
 }
 
+const one_day = Wishes {
+  days: 1,
+  month_end: false,
+  named_date: false,
+  zone: :utc,
+  gap_ticks: 0,
+  rare_hits: 1,
+}
+
+// What a sender may put in an idempotency-key header.
+table Key | header: Text? {
+  no_key  | none
+  one     | "k"
+  another | "j"
+  blank   | ""
+}
+
+// Few ids, so that an attempt often repeats an earlier one in another form.
+type FewIds = Int where 0 <= it <= 1
+data Attempt { server: Server, id: FewIds, hits: FewHits, key: Key, is_indented: Bool }
+type Attempts = List<Attempt> where it.size <= 12
+
+// The test above resends only the same bytes, with no header.
+test "a batch's server, id and contents alone decide whether it's a resend" (attempts: Attempts) {
+  set_time_limit(120s)
+  with_server(() => {
+    ann = sign_up("ann")
+    var model = Model { wishes: one_day }
+    wish_in_both(ann, edit model, one_day)
+    list_in_both(ann, edit model, [])
+    for attempt in attempts {
+      Attempt { server, id, hits, .. } = attempt
+      sent = Sent { server, id, release: :v1, start: 0, length: 48, hits }
+      sender = if attempt.key.header is some(key) {
+        ann.with_header("idempotency-key", key)
+      } else {
+        ann
+      }
+
+      body = if attempt.is_indented { json.pretty(body_of(sent)) } else { body_of(sent) }
+      expect sender.post("/batches", body).status() == model.send(sent)
+    }
+
+    expect_agreement(ann, model)
+  })
+}
+
 type Deploy =
   | plant(Function)
   | correct(Function)
@@ -1787,17 +1821,8 @@ test "a release is registered and deleted as in the model" (steps: Deploys) {
   set_time_limit(120s)
   with_server(() => {
     ann = sign_up("ann")
-    wishes = Wishes {
-      days: 1,
-      month_end: false,
-      named_date: false,
-      zone: :utc,
-      gap_ticks: 0,
-      rare_hits: 1,
-    }
-
-    var model = Model { wishes }
-    wish_in_both(ann, edit model, wishes)
+    var model = Model { wishes: one_day }
+    wish_in_both(ann, edit model, one_day)
     list_in_both(ann, edit model, Function.all.map(name => Entry { name, calls: [] }))
     register_in_both(ann, edit model, :v1, [:a])
 
@@ -1875,15 +1900,7 @@ test "naming one more role agrees with the model, and adds no time and no propos
   set_time_limit(120s)
   with_server(() => {
     ann = sign_up("ann")
-    var wishes = Wishes {
-      days: 1,
-      month_end: false,
-      named_date: false,
-      zone: :utc,
-      gap_ticks: 0,
-      rare_hits: 1,
-    }
-
+    var wishes = one_day
     var model = Model { wishes }
     wish_in_both(ann, edit model, wishes)
     list_in_both(ann, edit model, entries)

@@ -60,6 +60,13 @@ pub data Sent {
   role: Role? = none,
 }
 
+fn Sent.says_the_same_as(self, other: Sent) -> Bool {
+  Sent { ..self, hits: other.hits } == other
+    and Function.all.all(
+      function => (@hits.get(function) else 0) == (other.hits.get(function) else 0)
+    )
+}
+
 pub type Days = Int where 1 <= it <= 2
 pub type Gap = Int where 0 <= it <= 2
 
@@ -106,7 +113,7 @@ pub data Model {
 
 // Returns the status that the sender should get.
 pub fn Model.send(edit self, sent: Sent) -> Int {
-  if @batches.has(sent) { return 200 }
+  if @batches.any(earlier => earlier.says_the_same_as(sent)) { return 200 }
   if @has_used_id(sent) { return @refuse(sent) }
   @batches.push(sent)
   201
