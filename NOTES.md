@@ -47,7 +47,8 @@ None.
 - A count of `0.0` or `-0` is 0, in a malformed batch too. There any other value but `"0"` is taken for a
   hit, even `null`, `false` or `"0.0"`.
 - A batch that begins with a byte order mark is malformed, and its names are remembered.
-- A batch that's refused for its `idempotency-key` header is remembered as any other refused one is.
+- A batch that an earlier version saved with a count of 0 is a resend only with the same counts of 0,
+  since just its checksum was kept.
 - If a refused batch's names can't be saved, as when memory is full, it gets that 5xx instead.
 - A function that already has a counted hit stays `rare` or `busy` when a refused batch names it, and
   doesn't count toward the 100,000 remembered names.

@@ -80,9 +80,23 @@ pub fn Batch.refusal(self, now: Moment) -> BadPeriod? {
   if @to - @from > 24h { :too_long } else { none }
 }
 
-// Tells a resent batch from another with the same name, however its JSON was laid out.
+// Tells a resent batch from another with the same name, however its JSON was laid out. A count of 0
+// is the same as leaving the name out.
 pub fn Batch.digest(self) -> [u8; 32] {
-  hits = @hits.counts.map((marker, count) => (marker, count)).sorted()
+  @digest_with(@hits.counts.filter_map((marker, count) => if count > 0 {
+    (marker, count)
+  } else {
+    none
+  }))
+}
+
+// What earlier versions saved, which covers the counts of 0 too.
+pub fn Batch.old_digest(self) -> [u8; 32] {
+  @digest_with(@hits.counts.map((marker, count) => (marker, count)))
+}
+
+fn Batch.digest_with(self, take hits: List<(FunctionName, HitCount)>) -> [u8; 32] {
+  hits.sort()
   contents = (@release, @from.micros(), @to.micros(), hits)
 
   // A batch without a role has to keep the digest that was saved before there were roles.

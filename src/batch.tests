@@ -17,12 +17,14 @@ expect batch_for(noon, noon - 1us).refusal(noon) == :ends_before_start
 expect batch_for(noon, noon + 5m + 1us).refusal(noon) == :in_the_future
 expect batch_for(Moment.epoch(), Moment.epoch() + 1m).refusal(noon) == :too_old
 
-test "a digest ignores the order of the hits, and nothing else" {
+test "a digest ignores the order of the hits and counts of 0, and nothing else" {
   batch = Batch { ..batch_for(noon - 1m, noon), hits: hits_of([("a", 1), ("b", 2)]) }
   expect Batch { ..batch, hits: hits_of([("b", 2), ("a", 1)]) }.digest() == batch.digest()
+  expect Batch { ..batch, hits: hits_of([("a", 1), ("c", 0), ("b", 2)]) }.digest() == batch.digest()
 
   others = [
     Batch { ..batch, hits: hits_of([("a", 2), ("b", 1)]) },
+    Batch { ..batch, hits: hits_of([("a", 1), ("b", 0)]) },
     Batch { ..batch, release: "v2" },
     Batch { ..batch, role: "cron" },
     Batch { ..batch, from: noon - 2m },

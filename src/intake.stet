@@ -4,6 +4,7 @@ import json { Json }
 import time
 import server/http { Body, Later, Request, Response, SignedIn }
 import server/private_rows { Private }
+import server/rules
 import server/saved_state
 import server/verbs { Verbs }
 import ./access { Viewer }
@@ -66,7 +67,9 @@ fn remember(caller: SignedIn<Text>, ran: [FunctionName]) {
 
 fn accept(caller: SignedIn<Text>, request: Request, batch: Batch) -> Response {
   digest = batch.digest()
-  database.write(request, caller, (state, tx) => {
+
+  // Its receipt says whether a batch is a resend, so an idempotency-key header mustn't.
+  database.write(request, rules.caller(caller).ignore_idempotency_key(), (state, tx) => {
     match record(edit state, access.writer_for(tx), batch, digest, tx.now) {
       :recorded => http.json_of(201, Received { resent: false })
       :resent => http.json_of(200, Received { resent: true })
@@ -108,7 +111,9 @@ fn record(
     viewer.sees(state.receipts.row(name))?.digest == some(digest)
   }
 
-  claim (result is :resent) == (viewer.sees((old state).receipts.row(name))?.digest == some(digest))
+  claim (result is :resent)
+    == (viewer.sees((old state).receipts.row(name)) is some(receipt)
+      and (receipt.digest == digest or receipt.digest == batch.old_digest()))
 
   // All of a new batch's hits are added, and its period counts for its release and role alone.
   claim if result is :recorded {
@@ -134,7 +139,8 @@ fn record(
 
   key: (Text, Text, Text) = (viewer.account(), batch.server, batch.id)
   if state.receipts.get(key) is some(stored) {
-    return if viewer.open(stored).digest == digest { :resent } else { :name_taken }
+    saved = viewer.open(stored).digest
+    return if saved == digest or saved == batch.old_digest() { :resent } else { :name_taken }
   }
 
   if batch.refusal(now) is some(reason) { return :refused(reason) }
