@@ -27,6 +27,11 @@ pub fn add_routes(edit router: http.Router<Text>) {
 data Received is Json { resent: Bool }
 
 fn receive(caller: SignedIn<Text>, request: Request, body: Body, sent: Later<Batch>) -> Response {
+  // A batch is passed on as it was read, and one that can't be read has its names remembered.
+  claim before accept_or_remember(_, _, passed) {
+    any Later<Batch>.read returned read_batch { identical(read_batch, passed) }
+  }
+
   claim after Later<Batch>.read failed error.Error { status: 400, .. } { remember called }
 
   well_formed = sent.read() catch malformed {

@@ -3,7 +3,9 @@ import json { Json }
 import tasks
 import server/access_test { Customer }
 import server/request_search
-import server/scenarios { Reply, TestClient, anonymous, day, kill, move_clock, power_loss, start }
+import server/scenarios {
+  Reply, TestClient, anonymous, day, kill, move_clock, power_loss, set_disk_fault, start,
+}
 import server/two_worlds
 import ./model {
   Day, Entries, Entry, FewHits, Function, LastReport, Marker, Missed, Model, Need, Part, Release,
@@ -790,6 +792,17 @@ test "a body that isn't JSON, repeats a name or has no object of hits leaves no 
 
     expect anonymous().post("/batches", `{"id": 7, "hits": {"a": 1}}`).status() == 401
     expect removable(ann) == [["a"]] and ann.get("/report").json_at("doubtful") == "[]"
+  })
+}
+
+test "on a full disk, a malformed batch gets its 400 only if it has no names to save" {
+  with_server(() => {
+    ann = watched_account(["a"], ["a"])
+    set_disk_fault(:full)
+    expect ann.post("/batches", `{"id": 7, "hits": {"a": 1}}`).status() == 507
+    for body in [`{"id": 7, "hits": {"a": 0}}`, "not JSON"] {
+      expect ann.post("/batches", body).status() == 400
+    }
   })
 }
 
