@@ -44,8 +44,8 @@ None.
 - A server and id that come again with other contents get 409, and add no hits or time. The role is
   part of the contents.
 - A `role` of null is no role. An empty one makes the batch malformed.
-- A count of `0.0` or `-0` is 0, in a malformed batch too. There any other value but `"0"` is taken for a
-  hit, even `null`, `false` or `"0.0"`.
+- A count of `0.0` or `-0` is 0, in a malformed batch too. There, any other value but `"0"` is taken
+  for a hit, even `null`, `false` or `"0.0"`.
 - A batch that begins with a byte order mark is malformed, and its names are remembered.
 - A batch that an earlier version saved with a count of 0 is a resend only with the same counts of 0,
   since just its checksum was kept.
@@ -57,7 +57,7 @@ None.
 - `last_hit` is the end of the latest batch with a hit, and `watched_seconds` is rounded down.
 - A release can be registered after it has reported, and its earlier time then counts.
 - A deleted release needs no correction if an earlier version deleted it and kept no record of that.
-  The first kept none, and the next only for a release that had reported time.
+  The first kept none, and later ones only for a release that had reported time.
 - Deleted names count toward no quota, so deleting never fails for one.
 - Time that was watched still counts after a marker has left the current release.
 - A named date that's still to come, or was missed, holds a function back until the policy drops it.

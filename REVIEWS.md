@@ -1,4 +1,6 @@
 # Reviews
+Each entry is as of its commit. Gaps 5, 13 and 14 have since been closed, and so have the malformed
+batches in 1 and the batch with no time in 9. README.md now warns of the rest of 9.
 
 ## 2027-01-09, of d3d16ca
 **No bug found.** All of this was tried on the built program:
