@@ -14,8 +14,8 @@ import ./model {
 import ./names { FunctionName, Label }
 import ./report_model { Codebase, Report }
 import ./scenes {
-  batch, correct, log_in, marker_named, new_server, new_year, register, register_named, sign_up,
-  upload_calls, withdraw_named,
+  batch, correct, february_28, january_31, june_1, june_30, log_in, march_1, marker_named,
+  new_server, new_year, register, register_named, sign_up, upload_calls, withdraw_named,
 }
 
 with scenarios
@@ -40,7 +40,7 @@ test "a release that reported under an odd name can be registered, and its time 
   with_server(() => {
     ann = sign_up("ann")
     release = each("v7\n", "./builds/7")
-    expect ann.post("/batches", batch("1", release, 0h, 1h)).status() == 201
+    expect ann.post("/batches", batch("1", release, new_year, new_year + 1h)).status() == 201
     expect register_named(ann, release, ["f"]).status() == 201
     expect ann.get("/markers/f").int_at("watched_seconds") == 3600
     expect withdraw_named(ann, release).status() == 204
@@ -57,7 +57,7 @@ test "a marker that's named after a relative path can be looked up" {
 }
 
 fn expect_names_work(client: TestClient, release: Str, function: Str) {
-  expect client.post("/batches", batch(release, release, 0h, 1h)).status() == 201
+  expect client.post("/batches", batch(release, release, new_year, new_year + 1h)).status() == 201
   expect register_named(client, release, [function]).status() == 201
 
   // This marker is only known, and only has time, if all three requests meant the same names.
@@ -109,16 +109,19 @@ test "when two requests register one release differently, only one succeeds" {
 test "a resent batch never changes a hit count, even a year and a power failure later" {
   with_server(() => {
     ann = sign_up("ann")
-    first = batch("1", "v1", 1h, 2h, [("f", 2)])
+    first = batch("1", "v1", new_year + 1h, new_year + 2h, [("f", 2)])
     expect ann.post("/batches", first).status() == 201
-    expect ann.post("/batches", batch("2", "v1", 0h, 1h, [("f", 3)])).status() == 201
+    expect ann.post("/batches", batch("2", "v1", new_year, new_year + 1h, [("f", 3)])).status()
+      == 201
     power_loss()
     move_clock(day * 365)
     start([])
 
     later = log_in("ann")
     expect later.post("/batches", first).body == `{"resent":true}`
-    expect later.post("/batches", batch("1", "v1", 1h, 2h, [("f", 9)])).status() == 409
+    expect later.post("/batches", batch("1", "v1", new_year + 1h, new_year + 2h, [("f", 9)]))
+        .status()
+      == 409
     expect later.get("/markers/f").int_at("hits") == 5
     expect later.get("/markers/f").text_at("last_hit") == "2027-01-01T02:00:00.000Z"
 
@@ -170,7 +173,7 @@ test "a count of 0 is the same contents as leaving the name out" {
 test "a batch that was counted is still a resend after the service's clock goes back" {
   with_server(() => {
     ann = sign_up("ann")
-    latest = batch("1", "v1", day * 59 + 8h, day * 59 + 9h, [("f", 2)])
+    latest = batch("1", "v1", march_1 + 8h, march_1 + 9h, [("f", 2)])
     expect ann.post("/batches", latest).status() == 201
     power_loss()
     move_clock(-1h)
@@ -185,7 +188,9 @@ test "every hit in a batch is added, however many markers it names" {
   with_server(() => {
     ann = sign_up("ann")
     hits = List<(Text, Int)>.filled_by(1_000, i => (i.zero_pad(3), i + 1))
-    for id in ["1", "2", "1"] { _ = ann.post("/batches", batch(id, "v1", 0h, 1h, hits)) }
+    for id in ["1", "2", "1"] {
+      _ = ann.post("/batches", batch(id, "v1", new_year, new_year + 1h, hits))
+    }
 
     listed = json.parse(ann.get("/markers?limit=1000").body)
     shown = listed.at("markers").items().map(marker => marker.at("hits").int())
@@ -198,12 +203,14 @@ test "time counts once, and only for the markers of the release that reported it
     ann = sign_up("ann")
     _ = register(ann, "v1", ["old", "both"])
     sent = [
-      batch("1", "v1", 0h, 1h),
-      batch("2", "v1", 30m, 2h),   // This overlaps the first.
-      batch("3", "v1", 23h, 25h),  // This follows a gap, and crosses midnight.
-      batch("4", "v1", 24h, 26h),
-      batch("5", "v2", 25h, 29h),
-      batch("6", "v2", 40h, 40h, [("new", 1)]),  // This has a hit, and no time.
+      batch("1", "v1", new_year, new_year + 1h),
+      batch("2", "v1", new_year + 30m, new_year + 2h),  // This overlaps the first.
+      // This follows a gap, and crosses midnight.
+      batch("3", "v1", new_year + 23h, new_year + 25h),
+      batch("4", "v1", new_year + 24h, new_year + 26h),
+      batch("5", "v2", new_year + 25h, new_year + 29h),
+      // This has a hit, and no time.
+      batch("6", "v2", new_year + 40h, new_year + 40h, [("new", 1)]),
     ]
 
     for body in sent { expect ann.post("/batches", body).status() == 201 }
@@ -224,16 +231,17 @@ test "a batch that makes no sense is refused whole" {
   with_server(() => {
     ann = sign_up("ann")
     bad = [
-      batch("1", "v1", 0h, 25h, [("f", 1)]),
-      batch("1", "v1", day * 60, day * 61, [("f", 1)]),
-      batch("1", "v1", 0h, 1h, [("f", 1), ("g", -1)]),
-      batch("1", "v1", 0h, 1h, [("f", 1), ("g", 0)]).replace(`"g"`, `"f"`),
-      batch("1", "v1", 0h, 1h, [("f", 1)]).replace(`"hits"`, `"hit"`),
+      batch("1", "v1", new_year, new_year + 25h, [("f", 1)]),
+      batch("1", "v1", march_1 + 24h, march_1 + 48h, [("f", 1)]),
+      batch("1", "v1", new_year, new_year + 1h, [("f", 1), ("g", -1)]),
+      batch("1", "v1", new_year, new_year + 1h, [("f", 1), ("g", 0)]).replace(`"g"`, `"f"`),
+      batch("1", "v1", new_year, new_year + 1h, [("f", 1)]).replace(`"hits"`, `"hit"`),
     ]
 
     for body in bad { expect ann.post("/batches", body).status() == 400 }
 
-    expect ann.post("/batches", batch("1", "v1", 0h, 1h, [("f", 4)])).status() == 201
+    expect ann.post("/batches", batch("1", "v1", new_year, new_year + 1h, [("f", 4)])).status()
+      == 201
     expect ann.get("/markers/f").int_at("hits") == 4
   })
 }
@@ -244,8 +252,8 @@ test "whatever fails, an acknowledged batch is kept and a resent one counts once
   with_server(() => {
     ann = sign_up("ann")
     _ = register(ann, "v1", ["f"])
-    one = batch("1", "v1", 1h, 2h, [("f", 1)])
-    bodies = [one, one, batch("2", "v1", 2h, 3h, [("f", 10)])]
+    one = batch("1", "v1", new_year + 1h, new_year + 2h, [("f", 1)])
+    bodies = [one, one, batch("2", "v1", new_year + 2h, new_year + 3h, [("f", 10)])]
     replies = simulate(() => tasks.map_index(3, i => ann.post("/batches", bodies[i])))
 
     // A batch's hour never counts without its hits.
@@ -282,8 +290,12 @@ test "a marker shows its month ends and named dates, and what it still lacks" {
     ann = sign_up("ann")
     _ = register(ann, "v1", ["a", "b", "c"])
     _ = ann.put("/policy", `{"days":1,"dates":[{"name":"payroll","date":"2027-02-28"}]}`)
-    _ = ann.post("/batches", batch("1", "v1", day * 30, day * 31, [("b", 1), ("c", 0), ("d", 11)]))
-    _ = ann.post("/batches", batch("2", "v1", day * 58, day * 58 + 12h))
+    _ = ann.post("/batches", batch("1", "v1", january_31, january_31 + 24h, [
+      ("b", 1),
+      ("c", 0),
+      ("d", 11),
+    ]))
+    _ = ann.post("/batches", batch("2", "v1", february_28, february_28 + 12h))
 
     waiting = ann.get("/markers/a")
     expect waiting.json_at("lacks") == `["month_ends","dates"]`
@@ -293,7 +305,7 @@ test "a marker shows its month ends and named dates, and what it still lacks" {
       == `[{"name":"payroll","date":"2027-02-28","watched_seconds":43200,"counts":false}]`
     expect waiting.text_at("status") == "watching" and waiting.int_at("month_ends.size") == 2
 
-    _ = ann.post("/batches", batch("3", "v1", day * 58 + 12h, day * 59))
+    _ = ann.post("/batches", batch("3", "v1", february_28 + 12h, february_28 + 24h))
     first = ann.get("/markers?limit=3")
     expect [0, 1, 2].map(i => first.text_at("markers.{i}.status")) == ["silent", "rare", "silent"]
     expect first.int_at("markers.size") == 3 and first.int_at("markers.0.month_ends_watched") == 2
@@ -309,7 +321,7 @@ test "the report waits for the month end in the client's own time zone" {
     ann = sign_up("ann")
     _ = register(ann, "v1", ["close_books"])
     _ = upload_calls(ann, ["close_books"])
-    _ = ann.post("/batches", batch("1", "v1", day * 30, day * 31))
+    _ = ann.post("/batches", batch("1", "v1", january_31, january_31 + 24h))
     _ = ann.put("/policy", `{"days":1,"month_ends":1}`)
     expect ann.get("/report").int_at("removable.size") == 1
 
@@ -319,7 +331,7 @@ test "the report waits for the month end in the client's own time zone" {
     expect ann.get("/markers/close_books").json_at("month_ends")
       == `[{"date":"2027-01-31","watched_seconds":68400,"counts":false}]`
 
-    _ = ann.post("/batches", batch("2", "v1", day * 31, day * 31 + 5h))
+    _ = ann.post("/batches", batch("2", "v1", january_31 + 24h, january_31 + 29h))
     expect ann.get("/report").int_at("removable.size") == 1
   })
 }
@@ -329,8 +341,8 @@ test "the report allows the client's gap in a month end, and not a second more" 
     ann = sign_up("ann")
     _ = register(ann, "v1", ["close_books"])
     _ = upload_calls(ann, ["close_books"])
-    _ = ann.post("/batches", batch("1", "v1", day * 29 + 12h, day * 30 + 12h))
-    _ = ann.post("/batches", batch("2", "v1", day * 30 + 12h + 60s, day * 31))
+    _ = ann.post("/batches", batch("1", "v1", january_31 - 12h, january_31 + 12h))
+    _ = ann.post("/batches", batch("2", "v1", january_31 + 12h + 60s, january_31 + 24h))
 
     for (gap, counts) in [(0, false), (59, false), (60, true)] {
       _ = ann.put("/policy", "\{\"days\":1,\"month_ends\":1,\"allowed_gap_seconds\":{gap}}")
@@ -359,11 +371,11 @@ test "the report proposes a group once it's watched enough, and takes it back fo
     _ = register(ann, "v1", ["fax", "dial", "vat", "typo"])
     _ = register(ann, "v0", ["dial"])
     _ = upload_calls(ann, ["main vat", "fax dial vat", "dial fax"])
-    _ = ann.post("/batches", batch("1", "v0", 0h, 1h))
-    _ = ann.post("/batches", batch("2", "v1", day * 29, day * 30))
+    _ = ann.post("/batches", batch("1", "v0", new_year, new_year + 1h))
+    _ = ann.post("/batches", batch("2", "v1", january_31 - 24h, january_31))
     expect ann.get("/report").json_at("removable") == "[]"
 
-    _ = ann.post("/batches", batch("3", "v1", day * 30, day * 31))
+    _ = ann.post("/batches", batch("3", "v1", january_31, january_31 + 24h))
     ready = ann.get("/report")
     expect ready.json_at("removable") == `[{"functions":["dial","fax"],"watched_seconds":172800}]`
     expect ready.json_at("held")
@@ -371,7 +383,7 @@ test "the report proposes a group once it's watched enough, and takes it back fo
     expect ready.json_at("unlisted") == `["typo"]`
 
     // A hit counts even from a release that nobody registered.
-    _ = ann.post("/batches", batch("4", "hotfix", 1h, 2h, [("fax", 1)]))
+    _ = ann.post("/batches", batch("4", "hotfix", new_year + 1h, new_year + 2h, [("fax", 1)]))
     later = ann.get("/report")
     expect later.json_at("removable") == "[]"
     expect later.text_at("held.0.function") == "dial" and later.int_at("held.0.callers.0.hits") == 1
@@ -379,7 +391,7 @@ test "the report proposes a group once it's watched enough, and takes it back fo
     expect later.json_at("rare_callers.0.keep_alive.0")
       == `{"function":"dial","status":"silent","hits":0}`
 
-    _ = ann.post("/batches", batch("5", "v1", 2h, 3h, [("fax", 10)]))
+    _ = ann.post("/batches", batch("5", "v1", new_year + 2h, new_year + 3h, [("fax", 10)]))
     expect ann.get("/report").json_at("rare_callers") == "[]"
   })
 }
@@ -390,7 +402,7 @@ test "withdrawing a release takes back its time, but not its hits" {
     _ = ann.put("/policy", `{"days":1,"month_ends":0}`)
     _ = upload_calls(ann, ["a", "b", "c"])
     _ = register(ann, "v1", ["a", "b", "c"])
-    _ = ann.post("/batches", batch("1", "v1", 0h, 24h, [("c", 1)]))
+    _ = ann.post("/batches", batch("1", "v1", new_year, new_year + 24h, [("c", 1)]))
     expect ann.get("/report").int_at("removable.size") == 2
 
     expect ann.delete("/releases/v1").status() == 204
@@ -408,7 +420,11 @@ test "withdrawing a release takes back its time, but not its hits" {
 test "a server is listed with its latest batch, whichever arrived last" {
   with_server(() => {
     ann = sign_up("ann")
-    for body in [batch("1", "v1", 0h, 1h), batch("3", "v2", 2h, 3h), batch("2", "v1", 1h, 2h)] {
+    for body in [
+      batch("1", "v1", new_year, new_year + 1h),
+      batch("3", "v2", new_year + 2h, new_year + 3h),
+      batch("2", "v1", new_year + 1h, new_year + 2h),
+    ] {
       _ = ann.post("/batches", body)
     }
 
@@ -456,14 +472,16 @@ test "a server's key sends batches until it's revoked" {
     ann = sign_up("ann")
     expect ann.post("/keys", `{"label":"web"}`).status() == 403
     (server, key_id) = new_server(ann)
-    first = batch("1", "v1", 0h, 1h, [("f", 1)])
+    first = batch("1", "v1", new_year, new_year + 1h, [("f", 1)])
     expect server.post("/batches", first).status() == 201
     expect server.get("/markers/f").status() == 401
     expect register(server, "v1", ["g"]).status() == 401
 
     expect sign_up("bo").delete("/keys/{key_id}").status() == 404
     expect ann.delete("/keys/{key_id}").status() == 204
-    expect server.post("/batches", batch("2", "v1", 1h, 2h, [("f", 1)])).status() == 401
+    expect server.post("/batches", batch("2", "v1", new_year + 1h, new_year + 2h, [("f", 1)]))
+        .status()
+      == 401
 
     // A batch is recognized whichever key resends it.
     expect new_server(ann).0.post("/batches", first).status() == 200
@@ -480,12 +498,10 @@ test "a session that has logged out can neither read nor send" {
     _ = left.post("/logout", "")
     expect left.get("/markers/f").status() == 401
     expect left.delete("/releases/v1").status() == 401
-    expect left.post("/batches", batch("1", "v1", 0h, 1h)).status() == 401
+    expect left.post("/batches", batch("1", "v1", new_year, new_year + 1h)).status() == 401
     expect ann.get("/markers/f").int_at("watched_seconds") == 0
   })
 }
-
-const june_1 = day * -214  // 2026-06-01, counted from the new year
 
 // An account whose release v1 has been watched for the one day that its policy asks for.
 fn watched_account(markers: List<Text>, calls: [Text], hits: [(Text, Int)] = []) -> TestClient {
@@ -566,29 +582,52 @@ type Refusal = too_long | backwards | too_old | in_the_future | used_id | quota 
 
 // Has a server's batch with these hits refused for that reason, and checks the error.
 fn send_refused(server: TestClient, refusal: Refusal, hits: List<(Text, Int)>) {
-  good = batch("2", "v1", 0h, 1h, hits)
+  good = batch("2", "v1", new_year, new_year + 1h, hits)
   (reply, status, code) = match refusal {
-    :too_long => (server.post("/batches", batch("2", "v1", 0h, 25h, hits)), 400, "too_long")
-    :backwards =>
-      (server.post("/batches", batch("2", "v1", 1h, 0h, hits)), 400, "ends_before_start")
-    :too_old => (server.post("/batches", batch("2", "v1", day * -10_000, 0h, hits)), 400, "too_old")
-    :in_the_future =>
-      (server.post("/batches", batch("2", "v1", day * 60, day * 61, hits)), 400, "in_the_future")
-    :used_id => (server.post("/batches", batch("1", "v1", 0h, 1h, hits)), 409, "batch_differs")
+    :too_long =>
+      (server.post("/batches", batch("2", "v1", new_year, new_year + 25h, hits)), 400, "too_long")
+    :backwards => (
+      server.post("/batches", batch("2", "v1", new_year + 1h, new_year, hits)),
+      400,
+      "ends_before_start",
+    )
+    :too_old => (
+      server.post("/batches", batch("2", "v1", new_year - day * 10_000, new_year, hits)),
+      400,
+      "too_old",
+    )
+    :in_the_future => (
+      server.post("/batches", batch("2", "v1", march_1 + 24h, march_1 + 48h, hits)),
+      400,
+      "in_the_future",
+    )
+    :used_id => (
+      server.post("/batches", batch("1", "v1", new_year, new_year + 1h, hits)),
+      409,
+      "batch_differs",
+    )
     :quota => {
       for part in 0..5 {
-        expect server.post("/batches", batch("part {part}", "v1", 0h, 0h, many_hits(part))).status()
-          == 201
+        expect server.post(
+          "/batches",
+          batch("part {part}", "v1", new_year, new_year, many_hits(part)),
+        ).status() == 201
       }
 
       (server.post("/batches", good), 409, "conflict")
     }
     :role_quota => {
       for i in 0..100 {
-        expect server.post("/batches", batch("r{i}", "v1", 0h, 0h, role: "r{i}")).status() == 201
+        expect server.post("/batches", batch("r{i}", "v1", new_year, new_year, role: "r{i}"))
+            .status()
+          == 201
       }
 
-      (server.post("/batches", batch("2", "v1", 0h, 1h, hits, role: "r100")), 409, "conflict")
+      (
+        server.post("/batches", batch("2", "v1", new_year, new_year + 1h, hits, role: "r100")),
+        409,
+        "conflict",
+      )
     }
   }
 
@@ -690,7 +729,7 @@ test "an empty list of hits is the same as an empty object, and no other list is
     }
 
     for hits in [`["nightly"]`, `[["nightly",1]]`, "[[]]", `""`] {
-      refused = ann.post("/batches", batch("2", "v1", 0h, 1h).replace("\{}", hits))
+      refused = ann.post("/batches", batch("2", "v1", new_year, new_year + 1h).replace("\{}", hits))
       expect refused.status() == 400 and refused.text_at("message") == "hits: must be an object"
     }
 
@@ -732,7 +771,7 @@ type Field = server | id | role | release | from | to | host
 type Damage = Map<Field, json.Sample?> where it.size <= 2
 
 fn damaged_batch(damage: Damage, counts: Map<HitName, Count>, has_hits_first: Bool) -> Text {
-  var fields = json.parse(batch("2", "v1", 0h, 1h, server: "cron")).tree()
+  var fields = json.parse(batch("2", "v1", new_year, new_year + 1h, server: "cron")).tree()
   _ = fields.remove("hits")
   for field, value in damage {
     _ = fields.remove(field.name)
@@ -810,10 +849,10 @@ test "whatever fails, a batch's names are saved before its sender hears that it 
   with_server(() => {
     ann = watched_account(["a", "b", "c", "d"], ["a", "b", "c", "d"])
     bodies = [
-      batch("2", "v1", 0h, 25h, [("a", 1)]),
-      batch("1", "v1", 0h, 1h, [("b", 1)]),
-      batch("3", "v1", 0h, 0h, [("b", 1)]),
-      batch("", "v1", 0h, 1h, [("d", 1)]),
+      batch("2", "v1", new_year, new_year + 25h, [("a", 1)]),
+      batch("1", "v1", new_year, new_year + 1h, [("b", 1)]),
+      batch("3", "v1", new_year, new_year, [("b", 1)]),
+      batch("", "v1", new_year, new_year + 1h, [("d", 1)]),
     ]
 
     replies = simulate(() => tasks.map_index(4, i => ann.post("/batches", bodies[i])))
@@ -873,7 +912,7 @@ test "a release that's deleted before its first batch arrives needs a correction
 
     lists: List<List<Text>> = [["fax", "nightly", "fresh"], ["fax", "nightly"]]
     for round in 0..3 {
-      if round == 1 { report_as(ann, none, 0h, 24h) }
+      if round == 1 { report_as(ann, none, june_1, june_1 + 24h) }
       if round == 2 {
         power_loss()
         start([])
@@ -902,7 +941,7 @@ test "when a batch, a new list and a deletion race, no time counts for the new l
     ann = sign_up("ann")
     _ = register(ann, "v1", ["a"])
     replies = simulate(only: [], () => tasks.map_index(3, i => match i {
-      0 => ann.post("/batches", batch("1", "v1", 0h, 1h))
+      0 => ann.post("/batches", batch("1", "v1", new_year, new_year + 1h))
       1 => register(ann, "v1", ["b"])
       else => ann.delete("/releases/v1")
     }))
@@ -997,7 +1036,8 @@ test "a batch's role is part of its contents, and its server is listed with the 
     expect ann.get("/servers").json_at("servers")
       == `[{"server":"c1","role":"cron","release":"v1","reported_until":"2026-06-02T00:00:00.000Z"}]`
 
-    expect ann.post("/batches", batch("2", "v1", 0h, 1h, server: "c1")).status() == 201
+    expect ann.post("/batches", batch("2", "v1", new_year, new_year + 1h, server: "c1")).status()
+      == 201
     expect not ann.get("/servers").contains(`"role"`)
   })
 }
@@ -1006,7 +1046,8 @@ test "a role has 1 to 100 bytes" {
   with_server(() => {
     ann = sign_up("ann")
     for (role, status) in [("", 400), ("x".repeat(101), 400), ("x".repeat(100), 201)] {
-      expect ann.post("/batches", batch("1", "v1", 0h, 1h, role: role)).status() == status
+      expect ann.post("/batches", batch("1", "v1", new_year, new_year + 1h, role: role)).status()
+        == status
     }
   })
 }
@@ -1015,11 +1056,12 @@ test "when new roles race for an account's last place, only one gets it" {
   with_server(() => {
     ann = sign_up("ann")
     for i in 0..99 {
-      _ = ann.post("/batches", batch("{i}", "v1", 0h, 1h, role: "r{i}"))
+      _ = ann.post("/batches", batch("{i}", "v1", new_year, new_year + 1h, role: "r{i}"))
     }
 
     statuses = simulate(only: [], () => tasks.map_index(2, i => {
-      ann.post("/batches", batch("last {i}", "v1", 0h, 1h, role: "last {i}")).status()
+      ann.post("/batches", batch("last {i}", "v1", new_year, new_year + 1h, role: "last {i}"))
+        .status()
     }))
 
     expect statuses.sorted() == [201, 409]
@@ -1067,10 +1109,10 @@ fn account_with_roles(policy: Str = with_roles([web, cron])) -> TestClient {
   ann
 }
 
-// Sends a heartbeat from a server of its own. The times are counted from June 1.
-fn report_as(client: TestClient, role: Str?, from: Duration, to: Duration, release: Str = "v1") {
+// Sends a heartbeat from a server of its own.
+fn report_as(client: TestClient, role: Str?, from: Moment, to: Moment, release: Str = "v1") {
   server = "{role else "no role"} from {from}"
-  sent = batch("1", release, june_1 + from, june_1 + to, server: server, role: role)
+  sent = batch("1", release, from, to, server: server, role: role)
   expect client.post("/batches", sent).status() == 201
 }
 
@@ -1094,9 +1136,9 @@ fn missed(client: TestClient, path: Str) -> List<Int> {
 test "nothing is proposed on the web servers' word after the cron machine has gone quiet" {
   with_server(() => {
     ann = account_with_roles()
-    report_as(ann, "web", 0h, 24h)
-    report_as(ann, "web", 24h, 48h)
-    report_as(ann, "cron", 0h, 6h)
+    report_as(ann, "web", june_1, june_1 + 24h)
+    report_as(ann, "web", june_1 + 24h, june_1 + 48h)
+    report_as(ann, "cron", june_1, june_1 + 6h)
     for _ in 0..2 {
       expect_both(ann, "watching", 21_600)
       expect removable(ann).is_empty()
@@ -1116,7 +1158,7 @@ test "nothing is proposed on the web servers' word after the cron machine has go
       start([])
     }
 
-    report_as(ann, "cron", 24h, 48h)
+    report_as(ann, "cron", june_1 + 24h, june_1 + 48h)
     expect missed(ann, "/markers/fax") == [0, 64_800]
     expect waiting(ann) == "[]" and missed(ann, "/report") == [0, 0]
     expect ann.get("/report").json_at("removable")
@@ -1132,10 +1174,12 @@ test "nothing is proposed on the web servers' word after the cron machine has go
 test "a marker's page shows a role's latest 20 gaps, joined where they touch" {
   with_server(() => {
     ann = account_with_roles()
-    report_as(ann, "web", 0h, 24h)
-    for hour in 0..24 { report_as(ann, "cron", 1h * hour, 1h * hour + 30m) }
+    report_as(ann, "web", june_1, june_1 + 24h)
+    for hour in 0..24 {
+      report_as(ann, "cron", june_1 + 1h * hour, june_1 + 1h * hour + 30m)
+    }
 
-    report_as(ann, "web", 24h, 25h)
+    report_as(ann, "web", june_1 + 24h, june_1 + 25h)
     page = ann.get("/markers/fax")
     expect page.int_at("roles.1.missed_seconds") == 46_800
       and page.int_at("roles.1.gaps.size") == 20
@@ -1149,8 +1193,8 @@ test "a marker's page shows a role's latest 20 gaps, joined where they touch" {
 test "a role that misses a microsecond keeps a day from counting, and the gap is shown" {
   with_server(() => {
     ann = account_with_roles()
-    report_as(ann, "web", 0h, 24h)
-    report_as(ann, "cron", 1us, 24h)
+    report_as(ann, "web", june_1, june_1 + 24h)
+    report_as(ann, "cron", june_1 + 1us, june_1 + 24h)
     expect_both(ann, "watching", 86_399)
     expect ann.get("/markers/fax").json_at("roles.1")
       == `{"role":"cron","missed_seconds":0,"gaps":[{"from":"2026-06-01T00:00:00.000Z","to":"2026-06-01T00:00:00.000001Z"}]}`
@@ -1160,10 +1204,10 @@ test "a role that misses a microsecond keeps a day from counting, and the gap is
 test "roles have to cover the same moments, and no other batch stands in for one" {
   with_server(() => {
     ann = account_with_roles()
-    report_as(ann, "web", 0h, 24h)
-    report_as(ann, "cron", 24h, 48h)
+    report_as(ann, "web", june_1, june_1 + 24h)
+    report_as(ann, "cron", june_1 + 24h, june_1 + 48h)
     for has_no_role in [false, true] {
-      if has_no_role { report_as(ann, none, 0h, 24h) }
+      if has_no_role { report_as(ann, none, june_1, june_1 + 24h) }
       expect_both(ann, "watching", 0)
       expect missed(ann, "/report") == [86_400, 86_400]
         and missed(ann, "/markers/fax") == [86_400, 86_400]
@@ -1182,8 +1226,8 @@ test "roles may be on different releases, but each has to be registered and cont
     ann = account_with_roles()
     _ = register(ann, "v2", ["fax", "nightly", "fresh"])
     _ = upload_calls(ann, ["fresh fax", "nightly"])
-    report_as(ann, "web", 0h, 24h, "v2")
-    report_as(ann, "cron", 0h, 24h, "v1")
+    report_as(ann, "web", june_1, june_1 + 24h, "v2")
+    report_as(ann, "cron", june_1, june_1 + 24h, "v1")
     report = ann.get("/report")
     expect report.json_at("removable") == `[{"functions":["nightly"],"watched_seconds":86400}]`
     expect report.json_at("held")
@@ -1223,7 +1267,6 @@ test "the allowed gap is for a day as a whole, and not for each role" {
   })
 }
 
-const june_30 = day * 29  // counted from June 1
 const with_an_hours_gap = `"days":1,"month_ends":1,"allowed_gap_seconds":3600`
 
 test "a day doesn't count for a marker until its last moment, or a later one, does" {
@@ -1282,10 +1325,10 @@ test "a role is required only from its `from` up to its `until`" {
     (cron_until, cron_between) =
       ("\{\"name\":\"cron\",{until}}", "\{\"name\":\"cron\",{from},{until}}")
     ann = account_with_roles(with_roles([web_from, cron_between], `"days":4,"month_ends":0`))
-    report_as(ann, none, 0h, 24h)
-    report_as(ann, "web", 24h, 48h)
-    report_as(ann, "web", 48h, 72h)
-    report_as(ann, "cron", 24h, 48h)
+    report_as(ann, none, june_1, june_1 + 24h)
+    report_as(ann, "web", june_1 + 24h, june_1 + 48h)
+    report_as(ann, "web", june_1 + 48h, june_1 + 72h)
+    report_as(ann, "cron", june_1 + 24h, june_1 + 48h)
     expect_both(ann, "watching", 259_200)
     expect waiting(ann) == "[]"
 
@@ -1328,7 +1371,7 @@ test "a role gets no time from a batch that's refused, or that has none" {
 test "whatever fails, a role's time is saved together with its batch's hits" {
   with_server(() => {
     ann = account_with_roles(with_roles([cron]))
-    report_as(ann, none, 0h, 24h)
+    report_as(ann, none, june_1, june_1 + 24h)
     sent = batch("1", "v1", june_1, june_1 + 1h, [("fax", 1)], role: "cron")
     replies = simulate(() => tasks.map_index(2, _ => ann.post("/batches", sent)))
 
@@ -1342,16 +1385,18 @@ test "whatever fails, a role's time is saved together with its batch's hits" {
 test "an account's batches have at most 100 roles" {
   with_server(() => {
     ann = account_with_roles()
-    for i in 1..=100 { report_as(ann, "r{i}", 0h, 1h) }
+    for i in 1..=100 { report_as(ann, "r{i}", june_1, june_1 + 1h) }
 
-    expect ann.post("/batches", batch("1", "v1", 0h, 1h, [("fax", 1)], role: "r101")).status()
-      == 409
+    expect ann.post(
+      "/batches",
+      batch("1", "v1", new_year, new_year + 1h, [("fax", 1)], role: "r101"),
+    ).status() == 409
     expect ann.get("/markers/fax").text_at("status") == "doubtful"
     expect json.decode<List<Text>>(ann.get("/report").json_at("unnamed_roles"))
       == List.filled_by(100, i => "r{i + 1}").sorted()
 
-    report_as(ann, "r1", 1h, 2h)
-    report_as(ann, none, 1h, 2h)
+    report_as(ann, "r1", june_1 + 1h, june_1 + 2h)
+    report_as(ann, none, june_1 + 1h, june_1 + 2h)
   })
 }
 
@@ -1383,7 +1428,7 @@ test "only a part's own calls join its groups, and only its own functions' time 
   with_server(() => {
     ann = watched_account(["bill.a", "bill.b", "shop.pad"], ["bill.a shop.pad", "bill.b shop.pad"])
     _ = register(ann, "v2", ["bill.a", "bill.b"])
-    report_as(ann, none, 24h, 48h, "v2")
+    report_as(ann, none, june_1 + 24h, june_1 + 48h, "v2")
     expect ann.get("/report").json_at("removable")
       == `[{"functions":["bill.a","bill.b","shop.pad"],"watched_seconds":86400}]`
 
@@ -1454,8 +1499,8 @@ test "a part's report says what each role missed for its own waiting functions" 
     _ = register(ann, "v1", ["bill.a"])
     _ = register(ann, "v2", ["bill.a", "shop.b"])
     _ = upload_calls(ann, ["bill.a", "shop.b"])
-    report_as(ann, "web", 0h, 24h, "v2")
-    report_as(ann, "cron", 0h, 18h, "v1")
+    report_as(ann, "web", june_1, june_1 + 24h, "v2")
+    report_as(ann, "cron", june_1, june_1 + 18h, "v1")
 
     cases: List<(Str?, Str, Int)> = [
       (none, `["bill.a","shop.b"]`, 86_400),
@@ -1478,7 +1523,7 @@ test "a part has only its own doubtful and unlisted functions, but every warning
     ann = watched_account(["bill.a", "bill.b", "shop.a", "shop.b"], ["main"], [("Bill.c", 1)])
     too_long = batch("2", "v1", june_1, june_1 + 25h, [("bill.a", 1), ("shop.a", 1)])
     expect ann.post("/batches", too_long).status() == 400
-    report_as(ann, none, 0h, 24h, "v9")
+    report_as(ann, none, june_1, june_1 + 24h, "v9")
 
     part = ann.get(report_path("bill."))
     expect part.json_at("doubtful") == `["bill.a"]` and part.json_at("unlisted") == `["bill.b"]`
@@ -1494,7 +1539,7 @@ test "a prefix is percent-encoded text of up to 300 bytes" {
     names: List<Text> = ["./é/a.js:f", "./e/a.js:f"]
     _ = ann.put("/policy", with_roles([]))
     _ = register(ann, "v1", names)
-    report_as(ann, none, 0h, 24h)
+    report_as(ann, none, june_1, june_1 + 24h)
     early = ann.get("/report?prefix=.%2F%C3%A9%2F")
     expect early.status() == 409 and early.text_at("error") == "no_call_list"
     expect ann.get(report_path("x".repeat(301))).status() == 400
@@ -1584,7 +1629,7 @@ type Action =
 type Actions = List<Action> where it.size <= 12
 
 fn body_of(sent: Sent, longer_by: Duration = 0s) -> Text {
-  (from, to) = (time_at(sent.start) - new_year, time_at(sent.start + sent.length) - new_year)
+  (from, to) = (time_at(sent.start), time_at(sent.start + sent.length))
   hits = sent.hits.map((function, count) => (Text(function.name), Int(count)))
   batch(
     "{sent.id}",
@@ -1959,7 +2004,14 @@ fn set_up_customer(name: Str) -> Customer {
   _ = register(owner, "{name}-1", ["{name}.old", "{name}.rare"])
   _ = owner.post(
     "/batches",
-    batch("1", "{name}-1", 0h, 24h, [("{name}.rare", 1), ("{name}.busy", 99)], role: "{name}-cron"),
+    batch(
+      "1",
+      "{name}-1",
+      new_year,
+      new_year + 24h,
+      [("{name}.rare", 1), ("{name}.busy", 99)],
+      role: "{name}-cron",
+    ),
   )
   _ = owner.put(
     "/policy",
@@ -2009,10 +2061,13 @@ fn save_evidence(client: TestClient, hits: Int) -> Reply {
   _ = client.put("/policy", with_roles([cron], "\"days\":1,\"month_ends\":0,\"rare_hits\":{hits}"))
   _ = upload_calls(client, ["f g", "only_{hits}"])
   _ = new_server(client)
-  _ = client.post("/batches", batch("3", "v2", 0h, 25h, [("doubt_{hits}", 1)]))
-  _ = client.post("/batches", batch("4", "v2", 0h, 12h * hits, role: "cron"))
-  _ = client.post("/batches", batch("5", "v2", 0h, 1h, role: "role_{hits}"))
-  client.post("/batches", batch("2", "v2", 0h, 12h * hits, [("f", hits), ("hit_{hits}", 1)]))
+  _ = client.post("/batches", batch("3", "v2", new_year, new_year + 25h, [("doubt_{hits}", 1)]))
+  _ = client.post("/batches", batch("4", "v2", new_year, new_year + 12h * hits, role: "cron"))
+  _ = client.post("/batches", batch("5", "v2", new_year, new_year + 1h, role: "role_{hits}"))
+  client.post("/batches", batch("2", "v2", new_year, new_year + 12h * hits, [
+    ("f", hits),
+    ("hit_{hits}", 1),
+  ]))
 }
 
 test "nobody else can tell what Ann has saved, even by using the same names" {

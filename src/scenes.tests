@@ -1,5 +1,6 @@
 // What the tests that run the whole server have in common.
 import json
+import time
 import server/scenarios { Reply, TestClient, anonymous, as_user }
 
 pub fn sign_up(name: Str) -> TestClient {
@@ -39,15 +40,20 @@ pub fn marker_named(client: TestClient, function: Str) -> Reply {
   client.get("/marker?function={function.percent_encode()}")
 }
 
-// Midnight UTC on 2027-01-01. A scene begins on the morning of March 1.
-pub const new_year = Moment.from_seconds(1_798_761_600)
+fn midnight(date: Str) -> Moment { time.parse("{date}T00:00:00Z") else panic("that's a date") }
 
-// A batch whose times are counted from the new year.
+pub const june_1 = midnight("2026-06-01")
+pub const june_30 = midnight("2026-06-30")
+pub const new_year = midnight("2027-01-01")
+pub const january_31 = midnight("2027-01-31")
+pub const february_28 = midnight("2027-02-28")
+pub const march_1 = midnight("2027-03-01")  // A scene begins at 09:00 on this day.
+
 pub fn batch(
   id: Str,
   release: Str,
-  from: Duration,
-  to: Duration,
+  from: Moment,
+  to: Moment,
   hits: [(Text, Int)] = [],
   server: Str = "web",
   role: Str? = none,
@@ -59,8 +65,8 @@ pub fn batch(
   (if role is some(name) { sender.put("role", name) } else { sender })
     .put("id", id)
     .put("release", release)
-    .put("from", "{new_year + from}")
-    .put("to", "{new_year + to}")
+    .put("from", "{from}")
+    .put("to", "{to}")
     .object("hits", counts)
     .finish()
 }
