@@ -14,6 +14,7 @@ import ./model {
 import ./names { FunctionName, Label }
 import ./report_model { Codebase, Report }
 import ./scenes {
+  cron, new_account, put_policy, SentDate, SentPolicy, SentRole, watch_june_1, web, web_and_cron,
   batch, correct, february_28, january_31, june_1, june_30, log_in, march_1, marker_named,
   new_server, new_year, register, register_named, sign_up, upload_calls, withdraw_named,
 }
@@ -133,7 +134,7 @@ test "a resent batch never changes a hit count, even a year and a power failure 
 
 test "an idempotency key has no say in whether a batch is a resend" {
   with_server(() => {
-    ann = unwatched_account()
+    ann = new_account()
     keyed = ann.with_header("idempotency-key", "k")
     hits: List<(Text, Int)> = [("fax", 6), ("nightly", 1)]
     expect keyed.post("/batches", batch("1", "v1", june_1, june_1 + 24h, hits)).status() == 201
@@ -151,7 +152,7 @@ test "an idempotency key has no say in whether a batch is a resend" {
 
 test "a count of 0 is the same contents as leaving the name out" {
   with_server(() => {
-    ann = unwatched_account()
+    ann = new_account()
     sent: List<(List<(Text, Int)>, Int)> = [
       ([("fax", 2), ("nightly", 0)], 201),
       ([("fax", 2)], 200),
@@ -287,9 +288,8 @@ test "a policy is replaced whole, and a bad one changes nothing" {
 
 test "a marker shows its month ends and named dates, and what it still lacks" {
   with_server(() => {
-    ann = sign_up("ann")
-    _ = register(ann, "v1", ["a", "b", "c"])
-    _ = ann.put("/policy", `{"days":1,"dates":[{"name":"payroll","date":"2027-02-28"}]}`)
+    payroll = SentDate { name: "payroll", date: "2027-02-28" }
+    ann = new_account(["a", "b", "c"], policy: SentPolicy { month_ends: 2, dates: [payroll] })
     _ = ann.post("/batches", batch("1", "v1", january_31, january_31 + 24h, [
       ("b", 1),
       ("c", 0),
@@ -318,15 +318,12 @@ test "a marker shows its month ends and named dates, and what it still lacks" {
 
 test "the report waits for the month end in the client's own time zone" {
   with_server(() => {
-    ann = sign_up("ann")
-    _ = register(ann, "v1", ["close_books"])
-    _ = upload_calls(ann, ["close_books"])
+    ann = new_account(["close_books"], policy: SentPolicy { month_ends: 1 })
     _ = ann.post("/batches", batch("1", "v1", january_31, january_31 + 24h))
-    _ = ann.put("/policy", `{"days":1,"month_ends":1}`)
     expect ann.get("/report").int_at("removable.size") == 1
 
     // In New York, January 31 goes on for five more hours.
-    _ = ann.put("/policy", `{"days":1,"month_ends":1,"time_zone":"America/New_York"}`)
+    _ = put_policy(ann, SentPolicy { month_ends: 1, time_zone: "America/New_York" })
     expect ann.get("/report").json_at("removable") == "[]"
     expect ann.get("/markers/close_books").json_at("month_ends")
       == `[{"date":"2027-01-31","watched_seconds":68400,"counts":false}]`
@@ -338,14 +335,12 @@ test "the report waits for the month end in the client's own time zone" {
 
 test "the report allows the client's gap in a month end, and not a second more" {
   with_server(() => {
-    ann = sign_up("ann")
-    _ = register(ann, "v1", ["close_books"])
-    _ = upload_calls(ann, ["close_books"])
+    ann = new_account(["close_books"], policy: SentPolicy { month_ends: 1 })
     _ = ann.post("/batches", batch("1", "v1", january_31 - 12h, january_31 + 12h))
     _ = ann.post("/batches", batch("2", "v1", january_31 + 12h + 60s, january_31 + 24h))
 
     for (gap, counts) in [(0, false), (59, false), (60, true)] {
-      _ = ann.put("/policy", "\{\"days\":1,\"month_ends\":1,\"allowed_gap_seconds\":{gap}}")
+      _ = put_policy(ann, SentPolicy { month_ends: 1, allowed_gap_seconds: gap })
       expect ann.get("/report").int_at("removable.size") == if counts { 1 } else { 0 }
       expect ann.get("/markers/close_books").json_at("month_ends.0.counts") == "{counts}"
     }
@@ -367,7 +362,7 @@ test "the report proposes a group once it's watched enough, and takes it back fo
   with_server(() => {
     ann = sign_up("ann")
     expect ann.get("/report").text_at("error") == "no_call_list"
-    _ = ann.put("/policy", `{"days":2,"month_ends":1}`)
+    _ = put_policy(ann, SentPolicy { days: 2, month_ends: 1 })
     _ = register(ann, "v1", ["fax", "dial", "vat", "typo"])
     _ = register(ann, "v0", ["dial"])
     _ = upload_calls(ann, ["main vat", "fax dial vat", "dial fax"])
@@ -398,10 +393,7 @@ test "the report proposes a group once it's watched enough, and takes it back fo
 
 test "withdrawing a release takes back its time, but not its hits" {
   with_server(() => {
-    ann = sign_up("ann")
-    _ = ann.put("/policy", `{"days":1,"month_ends":0}`)
-    _ = upload_calls(ann, ["a", "b", "c"])
-    _ = register(ann, "v1", ["a", "b", "c"])
+    ann = new_account(["a", "b", "c"])
     _ = ann.post("/batches", batch("1", "v1", new_year, new_year + 24h, [("c", 1)]))
     expect ann.get("/report").int_at("removable.size") == 2
 
@@ -435,7 +427,7 @@ test "a server is listed with its latest batch, whichever arrived last" {
 
 test "a batch with no time doesn't make a server look up to date" {
   with_server(() => {
-    ann = unwatched_account()
+    ann = new_account()
     hour = batch("1", "v1", june_1, june_1 + 1h, server: "c1", role: "cron")
     expect ann.post("/batches", hour).status() == 201
 
@@ -503,16 +495,6 @@ test "a session that has logged out can neither read nor send" {
   })
 }
 
-// An account whose release v1 has been watched for the one day that its policy asks for.
-fn watched_account(markers: List<Text>, calls: [Text], hits: [(Text, Int)] = []) -> TestClient {
-  ann = sign_up("ann")
-  expect ann.put("/policy", `{"days":1,"month_ends":0}`).status() == 200
-  expect register(ann, "v1", markers).status() == 201
-  expect upload_calls(ann, calls).status() == 204
-  expect ann.post("/batches", batch("1", "v1", june_1, june_1 + 24h, hits)).status() == 201
-  ann
-}
-
 // Without a prefix, this is the full report.
 fn report_path(prefix: Str?) -> Text {
   if prefix is some(start) { "/report?prefix={start.percent_encode()}" } else { "/report" }
@@ -524,13 +506,10 @@ fn removable(client: TestClient, prefix: Str? = none) -> List<List<Text>> {
   report.at("removable").items().map(group => group.at("functions").decode<List<Text>>())
 }
 
-fn account_with_nightly() -> TestClient {
-  watched_account(["fax", "helper", "nightly"], ["fax", "nightly helper"])
-}
-
 test "a function that a refused batch says ran is doubtful until a hit on it is counted" {
   with_server(() => {
-    ann = account_with_nightly()
+    ann = new_account(["fax", "helper", "nightly"], ["fax", "nightly helper"])
+    watch_june_1(ann)
     hits: List<(Text, Int)> = [("nightly", 1), ("fax", 0)]
     refused = ann.post("/batches", batch("1", "v1", june_1, june_1 + 25h, hits, server: "cron"))
     expect refused.status() == 400 and refused.text_at("error") == "too_long"
@@ -558,7 +537,8 @@ test "a function that a refused batch says ran is doubtful until a hit on it is 
 
 test "a batch under a used id leaves its names and nothing else, and a stranger's leaves nothing" {
   with_server(() => {
-    ann = account_with_nightly()
+    ann = new_account(["fax", "helper", "nightly"], ["fax", "nightly helper"])
+    watch_june_1(ann)
     other = batch("1", "v1", june_1, june_1 + 24h, [("nightly", 1), ("ghost", 2)])
     for _ in 0..2 {
       refused = ann.post("/batches", other)
@@ -640,7 +620,8 @@ fn many_hits(part: Int) -> List<(Text, Int)> { List.filled_by(20_000, i => ("{pa
 test "whatever a batch is refused for, what it says ran isn't proposed, and nothing is counted" {
   set_time_limit(120s)
   with_server(() => {
-    ann = watched_account(["a", "b", "c"], ["a", "b", "c"])
+    ann = new_account(["a", "b", "c"])
+    watch_june_1(ann)
     send_refused(new_server(ann).0, each(Refusal.all), [("a", 1), ("b", 0), ("c", 99)])
     expect removable(ann) == [["b"]]
     for function in ["a", "b", "c"] {
@@ -653,7 +634,8 @@ test "whatever a batch is refused for, what it says ran isn't proposed, and noth
 test "past 100,000 remembered names, every marker without a hit is doubtful" {
   set_time_limit(120s)
   with_server(() => {
-    ann = watched_account(["a", "b", "used"], ["a", "b"], [("used", 1)])
+    ann = new_account(["a", "b", "used"], ["a", "b"])
+    watch_june_1(ann, [("used", 1)])
     for part in 0..5 { send_refused(ann, :too_long, many_hits(part)) }
 
     // None of these needs room.
@@ -670,9 +652,6 @@ test "past 100,000 remembered names, every marker without a hit is doubtful" {
     expect ann.get("/markers/ghost").status() == 404
   })
 }
-
-// An account with a policy of one day, whose release v1 has `fax` and `nightly`, and no batches.
-fn unwatched_account() -> TestClient { account_with_roles(with_roles([])) }
 
 type Flaw =
   | numeric_id
@@ -702,8 +681,8 @@ fn batch_with(flaw: Flaw) -> Text {
 
 test "a function that a malformed batch says ran is doubtful, and nothing else is saved" {
   with_server(() => {
-    ann = unwatched_account()
-    expect ann.post("/batches", batch("1", "v1", june_1, june_1 + 24h)).status() == 201
+    ann = new_account()
+    watch_june_1(ann)
     expect new_server(ann).0.post("/batches", batch_with(each(Flaw.all))).status() == 400
 
     for _ in 0..2 {
@@ -721,7 +700,7 @@ test "a function that a malformed batch says ran is doubtful, and nothing else i
 
 test "an empty list of hits is the same as an empty object, and no other list is" {
   with_server(() => {
-    ann = unwatched_account()
+    ann = new_account()
     heartbeat = batch("1", "v1", june_1, june_1 + 24h)
     expect ann.post("/batches", heartbeat.replace("\{}", each("[]", "[ ]"))).status() == 201
     for same in [heartbeat, heartbeat.replace(`,"hits":{}`, "")] {
@@ -790,7 +769,8 @@ test "however a batch is damaged, just what it says ran is kept, and it adds not
 ) {
   set_time_limit(120s)
   with_server(() => {
-    ann = watched_account(["a", "b"], ["a", "b"])
+    ann = new_account(["a", "b"])
+    watch_june_1(ann)
     servers = ann.get("/servers").body
     status = ann.post("/batches", damaged_batch(damage, counts, has_hits_first)).status()
     expect status is 201 | 400
@@ -815,7 +795,8 @@ test "however a batch is damaged, just what it says ran is kept, and it adds not
 
 test "a body that isn't JSON, repeats a name or has no object of hits leaves no doubt" {
   with_server(() => {
-    ann = watched_account(["a"], ["a"])
+    ann = new_account(["a"])
+    watch_june_1(ann)
     bodies = [
       `{"hits": {"a": 1}`,
       `{"hits": {"a": 1}} and more`,
@@ -836,7 +817,8 @@ test "a body that isn't JSON, repeats a name or has no object of hits leaves no 
 
 test "on a full disk, a malformed batch gets its 400 only if it has no names to save" {
   with_server(() => {
-    ann = watched_account(["a"], ["a"])
+    ann = new_account(["a"])
+    watch_june_1(ann)
     set_disk_fault(:full)
     expect ann.post("/batches", `{"id": 7, "hits": {"a": 1}}`).status() == 507
     for body in [`{"id": 7, "hits": {"a": 0}}`, "not JSON"] {
@@ -847,7 +829,8 @@ test "on a full disk, a malformed batch gets its 400 only if it has no names to 
 
 test "whatever fails, a batch's names are saved before its sender hears that it was refused" {
   with_server(() => {
-    ann = watched_account(["a", "b", "c", "d"], ["a", "b", "c", "d"])
+    ann = new_account(["a", "b", "c", "d"])
+    watch_june_1(ann)
     bodies = [
       batch("2", "v1", new_year, new_year + 25h, [("a", 1)]),
       batch("1", "v1", new_year, new_year + 1h, [("b", 1)]),
@@ -870,7 +853,8 @@ test "whatever fails, a batch's names are saved before its sender hears that it 
 
 test "a deleted release's past counts again only for a correction" {
   with_server(() => {
-    ann = watched_account(["fax"], ["fax", "fresh"])
+    ann = new_account(["fax"], ["fax", "fresh"])
+    watch_june_1(ann)
     expect ann.delete("/releases/v1").status() == 204
 
     lists: List<List<Text>> = [["fax", "fresh"], ["fax"]]
@@ -906,7 +890,7 @@ test "a deleted release's past counts again only for a correction" {
 
 test "a release that's deleted before its first batch arrives needs a correction too" {
   with_server(() => {
-    ann = unwatched_account()
+    ann = new_account()
     _ = upload_calls(ann, ["fax", "nightly", "fresh"])
     expect ann.delete("/releases/v1").status() == 204
 
@@ -953,7 +937,8 @@ test "when a batch, a new list and a deletion race, no time counts for the new l
 
 test "the report warns of a marker that no release contains" {
   with_server(() => {
-    ann = watched_account(["nightly"], ["nightly"], [("Nightly", 3)])
+    ann = new_account(["nightly"])
+    watch_june_1(ann, [("Nightly", 3)])
     expect removable(ann) == [["nightly"]]
     expect ann.get("/report").json_at("unknown_markers") == `["Nightly"]`
 
@@ -975,7 +960,8 @@ fn rare_callers(client: TestClient, prefix: Str? = none) -> List<Text> {
 test "a rare caller keeps its busy helper alive, unless something else calls that" {
   with_server(() => {
     calls: List<Text> = ["main export", "export row", "row pad"]
-    ann = watched_account(["export", "row", "pad"], calls, [("export", 2), ("row", 5000)])
+    ann = new_account(["export", "row", "pad"], calls)
+    watch_june_1(ann, [("export", 2), ("row", 5000)])
     expect rare_callers(ann) == ["export: pad row"] and removable(ann).is_empty()
 
     report = ann.get("/report")
@@ -991,10 +977,8 @@ test "a rare caller keeps its busy helper alive, unless something else calls tha
 test "an entry point isn't put down to a rare caller, but can still be removed" {
   with_server(() => {
     calls: List<Text> = ["main restart serve", "restart main flush", "old"]
-    ann = watched_account(["restart", "serve", "flush", "old"], calls, [
-      ("restart", 1),
-      ("serve", 5000),
-    ])
+    ann = new_account(["restart", "serve", "flush", "old"], calls)
+    watch_june_1(ann, [("restart", 1), ("serve", 5000)])
     expect rare_callers(ann) == ["restart: flush main restart serve"]
       and removable(ann) == [["old"]]
 
@@ -1005,7 +989,8 @@ test "an entry point isn't put down to a rare caller, but can still be removed" 
 
 test "one entry that says so makes an entry point, and the list is shown as it was sent" {
   with_server(() => {
-    ann = watched_account(["export"], [], [("export", 1)])
+    ann = new_account(["export"], [])
+    watch_june_1(ann, [("export", 1)])
     listed = [
       `{"name":"export","calls":["a","b"]}`,
       `{"name":"a","calls":[],"entry":true}`,
@@ -1068,45 +1053,28 @@ test "when new roles race for an account's last place, only one gets it" {
   })
 }
 
-// A policy for one day that has these items in `roles`.
-fn with_roles(items: [Str], more: Str = `"days":1,"month_ends":0`) -> Text {
-  "\{{more},\"roles\":[{items.join(",")}]}"
-}
-
-const web = `{"name":"web"}`
-const cron = `{"name":"cron"}`
-
 test "a policy's roles are kept as they were sent, and bad ones change nothing" {
   with_server(() => {
     ann = sign_up("ann")
     expect ann.get("/policy").json_at("roles") == "[]"
-    eleven = List.filled_by(11, i => "\{\"name\":\"r{i}\"}")
-    expect ann.put("/policy", with_roles(eleven[..10].map(item => item[..]))).status() == 200
+    eleven = List.filled_by(11, i => SentRole { name: "r{i}" })
+    expect put_policy(ann, SentPolicy { roles: copy eleven[..10] }).status() == 200
 
-    bounded =
-      `{"name":"cron","from":"2026-06-01T00:00:00.000Z","until":"2026-06-01T00:00:00.000001Z"}`
-    expect ann.put("/policy", with_roles([web, bounded])).status() == 200
-    bad = [
-      with_roles([web, cron, web]),
-      with_roles(eleven.map(item => item[..])),
-      with_roles([bounded.replace(".000001Z", "Z")]),
-      with_roles([bounded.replace(".000Z", ".001Z")]),
-      with_roles([`{"name":""}`]),
+    bounded = SentRole { name: "cron", from: june_1, until: june_1 + 1us }
+    expect put_policy(ann, SentPolicy { roles: [web, bounded] }).status() == 200
+    bad: List<List<SentRole>> = [
+      [web, cron, web],
+      eleven,
+      [SentRole { ..bounded, until: june_1 }],
+      [SentRole { ..bounded, from: june_1 + 1ms }],
+      [SentRole { name: "" }],
     ]
 
-    for body in bad { expect ann.put("/policy", body).status() == 400 }
+    for roles in bad { expect put_policy(ann, SentPolicy { roles }).status() == 400 }
 
-    expect ann.get("/policy").json_at("roles") == "[{web},{bounded}]"
+    expect ann.get("/policy").json_at("roles")
+      == `[{"name":"web"},{"name":"cron","from":"2026-06-01T00:00:00.000Z","until":"2026-06-01T00:00:00.000001Z"}]`
   })
-}
-
-// An account whose release v1 has `fax` and `nightly`, which nothing calls.
-fn account_with_roles(policy: Str = with_roles([web, cron])) -> TestClient {
-  ann = sign_up("ann")
-  expect ann.put("/policy", policy).status() == 200
-  expect register(ann, "v1", ["fax", "nightly"]).status() == 201
-  expect upload_calls(ann, ["fax", "nightly"]).status() == 204
-  ann
 }
 
 // Sends a heartbeat from a server of its own.
@@ -1135,7 +1103,7 @@ fn missed(client: TestClient, path: Str) -> List<Int> {
 
 test "nothing is proposed on the web servers' word after the cron machine has gone quiet" {
   with_server(() => {
-    ann = account_with_roles()
+    ann = new_account(policy: web_and_cron)
     report_as(ann, "web", june_1, june_1 + 24h)
     report_as(ann, "web", june_1 + 24h, june_1 + 48h)
     report_as(ann, "cron", june_1, june_1 + 6h)
@@ -1164,7 +1132,7 @@ test "nothing is proposed on the web servers' word after the cron machine has go
     expect ann.get("/report").json_at("removable")
       == `[{"functions":["fax"],"watched_seconds":108000},{"functions":["nightly"],"watched_seconds":108000}]`
 
-    _ = ann.put("/policy", with_roles([]))
+    _ = put_policy(ann, SentPolicy {})
     expect ann.get("/report").json_at("unnamed_roles") == `["cron","web"]`
     expect ann.get("/report").json_at("removable")
       == `[{"functions":["fax"],"watched_seconds":172800},{"functions":["nightly"],"watched_seconds":172800}]`
@@ -1173,7 +1141,7 @@ test "nothing is proposed on the web servers' word after the cron machine has go
 
 test "a marker's page shows a role's latest 20 gaps, joined where they touch" {
   with_server(() => {
-    ann = account_with_roles()
+    ann = new_account(policy: web_and_cron)
     report_as(ann, "web", june_1, june_1 + 24h)
     for hour in 0..24 {
       report_as(ann, "cron", june_1 + 1h * hour, june_1 + 1h * hour + 30m)
@@ -1192,7 +1160,7 @@ test "a marker's page shows a role's latest 20 gaps, joined where they touch" {
 
 test "a role that misses a microsecond keeps a day from counting, and the gap is shown" {
   with_server(() => {
-    ann = account_with_roles()
+    ann = new_account(policy: web_and_cron)
     report_as(ann, "web", june_1, june_1 + 24h)
     report_as(ann, "cron", june_1 + 1us, june_1 + 24h)
     expect_both(ann, "watching", 86_399)
@@ -1203,7 +1171,7 @@ test "a role that misses a microsecond keeps a day from counting, and the gap is
 
 test "roles have to cover the same moments, and no other batch stands in for one" {
   with_server(() => {
-    ann = account_with_roles()
+    ann = new_account(policy: web_and_cron)
     report_as(ann, "web", june_1, june_1 + 24h)
     report_as(ann, "cron", june_1 + 24h, june_1 + 48h)
     for has_no_role in [false, true] {
@@ -1223,7 +1191,7 @@ test "roles have to cover the same moments, and no other batch stands in for one
 
 test "roles may be on different releases, but each has to be registered and contain the marker" {
   with_server(() => {
-    ann = account_with_roles()
+    ann = new_account(policy: web_and_cron)
     _ = register(ann, "v2", ["fax", "nightly", "fresh"])
     _ = upload_calls(ann, ["fresh fax", "nightly"])
     report_as(ann, "web", june_1, june_1 + 24h, "v2")
@@ -1245,8 +1213,8 @@ test "roles may be on different releases, but each has to be registered and cont
 
 test "the allowed gap is for a day as a whole, and not for each role" {
   with_server(() => {
-    wishes = `"days":1,"month_ends":1,"allowed_gap_seconds":60`
-    ann = account_with_roles(with_roles([web, cron], wishes))
+    policy = SentPolicy { ..web_and_cron, month_ends: 1, allowed_gap_seconds: 60 }
+    ann = new_account(policy: policy)
     for role in ["web", "cron"] { report_as(ann, role, june_30 - 24h, june_30) }
 
     report_as(ann, "web", june_30 + 40s, june_30 + 24h)
@@ -1262,17 +1230,17 @@ test "the allowed gap is for a day as a whole, and not for each role" {
 
     expect waiting(ann) == both and missed(ann, "/report") == [40, 40]
 
-    _ = ann.put("/policy", with_roles([web, cron], wishes.replace("60", "80")))
+    _ = put_policy(ann, SentPolicy { ..policy, allowed_gap_seconds: 80 })
     expect removable(ann) == [["fax"], ["nightly"]]
   })
 }
 
-const with_an_hours_gap = `"days":1,"month_ends":1,"allowed_gap_seconds":3600`
+const with_an_hours_gap = SentPolicy { month_ends: 1, allowed_gap_seconds: 3_600 }
 
 test "a day doesn't count for a marker until its last moment, or a later one, does" {
   with_server(() => {
-    dates = `"dates":[{"name":"audit","date":"2026-06-30"}]`
-    ann = account_with_roles(with_roles([], "{with_an_hours_gap},{dates}"))
+    audit = SentDate { name: "audit", date: "2026-06-30" }
+    ann = new_account(policy: SentPolicy { ..with_an_hours_gap, dates: [audit] })
     report_as(ann, none, june_30 - 24h, june_30)
     report_as(ann, none, june_30, june_30 + 23h)
     for has_empty_batch in [false, true] {
@@ -1304,7 +1272,7 @@ test "a day doesn't count for a marker until its last moment, or a later one, do
 
 test "a day isn't over until every role has reported its end" {
   with_server(() => {
-    ann = account_with_roles(with_roles([web, cron], with_an_hours_gap))
+    ann = new_account(policy: SentPolicy { ..with_an_hours_gap, roles: [web, cron] })
     for from in [june_30 - 24h, june_30, june_30 + 24h] { report_as(ann, "web", from, from + 24h) }
 
     report_as(ann, "cron", june_30 - 24h, june_30)
@@ -1320,11 +1288,10 @@ test "a day isn't over until every role has reported its end" {
 
 test "a role is required only from its `from` up to its `until`" {
   with_server(() => {
-    (from, until) = (`"from":"2026-06-02T00:00:00Z"`, `"until":"2026-06-03T00:00:00Z"`)
-    (web_from, cron_from) = ("\{\"name\":\"web\",{from}}", "\{\"name\":\"cron\",{from}}")
-    (cron_until, cron_between) =
-      ("\{\"name\":\"cron\",{until}}", "\{\"name\":\"cron\",{from},{until}}")
-    ann = account_with_roles(with_roles([web_from, cron_between], `"days":4,"month_ends":0`))
+    (from, until) = (june_1 + 24h, june_1 + 48h)
+    (web_from, cron_from) = (SentRole { ..web, from }, SentRole { ..cron, from })
+    (cron_until, cron_between) = (SentRole { ..cron, until }, SentRole { ..cron, from, until })
+    ann = new_account(policy: SentPolicy { days: 4, roles: [web_from, cron_between] })
     report_as(ann, none, june_1, june_1 + 24h)
     report_as(ann, "web", june_1 + 24h, june_1 + 48h)
     report_as(ann, "web", june_1 + 48h, june_1 + 72h)
@@ -1332,15 +1299,14 @@ test "a role is required only from its `from` up to its `until`" {
     expect_both(ann, "watching", 259_200)
     expect waiting(ann) == "[]"
 
-    three_days = `"days":3,"month_ends":0`
-    _ = ann.put("/policy", with_roles([web_from, cron_between], three_days))
+    _ = put_policy(ann, SentPolicy { days: 3, roles: [web_from, cron_between] })
     expect removable(ann) == [["fax"], ["nightly"]]
 
-    _ = ann.put("/policy", with_roles([web_from, cron_from], three_days))
+    _ = put_policy(ann, SentPolicy { days: 3, roles: [web_from, cron_from] })
     expect_both(ann, "watching", 172_800)
     expect waiting(ann) == both and missed(ann, "/report") == [0, 86_400]
 
-    _ = ann.put("/policy", with_roles([web, cron_until], three_days))
+    _ = put_policy(ann, SentPolicy { days: 3, roles: [web, cron_until] })
     expect_both(ann, "watching", 172_800)
     expect missed(ann, "/report") == [86_400, 86_400]
   })
@@ -1348,7 +1314,7 @@ test "a role is required only from its `from` up to its `until`" {
 
 test "a role gets no time from a batch that's refused, or that has none" {
   with_server(() => {
-    ann = account_with_roles()
+    ann = new_account(policy: web_and_cron)
     sent = batch("1", "v1", june_1, june_1 + 24h, [("nightly", 2)], role: "cron")
     for (body, status) in [
       (sent, 201),
@@ -1370,7 +1336,7 @@ test "a role gets no time from a batch that's refused, or that has none" {
 
 test "whatever fails, a role's time is saved together with its batch's hits" {
   with_server(() => {
-    ann = account_with_roles(with_roles([cron]))
+    ann = new_account(policy: SentPolicy { roles: [cron] })
     report_as(ann, none, june_1, june_1 + 24h)
     sent = batch("1", "v1", june_1, june_1 + 1h, [("fax", 1)], role: "cron")
     replies = simulate(() => tasks.map_index(2, _ => ann.post("/batches", sent)))
@@ -1384,7 +1350,7 @@ test "whatever fails, a role's time is saved together with its batch's hits" {
 
 test "an account's batches have at most 100 roles" {
   with_server(() => {
-    ann = account_with_roles()
+    ann = new_account(policy: web_and_cron)
     for i in 1..=100 { report_as(ann, "r{i}", june_1, june_1 + 1h) }
 
     expect ann.post(
@@ -1402,10 +1368,11 @@ test "an account's batches have at most 100 roles" {
 
 test "a part is the functions whose names begin with exactly the prefix" {
   with_server(() => {
-    ann = watched_account(
+    ann = new_account(
       ["bill.fax", "bill.dial", "billing.old", "Bill.tax", "shop.cart"],
       ["bill.fax bill.dial", "billing.old", "Bill.tax", "shop.cart"],
     )
+    watch_june_1(ann)
 
     part = ann.get(report_path("bill."))
     expect part.text_at("prefix") == "bill."
@@ -1426,7 +1393,8 @@ test "a part is the functions whose names begin with exactly the prefix" {
 
 test "only a part's own calls join its groups, and only its own functions' time is shown" {
   with_server(() => {
-    ann = watched_account(["bill.a", "bill.b", "shop.pad"], ["bill.a shop.pad", "bill.b shop.pad"])
+    ann = new_account(["bill.a", "bill.b", "shop.pad"], ["bill.a shop.pad", "bill.b shop.pad"])
+    watch_june_1(ann)
     _ = register(ann, "v2", ["bill.a", "bill.b"])
     report_as(ann, none, june_1 + 24h, june_1 + 48h, "v2")
     expect ann.get("/report").json_at("removable")
@@ -1442,10 +1410,11 @@ test "only a part's own calls join its groups, and only its own functions' time 
 // The pull request can't delete `shop.old`, so it would be left calling a function that's gone.
 test "a caller outside the part holds what it calls, even if the full report proposes it" {
   with_server(() => {
-    ann = watched_account(
+    ann = new_account(
       ["bill.a", "bill.b", "bill.c", "shop.old"],
       ["bill.a shop.old bill.b", "shop.old bill.b", "bill.b bill.c"],
     )
+    watch_june_1(ann)
     expect removable(ann) == [["bill.a", "bill.b", "bill.c", "shop.old"]]
     expect removable(ann, "bill.") == [["bill.a"]]
 
@@ -1460,11 +1429,11 @@ test "a caller outside the part holds what it calls, even if the full report pro
 
 test "a part's report has each item of `rare_callers` that names one of its functions, whole" {
   with_server(() => {
-    ann = watched_account(
+    ann = new_account(
       ["shop.export", "mail.send", "bill.round", "shop.csv", "mail.sign"],
       ["main shop.export mail.send", "shop.export bill.round shop.csv", "mail.send mail.sign"],
-      [("shop.export", 2), ("mail.send", 2)],
     )
+    watch_june_1(ann, [("shop.export", 2), ("mail.send", 2)])
 
     part = ann.get(report_path("bill."))
     expect part.json_at("removable") == "[]" and part.int_at("held.size") == 1
@@ -1482,11 +1451,11 @@ test "a part's report has each item of `rare_callers` that names one of its func
 
 test "code that only the full report proposes doesn't hide a rare caller from a part's" {
   with_server(() => {
-    ann = watched_account(
+    ann = new_account(
       ["bill.export", "bill.round", "shop.old"],
       ["bill.export bill.round", "shop.old bill.round"],
-      [("bill.export", 1)],
     )
+    watch_june_1(ann, [("bill.export", 1)])
     expect rare_callers(ann) == ["bill.export: bill.round"]
     expect rare_callers(ann, "bill.") == rare_callers(ann)
   })
@@ -1494,11 +1463,8 @@ test "code that only the full report proposes doesn't hide a rare caller from a 
 
 test "a part's report says what each role missed for its own waiting functions" {
   with_server(() => {
-    ann = sign_up("ann")
-    _ = ann.put("/policy", with_roles([cron]))
-    _ = register(ann, "v1", ["bill.a"])
+    ann = new_account(["bill.a"], ["bill.a", "shop.b"], SentPolicy { roles: [cron] })
     _ = register(ann, "v2", ["bill.a", "shop.b"])
-    _ = upload_calls(ann, ["bill.a", "shop.b"])
     report_as(ann, "web", june_1, june_1 + 24h, "v2")
     report_as(ann, "cron", june_1, june_1 + 18h, "v1")
 
@@ -1520,7 +1486,8 @@ test "a part's report says what each role missed for its own waiting functions" 
 
 test "a part has only its own doubtful and unlisted functions, but every warning" {
   with_server(() => {
-    ann = watched_account(["bill.a", "bill.b", "shop.a", "shop.b"], ["main"], [("Bill.c", 1)])
+    ann = new_account(["bill.a", "bill.b", "shop.a", "shop.b"], ["main"])
+    watch_june_1(ann, [("Bill.c", 1)])
     too_long = batch("2", "v1", june_1, june_1 + 25h, [("bill.a", 1), ("shop.a", 1)])
     expect ann.post("/batches", too_long).status() == 400
     report_as(ann, none, june_1, june_1 + 24h, "v9")
@@ -1537,7 +1504,7 @@ test "a prefix is percent-encoded text of up to 300 bytes" {
   with_server(() => {
     ann = sign_up("ann")
     names: List<Text> = ["./é/a.js:f", "./e/a.js:f"]
-    _ = ann.put("/policy", with_roles([]))
+    _ = put_policy(ann, SentPolicy {})
     _ = register(ann, "v1", names)
     report_as(ann, none, june_1, june_1 + 24h)
     early = ann.get("/report?prefix=.%2F%C3%A9%2F")
@@ -1696,25 +1663,22 @@ fn withdraw_in_both(client: TestClient, edit model: Model, release: Release) {
   expect client.delete("/releases/{release.name}").status() == model.withdraw(release)
 }
 
-data RoleSent is Json { name: Role, from: Moment?, until: Moment? }
-
 fn wish_in_both(client: TestClient, edit model: Model, wishes: Wishes) {
-  dates = if wishes.named_date { `[{"name":"audit","date":"2026-11-01"}]` } else { "[]" }
-  roles = wishes.needs.map(need => RoleSent {
-    name: need.role,
-    from: need.from.map(tick => time_at(tick)),
-    until: need.until.map(tick => time_at(tick)),
-  })
+  policy = SentPolicy {
+    days: wishes.days,
+    month_ends: Int(wishes.month_end),
+    dates: if wishes.named_date { [SentDate { name: "audit", date: "2026-11-01" }] } else { [] },
+    time_zone: wishes.zone.title,
+    allowed_gap_seconds: 1_800 * wishes.gap_ticks,
+    rare_hits: wishes.rare_hits,
+    roles: wishes.needs.map(need => SentRole {
+      name: need.role.name,
+      from: need.from.map(tick => time_at(tick)),
+      until: need.until.map(tick => time_at(tick)),
+    }),
+  }
 
-  policy = json.object()
-    .put("days", wishes.days)
-    .put("month_ends", Int(wishes.month_end))
-    .put("dates", json.parse(dates).tree())
-    .put("time_zone", wishes.zone.title)
-    .put("allowed_gap_seconds", 1_800 * wishes.gap_ticks)
-    .put("rare_hits", wishes.rare_hits)
-    .put("roles", roles)
-  expect client.put("/policy", policy.finish()).status() == model.wish(wishes)
+  expect put_policy(client, policy).status() == model.wish(wishes)
 }
 
 fn list_in_both(client: TestClient, edit model: Model, entries: Entries) {
@@ -2013,13 +1977,12 @@ fn set_up_customer(name: Str) -> Customer {
       role: "{name}-cron",
     ),
   )
-  _ = owner.put(
-    "/policy",
-    """
-      \{"days":1,"month_ends":0,"dates":[\{"name":"{name}'s audit","date":"2027-01-01"}],
-      "roles":[\{"name":"{name}-cron","from":"2026-01-01T00:00:00Z","until":"2028-01-01T00:00:00Z"}]}
-      """,
-  )
+  _ = put_policy(owner, SentPolicy {
+    dates: [SentDate { name: "{name}'s audit", date: "2027-01-01" }],
+    roles: [
+      SentRole { name: "{name}-cron", from: new_year - day * 365, until: new_year + day * 365 },
+    ],
+  })
 
   _ = upload_calls(owner, [
     "*{name}.busy {name}.rare {name}.log",
@@ -2058,7 +2021,7 @@ test "nobody else can tell that Ann has a release" {
 // Everything that an account can save, under names that any other account may use too.
 fn save_evidence(client: TestClient, hits: Int) -> Reply {
   _ = register(client, "v2", ["f", "g", "only_{hits}"])
-  _ = client.put("/policy", with_roles([cron], "\"days\":1,\"month_ends\":0,\"rare_hits\":{hits}"))
+  _ = put_policy(client, SentPolicy { rare_hits: hits, roles: [cron] })
   _ = upload_calls(client, ["f g", "only_{hits}"])
   _ = new_server(client)
   _ = client.post("/batches", batch("3", "v2", new_year, new_year + 25h, [("doubt_{hits}", 1)]))

@@ -1,5 +1,5 @@
 // What the tests that run the whole server have in common.
-import json
+import json { Json }
 import time
 import server/scenarios { Reply, TestClient, anonymous, as_user }
 
@@ -89,4 +89,46 @@ pub fn new_server(owner: TestClient) -> (TestClient, Text) {
   server =
     as_user("{owner.name}-server").with_header("authorization", "Bearer {made.text_at("key")}")
   (server, made.text_at("id"))
+}
+
+// A policy as a client writes it, which may be a bad one. Unless a test asks for more, one day of
+// silence is enough. A field that's none is left out.
+pub data SentPolicy is Json {
+  days: Int = 1,
+  month_ends: Int = 0,
+  dates: List<SentDate>? = none,
+  time_zone: Text? = none,
+  allowed_gap_seconds: Int? = none,
+  rare_hits: Int? = none,
+  roles: List<SentRole>? = none,
+}
+
+pub data SentDate { name: Text, date: Text }
+pub data SentRole { name: Text, from: Moment? = none, until: Moment? = none }
+
+pub const web = SentRole { name: "web" }
+pub const cron = SentRole { name: "cron" }
+pub const web_and_cron = SentPolicy { roles: [web, cron] }
+
+pub fn put_policy(client: TestClient, policy: SentPolicy) -> Reply {
+  client.put("/policy", json.encode(policy))
+}
+
+// Ann's account, whose release v1 has these markers, and hasn't reported yet. Without `calls`, the
+// call list names each marker, and has no calls.
+pub fn new_account(
+  markers: List<Text> = ["fax", "nightly"],
+  calls: List<Text>? = none,
+  policy: SentPolicy = SentPolicy {},
+) -> TestClient {
+  ann = sign_up("ann")
+  expect put_policy(ann, policy).status() == 200
+  expect register(ann, "v1", markers).status() == 201
+  expect upload_calls(ann, calls else markers).status() == 204
+  ann
+}
+
+// The server `web` reports all of June 1 for v1, in a batch whose id is 1.
+pub fn watch_june_1(client: TestClient, hits: [(Text, Int)] = []) {
+  expect client.post("/batches", batch("1", "v1", june_1, june_1 + 24h, hits)).status() == 201
 }
