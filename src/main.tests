@@ -1,5 +1,5 @@
 // These tests run the real server on a simulated network, disk and clock.
-import json { Json }
+import json
 import tasks
 import server/access_test { Customer }
 import server/request_search
@@ -7,21 +7,17 @@ import server/scenarios {
   Reply, TestClient, anonymous, day, kill, move_clock, power_loss, set_disk_fault, start,
 }
 import server/two_worlds
-import ./model {
-  Day, Entries, Entry, FewHits, Function, LastReport, Marker, Missed, Model, Need, Part, Release,
-  Role, Roles, Sent, Server, Tick, time_at, Wishes, Zone,
-}
 import ./names { FunctionName, Label }
-import ./report_model { Codebase, Report }
 import ./scenes {
-  cron, new_account, put_policy, SentDate, SentPolicy, SentRole, watch_june_1, web, web_and_cron,
-  batch, correct, february_28, january_31, june_1, june_30, log_in, march_1, marker_named,
-  new_server, new_year, register, register_named, sign_up, upload_calls, withdraw_named,
+  removable, report_path, cron, new_account, put_policy, SentDate, SentPolicy, SentRole,
+  watch_june_1, web, web_and_cron, batch, correct, february_28, january_31, june_1, june_30, log_in,
+  march_1, marker_named, new_server, new_year, register, register_named, sign_up, upload_calls,
+  withdraw_named,
 }
 
 with scenarios
 
-fn with_server(scenario: fn()) { scenarios.run(main, scenario) }
+pub fn with_server(scenario: fn()) { scenarios.run(main, scenario) }
 
 test "a release can be registered again, but only with the same markers" {
   with_server(() => {
@@ -493,17 +489,6 @@ test "a session that has logged out can neither read nor send" {
     expect left.post("/batches", batch("1", "v1", new_year, new_year + 1h)).status() == 401
     expect ann.get("/markers/f").int_at("watched_seconds") == 0
   })
-}
-
-// Without a prefix, this is the full report.
-fn report_path(prefix: Str?) -> Text {
-  if prefix is some(start) { "/report?prefix={start.percent_encode()}" } else { "/report" }
-}
-
-// The functions of each removable group.
-fn removable(client: TestClient, prefix: Str? = none) -> List<List<Text>> {
-  report = json.parse(client.get(report_path(prefix)).body)
-  report.at("removable").items().map(group => group.at("functions").decode<List<Text>>())
 }
 
 test "a function that a refused batch says ran is doubtful until a hit on it is counted" {
@@ -1577,388 +1562,6 @@ test "an account is made just when there's no join code or it was sent" (set: Co
     expect join(client, "bob").status() == if may_join { 200 } else { 403 }
     expect can_log_in("bob") == may_join
   })
-}
-
-type Hole = Int where 0 <= it <= 3
-
-type Action =
-  | send(Sent)
-  | send_under_used_id(Sent)
-  | send_too_long(Sent)
-  | watch(Release, Zone, Day, Hole, Role?)
-  | resend_all
-  | leave_out(Release, Function)  // Deletes the release, and corrects it to every other marker.
-  | withdraw(Release)
-  | wish(Wishes)
-  | list(Entries)
-  | crash
-
-type Actions = List<Action> where it.size <= 12
-
-fn body_of(sent: Sent, longer_by: Duration = 0s) -> Text {
-  (from, to) = (time_at(sent.start), time_at(sent.start + sent.length))
-  hits = sent.hits.map((function, count) => (Text(function.name), Int(count)))
-  batch(
-    "{sent.id}",
-    sent.release.name,
-    from,
-    to + longer_by,
-    hits,
-    server: sent.server.name,
-    role: sent.role?.name,
-  )
-}
-
-fn send_to_both(client: TestClient, edit model: Model, sent: Sent) {
-  expect client.post("/batches", body_of(sent)).status() == model.send(sent)
-}
-
-// Random batches seldom cover a day. Here two servers share one, and leave a hole of a few ticks.
-fn watch_in_both(
-  client: TestClient,
-  edit model: Model,
-  release: Release,
-  zone: Zone,
-  which: Day,
-  hole: Hole,
-  role: Role? = none,
-) {
-  (start, end) = zone.ticks_of(which)
-  for (server, from, to) in [
-    (Server.web, start, start + 20),
-    (Server.cron, start + 20 + hole, end),
-  ] {
-    var id = 0
-    while model.batches.any(sent => sent.server == server and sent.id == id) { id += 1 }
-
-    send_to_both(client, edit model, Sent {
-      server,
-      id,
-      release,
-      start: from,
-      length: to - from,
-      role,
-    })
-  }
-}
-
-fn register_in_both(
-  client: TestClient,
-  edit model: Model,
-  release: Release,
-  markers: List<Function>,
-  is_correction: Bool = false,
-) {
-  names = markers.map(marker => Text(marker.name))
-  reply = if is_correction {
-    correct(client, release.name, names)
-  } else {
-    register(client, release.name, names)
-  }
-
-  expect reply.status() == model.register(release, markers, is_correction)
-}
-
-fn withdraw_in_both(client: TestClient, edit model: Model, release: Release) {
-  expect client.delete("/releases/{release.name}").status() == model.withdraw(release)
-}
-
-fn wish_in_both(client: TestClient, edit model: Model, wishes: Wishes) {
-  policy = SentPolicy {
-    days: wishes.days,
-    month_ends: Int(wishes.month_end),
-    dates: if wishes.named_date { [SentDate { name: "audit", date: "2026-11-01" }] } else { [] },
-    time_zone: wishes.zone.title,
-    allowed_gap_seconds: 1_800 * wishes.gap_ticks,
-    rare_hits: wishes.rare_hits,
-    roles: wishes.needs.map(need => SentRole {
-      name: need.role.name,
-      from: need.from.map(tick => time_at(tick)),
-      until: need.until.map(tick => time_at(tick)),
-    }),
-  }
-
-  expect put_policy(client, policy).status() == model.wish(wishes)
-}
-
-fn list_in_both(client: TestClient, edit model: Model, entries: Entries) {
-  lines = entries.map(entry => {
-    mark = if entry.is_entry_point { "*" } else { "" }
-    "{mark}{entry.name.name} {entry.calls.map(callee => callee.name).join(" ")}"
-  })
-
-  expect upload_calls(client, lines).status() == 204
-  model.entries = entries
-}
-
-fn expect_agreement(client: TestClient, model: Model) {
-  expect json.decode<List<Marker>>(client.get("/markers").json_at("markers")) == model.markers()
-  expect json.decode<List<LastReport>>(client.get("/servers").json_at("servers")) == model.servers()
-
-  for function in Function.all {
-    reply = client.get("/markers/{function.name}")
-    alone: Marker? = if reply.status() == 404 { none } else { json.decode<Marker>(reply.body) }
-    expect alone == model.markers().first_where(marker => marker.function == function)
-    if alone is not none {
-      expect json.decode<List<Missed>>(reply.json_at("roles")) == model.missed_by_role(function)
-    }
-  }
-
-  expect_report(client, model, :whole)
-}
-
-fn expect_report(client: TestClient, model: Model, part: Part) {
-  shown = client.get(report_path(if part is :whole { none } else { part.prefix }))
-  expect json.decode<Report>(shown.body)
-    == Codebase { markers: model.markers(), entries: model.entries }.report(part)
-  expect json.decode<List<Release>>(shown.json_at("unregistered_releases")) == model.unregistered()
-  expect json.decode<List<Function>>(shown.json_at("unknown_markers")) == model.unknown_markers()
-  expect json.decode<Roles>(shown.body) == model.roles(part)
-}
-
-test "the server agrees with a plain model" (wishes: Wishes, entries: Entries, actions: Actions) {
-  set_time_limit(120s)
-  with_server(() => {
-    ann = sign_up("ann")
-    var model = Model { wishes }
-
-    // The drawn needs may be refused.
-    wish_in_both(ann, edit model, Wishes { ..wishes, needs: [] })
-    wish_in_both(ann, edit model, wishes)
-    list_in_both(ann, edit model, entries)
-    register_in_both(ann, edit model, :v1, [:a, :ab, :abc, :b])
-    register_in_both(ann, edit model, :v2, [:a, :ab])
-
-    for action in actions {
-      match action {
-        :send(sent) => send_to_both(ann, edit model, sent)
-        :send_under_used_id(sent) =>
-          send_to_both(ann, edit model, Sent { ..sent, id: model.batches.last()?.id else 0 })
-        :send_too_long(sent) =>
-          expect ann.post("/batches", body_of(sent, longer_by: 25h)).status() == model.refuse(sent)
-        :watch(release, zone, which, hole, role) =>
-          watch_in_both(ann, edit model, release, zone, which, hole, role)
-        :resend_all => for sent in copy model.batches { send_to_both(ann, edit model, sent) }
-        :leave_out(release, left) => {
-          withdraw_in_both(ann, edit model, release)
-          others = Function.all.filter(other => other != left)
-          register_in_both(ann, edit model, release, others, is_correction: true)
-        }
-        :withdraw(release) => withdraw_in_both(ann, edit model, release)
-        :wish(others) => wish_in_both(ann, edit model, others)
-        :list(others) => list_in_both(ann, edit model, others)
-        :crash => {
-          power_loss()
-          start([])
-        }
-      }
-
-      expect_agreement(ann, model)
-    }
-
-    // Few sequences watch both of the client's days by chance. So each ends by doing that, with a
-    // hole that's just too long, then one that's just allowed, and then none.
-    last = copy model.wishes
-    wish_in_both(ann, edit model, Wishes { ..last, needs: [] })
-    for hole in [last.gap_ticks + 1, last.gap_ticks, 0] {
-      for which in Day.all {
-        watch_in_both(ann, edit model, :v1, last.zone, which, hole)
-        expect_agreement(ann, model)
-      }
-    }
-
-    // Then the roles are needed again, and catch up one at a time.
-    wish_in_both(ann, edit model, last)
-    for need in last.needs {
-      for which in Day.all {
-        watch_in_both(ann, edit model, :v1, last.zone, which, last.gap_ticks, need.role)
-      }
-
-      expect_agreement(ann, model)
-    }
-
-    for part in Part.all { expect_report(ann, model, part) }
-  })
-}
-
-const one_day = Wishes {
-  days: 1,
-  month_end: false,
-  named_date: false,
-  zone: :utc,
-  gap_ticks: 0,
-  rare_hits: 1,
-}
-
-// What a sender may put in an idempotency-key header.
-table Key | header: Text? {
-  no_key  | none
-  one     | "k"
-  another | "j"
-  blank   | ""
-}
-
-// Few ids, so that an attempt often repeats an earlier one in another form.
-type FewIds = Int where 0 <= it <= 1
-data Attempt { server: Server, id: FewIds, hits: FewHits, key: Key, is_indented: Bool }
-type Attempts = List<Attempt> where it.size <= 12
-
-// The test above resends only the same bytes, with no header.
-test "a batch's server, id and contents alone decide whether it's a resend" (attempts: Attempts) {
-  set_time_limit(120s)
-  with_server(() => {
-    ann = sign_up("ann")
-    var model = Model { wishes: one_day }
-    wish_in_both(ann, edit model, one_day)
-    list_in_both(ann, edit model, [])
-    for attempt in attempts {
-      Attempt { server, id, hits, .. } = attempt
-      sent = Sent { server, id, release: :v1, start: 0, length: 48, hits }
-      sender = if attempt.key.header is some(key) {
-        ann.with_header("idempotency-key", key)
-      } else {
-        ann
-      }
-
-      body = if attempt.is_indented { json.pretty(body_of(sent)) } else { body_of(sent) }
-      expect sender.post("/batches", body).status() == model.send(sent)
-    }
-
-    expect_agreement(ann, model)
-  })
-}
-
-type Deploy =
-  | plant(Function)
-  | correct(Function)
-  | delete
-  | replace(Function)
-  | heartbeat
-  | empty_batch
-
-type Deploys = List<Deploy> where it.size <= 20
-
-// The test above seldom deletes one release twice, or before it has reported.
-test "a release is registered and deleted as in the model" (steps: Deploys) {
-  set_time_limit(120s)
-  with_server(() => {
-    ann = sign_up("ann")
-    var model = Model { wishes: one_day }
-    wish_in_both(ann, edit model, one_day)
-    list_in_both(ann, edit model, Function.all.map(name => Entry { name, calls: [] }))
-    register_in_both(ann, edit model, :v1, [:a])
-
-    for id, step in steps {
-      sent = Sent { server: :web, id, release: :v1, start: 0, length: 48 }
-      match step {
-        :plant(marker) => register_in_both(ann, edit model, :v1, [marker])
-        :correct(marker) => register_in_both(ann, edit model, :v1, [marker], is_correction: true)
-        :delete => withdraw_in_both(ann, edit model, :v1)
-        :replace(marker) => {
-          withdraw_in_both(ann, edit model, :v1)
-          register_in_both(ann, edit model, :v1, [marker])
-        }
-        :heartbeat => send_to_both(ann, edit model, sent)
-        :empty_batch => send_to_both(ann, edit model, Sent { ..sent, length: 0 })
-      }
-    }
-
-    expect_agreement(ann, model)
-  })
-}
-
-// A server reports a day but for some ticks at its end, and then maybe one tick near that end.
-data Evening { role: Role?, release: Release, short_by: Hole, then: Hole? }
-type Evenings = List<Evening> where 1 <= it.size <= 3
-
-// The first test against the model leaves its holes in the middle of a day.
-test "a day's end is awaited as in the model" (wishes: Wishes, which: Day, evenings: Evenings) {
-  set_time_limit(120s)
-  with_server(() => {
-    ann = sign_up("ann")
-    var model = Model { wishes }
-    wish_in_both(ann, edit model, Wishes { ..wishes, needs: [] })
-    wish_in_both(ann, edit model, wishes)
-    list_in_both(ann, edit model, Function.all.map(name => Entry { name, calls: [] }))
-    register_in_both(ann, edit model, :v1, [:a, :ab])
-    register_in_both(ann, edit model, :v2, [:a, :b])
-
-    (start, end) = wishes.zone.ticks_of(which)
-    for evening in evenings {
-      var periods: List<(Int, Int)> = [
-        (start - 24, start + 20),
-        (start + 20, end - evening.short_by),
-      ]
-      if evening.then is some(ticks) { periods.push((end - 2 + ticks, end - 1 + ticks)) }
-      for (from, to) in periods {
-        send_to_both(ann, edit model, Sent {
-          server: :web,
-          id: model.batches.size,
-          release: evening.release,
-          start: from,
-          length: to - from,
-          role: evening.role,
-        })
-      }
-
-      expect_agreement(ann, model)
-    }
-  })
-}
-
-// Shifts are long and begin on a coarse grid, so that roles often overlap, touch and fill a day.
-type Slot = Int where 0 <= it <= 5
-type Slots = Int where 1 <= it <= 4
-data Shift { role: Role?, release: Release, start: Slot, length: Slots }
-data Duty { from: Slot?, length: Slots? }
-
-// The first test against the model seldom has several roles reporting at once.
-test "naming one more role agrees with the model, and adds no time and no proposal" (
-  shifts: [Shift; 12],
-  duties: [Duty; 3],
-  entries: Entries,
-  part: Part,
-) {
-  set_time_limit(120s)
-  with_server(() => {
-    ann = sign_up("ann")
-    var wishes = one_day
-    var model = Model { wishes }
-    wish_in_both(ann, edit model, wishes)
-    list_in_both(ann, edit model, entries)
-    register_in_both(ann, edit model, :v1, [:a, :ab, :abc, :b])
-    register_in_both(ann, edit model, :v2, [:a, :ab, :ba])
-    for id, shift in shifts {
-      Shift { role, release, start, length } = shift
-      send_to_both(ann, edit model, Sent {
-        server: :web,
-        id,
-        release,
-        start: 12 * start,
-        length: 12 * length,
-        role,
-      })
-    }
-
-    for at, duty in duties {
-      (times, proposed) = (watched_seconds(ann), removable(ann).flat_map(group => group))
-      until = duty.length.map(length => Tick(12 * ((duty.from else 0) + length)))
-      wishes.needs = wishes.needs
-        + [Need { role: Role.all[at], from: duty.from.map(slot => Tick(12 * slot)), until }]
-      wish_in_both(ann, edit model, wishes)
-      expect_agreement(ann, model)
-      expect_report(ann, model, part)
-
-      for place, seconds in watched_seconds(ann) { expect seconds <= times[place] }
-
-      expect removable(ann).all(group => group.all(function => proposed.has(function)))
-    }
-  })
-}
-
-fn watched_seconds(client: TestClient) -> List<Int> {
-  json.decode<List<Marker>>(client.get("/markers").json_at("markers"))
-    .map(marker => marker.watched_seconds)
 }
 
 // The tests below find each route by themselves. If one of them can't make a request work, send

@@ -132,3 +132,14 @@ pub fn new_account(
 pub fn watch_june_1(client: TestClient, hits: [(Text, Int)] = []) {
   expect client.post("/batches", batch("1", "v1", june_1, june_1 + 24h, hits)).status() == 201
 }
+
+// Without a prefix, this is the full report.
+pub fn report_path(prefix: Str?) -> Text {
+  if prefix is some(start) { "/report?prefix={start.percent_encode()}" } else { "/report" }
+}
+
+// The functions of each removable group.
+pub fn removable(client: TestClient, prefix: Str? = none) -> List<List<Text>> {
+  report = json.parse(client.get(report_path(prefix)).body)
+  report.at("removable").items().map(group => group.at("functions").decode<List<Text>>())
+}
