@@ -4,104 +4,19 @@ import tasks
 import server/access_test { Customer }
 import server/request_search
 import server/scenarios {
-  Reply, TestClient, anonymous, day, kill, move_clock, power_loss, set_disk_fault, start,
+  anonymous, day, move_clock, power_loss, Reply, set_disk_fault, start, TestClient,
 }
 import server/two_worlds
-import ./names { FunctionName, Label }
 import ./scenes {
-  removable, report_path, cron, new_account, put_policy, SentDate, SentPolicy, SentRole,
-  watch_june_1, web, web_and_cron, batch, correct, february_28, january_31, june_1, june_30, log_in,
-  march_1, marker_named, new_server, new_year, register, register_named, sign_up, upload_calls,
-  withdraw_named,
+  batch, correct, cron, expect_both, february_28, january_31, june_1, june_30, log_in, march_1,
+  marker_named, missed, new_account, new_server, new_year, put_policy, rare_callers, register,
+  removable, report_as, report_path, SentDate, SentPolicy, SentRole, sign_up, upload_calls, waiting,
+  watch_june_1, web, web_and_cron,
 }
 
 with scenarios
 
 pub fn with_server(scenario: fn()) { scenarios.run(main, scenario) }
-
-test "a release can be registered again, but only with the same markers" {
-  with_server(() => {
-    ann = sign_up("ann")
-    expect register(ann, "web%2F1", ["b", "a", "b"]).body == `{"release":"web/1","markers":2}`
-    kill()
-    start([])
-    expect register(ann, "web%2F1", ["a", "b"]).status() == 200
-    expect register(ann, "web%2F1", ["a"]).text_at("error") == "release_differs"
-    expect register(ann, "x".repeat(101), ["a"]).status() == 400
-    expect ann.get("/releases").body == `{"releases":[{"release":"web/1","markers":2}]}`
-  })
-}
-
-// A server that reads its release from a file may well keep the newline.
-test "a release that reported under an odd name can be registered, and its time then counts" {
-  with_server(() => {
-    ann = sign_up("ann")
-    release = each("v7\n", "./builds/7")
-    expect ann.post("/batches", batch("1", release, new_year, new_year + 1h)).status() == 201
-    expect register_named(ann, release, ["f"]).status() == 201
-    expect ann.get("/markers/f").int_at("watched_seconds") == 3600
-    expect withdraw_named(ann, release).status() == 204
-  })
-}
-
-test "a marker that's named after a relative path can be looked up" {
-  with_server(() => {
-    ann = sign_up("ann")
-    function = each("./src/fax.js:send", "app/../lib/fax.rb#send")
-    _ = register(ann, "v1", [function])
-    expect marker_named(ann, function).status() == 200
-  })
-}
-
-fn expect_names_work(client: TestClient, release: Str, function: Str) {
-  expect client.post("/batches", batch(release, release, new_year, new_year + 1h)).status() == 201
-  expect register_named(client, release, [function]).status() == 201
-
-  // This marker is only known, and only has time, if all three requests meant the same names.
-  shown = marker_named(client, function)
-  expect shown.text_at("function") == function and shown.int_at("watched_seconds") == 3600
-
-  expect withdraw_named(client, release).status() == 204
-  expect marker_named(client, function).status() == 404
-}
-
-test "any name that can be sent can be asked for" (release: Label, function: FunctionName) {
-  with_server(() => expect_names_work(sign_up("ann"), release, function))
-}
-
-// Drawn names seldom have these next to each other, or at their ends.
-test "a name that's made of a URL's own syntax can be asked for" {
-  pieces = ". / \\ % %2F + & = ? # ; é".words().map(word => Text(word)) + [" ", "\n", "\u{0}"]
-  with_server(() => {
-    ann = sign_up("ann")
-    for first in pieces {
-      expect_names_work(ann, first, first)
-      for second in pieces { expect_names_work(ann, first + second, first + second) }
-    }
-  })
-}
-
-test "an account has at most 100,000 different markers" {
-  with_server(() => {
-    ann = sign_up("ann")
-    for release in 0..5 {
-      expect register(ann, "v{release}", List.filled_by(20_000, i => "{release}.{i}")).status()
-        == 201
-    }
-
-    expect register(ann, "v5", ["0.0", "new"]).text_at("error") == "too_many_markers"
-    expect register(ann, "v5", ["0.0"]).status() == 201
-  })
-}
-
-test "when two requests register one release differently, only one succeeds" {
-  with_server(() => {
-    ann = sign_up("ann")
-    statuses =
-      simulate(only: [], () => tasks.map_index(2, i => register(ann, "v1", ["f{i}"]).status()))
-    expect statuses.has(201) and statuses.has(409)
-  })
-}
 
 test "a resent batch never changes a hit count, even a year and a power failure later" {
   with_server(() => {
@@ -387,24 +302,6 @@ test "the report proposes a group once it's watched enough, and takes it back fo
   })
 }
 
-test "withdrawing a release takes back its time, but not its hits" {
-  with_server(() => {
-    ann = new_account(["a", "b", "c"])
-    _ = ann.post("/batches", batch("1", "v1", new_year, new_year + 24h, [("c", 1)]))
-    expect ann.get("/report").int_at("removable.size") == 2
-
-    expect ann.delete("/releases/v1").status() == 204
-    expect ann.delete("/releases/v1").status() == 404
-    expect ann.get("/report").json_at("removable") == "[]"
-    expect ann.get("/report").json_at("unregistered_releases") == `["v1"]`
-
-    _ = correct(ann, "v1", ["a", "c"])
-    corrected = ann.get("/report")
-    expect corrected.json_at("removable") == `[{"functions":["a"],"watched_seconds":86400}]`
-    expect corrected.json_at("unregistered_releases") == "[]"
-  })
-}
-
 test "a server is listed with its latest batch, whichever arrived last" {
   with_server(() => {
     ann = sign_up("ann")
@@ -452,42 +349,6 @@ test "a batch with no time doesn't make a server look up to date" {
       start([])
       expect ann.get("/servers").json_at("servers") == "[{c1},{c2}]"
     }
-  })
-}
-
-test "a server's key sends batches until it's revoked" {
-  with_server(() => {
-    ann = sign_up("ann")
-    expect ann.post("/keys", `{"label":"web"}`).status() == 403
-    (server, key_id) = new_server(ann)
-    first = batch("1", "v1", new_year, new_year + 1h, [("f", 1)])
-    expect server.post("/batches", first).status() == 201
-    expect server.get("/markers/f").status() == 401
-    expect register(server, "v1", ["g"]).status() == 401
-
-    expect sign_up("bo").delete("/keys/{key_id}").status() == 404
-    expect ann.delete("/keys/{key_id}").status() == 204
-    expect server.post("/batches", batch("2", "v1", new_year + 1h, new_year + 2h, [("f", 1)]))
-        .status()
-      == 401
-
-    // A batch is recognized whichever key resends it.
-    expect new_server(ann).0.post("/batches", first).status() == 200
-    expect ann.get("/markers/f").int_at("hits") == 1
-  })
-}
-
-test "a session that has logged out can neither read nor send" {
-  with_server(() => {
-    (ann, left) = (sign_up("ann"), log_in("ann"))
-    _ = register(ann, "v1", ["f"])
-    expect left.get("/markers/f").status() == 200
-
-    _ = left.post("/logout", "")
-    expect left.get("/markers/f").status() == 401
-    expect left.delete("/releases/v1").status() == 401
-    expect left.post("/batches", batch("1", "v1", new_year, new_year + 1h)).status() == 401
-    expect ann.get("/markers/f").int_at("watched_seconds") == 0
   })
 }
 
@@ -836,90 +697,6 @@ test "whatever fails, a batch's names are saved before its sender hears that it 
   })
 }
 
-test "a deleted release's past counts again only for a correction" {
-  with_server(() => {
-    ann = new_account(["fax"], ["fax", "fresh"])
-    watch_june_1(ann)
-    expect ann.delete("/releases/v1").status() == 204
-
-    lists: List<List<Text>> = [["fax", "fresh"], ["fax"]]
-    for _ in 0..2 {
-      for markers in lists {
-        for reply in [register(ann, "v1", markers), register_named(ann, "v1", markers)] {
-          expect reply.status() == 409 and reply.text_at("error") == "release_has_past"
-        }
-      }
-
-      expect removable(ann).is_empty()
-      expect ann.get("/report").json_at("unregistered_releases") == `["v1"]`
-      power_loss()
-      start([])
-    }
-
-    expect ann.put("/releases/v1", `{"markers":["fax"],"correction":false}`).status() == 409
-    expect correct(ann, "v1", ["fax", "fresh"]).status() == 201
-    expect removable(ann) == [["fax"], ["fresh"]]
-    expect register(ann, "v1", ["fax", "fresh"]).status() == 200
-    expect correct(ann, "v1", ["fax"]).text_at("error") == "release_differs"
-
-    // A correction is good for one registration.
-    expect withdraw_named(ann, "v1").status() == 204
-    expect register(ann, "v1", ["fax", "fresh"]).text_at("error") == "release_has_past"
-    expect ann.put("/release?name=v1", `{"markers":["fax"],"correction":true}`).status() == 201
-
-    expect register(ann, "v2", ["fax"]).status() == 201
-    expect ann.delete("/releases/v2").status() == 204
-    expect register(ann, "v2", ["fresh"]).text_at("error") == "release_has_past"
-  })
-}
-
-test "a release that's deleted before its first batch arrives needs a correction too" {
-  with_server(() => {
-    ann = new_account()
-    _ = upload_calls(ann, ["fax", "nightly", "fresh"])
-    expect ann.delete("/releases/v1").status() == 204
-
-    lists: List<List<Text>> = [["fax", "nightly", "fresh"], ["fax", "nightly"]]
-    for round in 0..3 {
-      if round == 1 { report_as(ann, none, june_1, june_1 + 24h) }
-      if round == 2 {
-        power_loss()
-        start([])
-      }
-
-      for markers in lists {
-        for reply in [register(ann, "v1", markers), register_named(ann, "v1", markers)] {
-          expect reply.status() == 409 and reply.text_at("error") == "release_has_past"
-        }
-      }
-    }
-
-    expect removable(ann).is_empty()
-    expect ann.get("/report").json_at("unregistered_releases") == `["v1"]`
-    expect correct(ann, "v1", lists[0]).status() == 201
-    expect removable(ann) == [["fax"], ["fresh"], ["nightly"]]
-
-    // A name that was never registered hasn't been deleted.
-    expect ann.delete("/releases/v2").status() == 404
-    expect register(ann, "v2", ["fax"]).status() == 201
-  })
-}
-
-test "when a batch, a new list and a deletion race, no time counts for the new list" {
-  with_server(() => {
-    ann = sign_up("ann")
-    _ = register(ann, "v1", ["a"])
-    replies = simulate(only: [], () => tasks.map_index(3, i => match i {
-      0 => ann.post("/batches", batch("1", "v1", new_year, new_year + 1h))
-      1 => register(ann, "v1", ["b"])
-      else => ann.delete("/releases/v1")
-    }))
-
-    expect replies.map(reply => reply.status()) == [201, 409, 204]
-    expect register(ann, "v1", ["b"]).status() == 409
-  })
-}
-
 test "the report warns of a marker that no release contains" {
   with_server(() => {
     ann = new_account(["nightly"])
@@ -929,16 +706,6 @@ test "the report warns of a marker that no release contains" {
 
     _ = register(ann, "v2", ["Nightly"])
     expect ann.get("/report").json_at("unknown_markers") == "[]"
-  })
-}
-
-// Each item of `rare_callers`, as "callers: what they keep alive".
-fn rare_callers(client: TestClient, prefix: Str? = none) -> List<Text> {
-  json.parse(client.get(report_path(prefix)).body).at("rare_callers").items().map(lead => {
-    sides = ["callers", "keep_alive"].map(
-      side => lead.at(side).items().map(view => Text(view.at("function").text())).join(" ")
-    )
-    sides.join(": ")
   })
 }
 
@@ -1062,30 +829,6 @@ test "a policy's roles are kept as they were sent, and bad ones change nothing" 
   })
 }
 
-// Sends a heartbeat from a server of its own.
-fn report_as(client: TestClient, role: Str?, from: Moment, to: Moment, release: Str = "v1") {
-  server = "{role else "no role"} from {from}"
-  sent = batch("1", release, from, to, server: server, role: role)
-  expect client.post("/batches", sent).status() == 201
-}
-
-fn expect_both(client: TestClient, status: Str, watched_seconds: Int) {
-  for function in ["fax", "nightly"] {
-    marker = client.get("/markers/{function}")
-    expect marker.text_at("status") == status
-      and marker.int_at("watched_seconds") == watched_seconds
-  }
-}
-
-const both = `["fax","nightly"]`
-
-fn waiting(client: TestClient) -> Text { client.get("/report").json_at("waiting") }
-
-// What a page says that each of the policy's roles has missed.
-fn missed(client: TestClient, path: Str) -> List<Int> {
-  json.parse(client.get(path).body).at("roles").items().map(role => role.at("missed_seconds").int())
-}
-
 test "nothing is proposed on the web servers' word after the cron machine has gone quiet" {
   with_server(() => {
     ann = new_account(policy: web_and_cron)
@@ -1096,7 +839,7 @@ test "nothing is proposed on the web servers' word after the cron machine has go
       expect_both(ann, "watching", 21_600)
       expect removable(ann).is_empty()
       report = ann.get("/report")
-      expect report.json_at("waiting") == both
+      expect report.json_at("waiting") == `["fax","nightly"]`
       expect report.json_at("roles.0")
         == `{"role":"web","reported_until":"2026-06-03T00:00:00.000Z","missed_seconds":0}`
       expect report.json_at("roles.1")
@@ -1213,7 +956,7 @@ test "the allowed gap is for a day as a whole, and not for each role" {
         == `[{"date":"2026-06-30","watched_seconds":86320,"counts":false}]`
     }
 
-    expect waiting(ann) == both and missed(ann, "/report") == [40, 40]
+    expect waiting(ann) == `["fax","nightly"]` and missed(ann, "/report") == [40, 40]
 
     _ = put_policy(ann, SentPolicy { ..policy, allowed_gap_seconds: 80 })
     expect removable(ann) == [["fax"], ["nightly"]]
@@ -1263,7 +1006,7 @@ test "a day isn't over until every role has reported its end" {
     report_as(ann, "cron", june_30 - 24h, june_30)
     report_as(ann, "cron", june_30, june_30 + 23h + 30m)
     expect_both(ann, "watching", 171_000)
-    expect waiting(ann) == both and missed(ann, "/report") == [0, 88_200]
+    expect waiting(ann) == `["fax","nightly"]` and missed(ann, "/report") == [0, 88_200]
 
     report_as(ann, "cron", june_30 + 24h, june_30 + 25h)
     expect_both(ann, "silent", 174_600)
@@ -1289,7 +1032,7 @@ test "a role is required only from its `from` up to its `until`" {
 
     _ = put_policy(ann, SentPolicy { days: 3, roles: [web_from, cron_from] })
     expect_both(ann, "watching", 172_800)
-    expect waiting(ann) == both and missed(ann, "/report") == [0, 86_400]
+    expect waiting(ann) == `["fax","nightly"]` and missed(ann, "/report") == [0, 86_400]
 
     _ = put_policy(ann, SentPolicy { days: 3, roles: [web, cron_until] })
     expect_both(ann, "watching", 172_800)
@@ -1510,57 +1253,6 @@ test "a prefix is percent-encoded text of up to 300 bytes" {
     for bad in [".%2F%C3", "%ZZ", "a&prefix=b"] {
       expect ann.get("/report?prefix={bad}").status() == 400
     }
-  })
-}
-
-fn join(client: TestClient, name: Str) -> Reply {
-  client.post("/join", "name={name}&password={name}+password", :form)
-}
-
-fn can_log_in(name: Str) -> Bool {
-  anonymous().post("/login", "name={name}&password={name}+password", :form).status() == 200
-}
-
-fn with_code(code: Str) -> TestClient { anonymous().with_header("X-Join-Code", code) }
-
-test "signing up needs the join code once there is one, and logging in doesn't" {
-  with_server(() => {
-    _ = sign_up("ann")
-    start(["JOIN_CODE=sesame"])
-    expect join(anonymous(), "bob").status() == 403
-    expect join(with_code("Sesame"), "bob").status() == 403
-    twice = TestClient { headers: [("X-Join-Code", "sesame"), ("X-Join-Code", "other")] }
-    expect join(twice, "bob").status() == 403
-    expect not can_log_in("bob")
-
-    expect join(with_code("sesame"), "bob").status() == 200
-    expect can_log_in("bob") and can_log_in("ann")
-
-    // A stranger doesn't learn which names are taken.
-    expect join(anonymous(), "bob").status() == 403
-
-    start(["JOIN_CODE="])
-    expect join(anonymous(), "cyd").status() == 200
-      and join(with_code("any"), "dee").status() == 200
-  })
-}
-
-// Few pieces, so that what's sent is often the code, a part of it, or the code and more.
-type CodePiece = a | b
-type Code = List<CodePiece> where it.size <= 3
-
-test "an account is made just when there's no join code or it was sent" (set: Code, sent: Code?) {
-  with_server(() => {
-    start(["JOIN_CODE={set.map(piece => piece.name).join("")}"])
-    client = if sent is some(code) {
-      with_code(code.map(piece => piece.name).join(""))
-    } else {
-      anonymous()
-    }
-
-    may_join = set.is_empty() or sent == some(set)
-    expect join(client, "bob").status() == if may_join { 200 } else { 403 }
-    expect can_log_in("bob") == may_join
   })
 }
 

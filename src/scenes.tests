@@ -143,3 +143,36 @@ pub fn removable(client: TestClient, prefix: Str? = none) -> List<List<Text>> {
   report = json.parse(client.get(report_path(prefix)).body)
   report.at("removable").items().map(group => group.at("functions").decode<List<Text>>())
 }
+
+// Sends a heartbeat from a server of its own.
+pub fn report_as(client: TestClient, role: Str?, from: Moment, to: Moment, release: Str = "v1") {
+  server = "{role else "no role"} from {from}"
+  sent = batch("1", release, from, to, server: server, role: role)
+  expect client.post("/batches", sent).status() == 201
+}
+
+// Checks `fax` and `nightly`, which an account has unless its test gives it other markers.
+pub fn expect_both(client: TestClient, status: Str, watched_seconds: Int) {
+  for function in ["fax", "nightly"] {
+    marker = client.get("/markers/{function}")
+    expect marker.text_at("status") == status
+      and marker.int_at("watched_seconds") == watched_seconds
+  }
+}
+
+pub fn waiting(client: TestClient) -> Text { client.get("/report").json_at("waiting") }
+
+// What a page says that each of the policy's roles has missed.
+pub fn missed(client: TestClient, path: Str) -> List<Int> {
+  json.parse(client.get(path).body).at("roles").items().map(role => role.at("missed_seconds").int())
+}
+
+// Each item of `rare_callers`, as "callers: what they keep alive".
+pub fn rare_callers(client: TestClient, prefix: Str? = none) -> List<Text> {
+  json.parse(client.get(report_path(prefix)).body).at("rare_callers").items().map(lead => {
+    sides = ["callers", "keep_alive"].map(
+      side => lead.at(side).items().map(view => Text(view.at("function").text())).join(" ")
+    )
+    sides.join(": ")
+  })
+}
