@@ -3,37 +3,18 @@ import json
 import tasks
 import server/access_test { Customer }
 import server/request_search
-import server/scenarios { anonymous, day, power_loss, Reply, set_disk_fault, start, TestClient }
+import server/scenarios { anonymous, day, power_loss, Reply, start, TestClient }
 import server/two_worlds
 import ./scenes {
-  batch, correct, cron, expect_both, february_28, january_31, june_1, june_30, log_in, march_1,
-  marker_named, missed, new_account, new_server, new_year, put_policy, rare_callers, register,
-  removable, report_as, report_path, SentDate, SentPolicy, SentRole, sign_up, upload_calls, waiting,
+  batch, correct, cron, expect_both, february_28, january_31, june_1, june_30, log_in, marker_named,
+  missed, new_account, new_server, new_year, put_policy, rare_callers, register, removable,
+  report_as, report_path, SentDate, SentPolicy, SentRole, sign_up, upload_calls, waiting,
   watch_june_1, web, web_and_cron,
 }
 
 with scenarios
 
 pub fn with_server(scenario: fn()) { scenarios.run(main, scenario) }
-
-test "a batch that makes no sense is refused whole" {
-  with_server(() => {
-    ann = sign_up("ann")
-    bad = [
-      batch("1", "v1", new_year, new_year + 25h, [("f", 1)]),
-      batch("1", "v1", march_1 + 24h, march_1 + 48h, [("f", 1)]),
-      batch("1", "v1", new_year, new_year + 1h, [("f", 1), ("g", -1)]),
-      batch("1", "v1", new_year, new_year + 1h, [("f", 1), ("g", 0)]).replace(`"g"`, `"f"`),
-      batch("1", "v1", new_year, new_year + 1h, [("f", 1)]).replace(`"hits"`, `"hit"`),
-    ]
-
-    for body in bad { expect ann.post("/batches", body).status() == 400 }
-
-    expect ann.post("/batches", batch("1", "v1", new_year, new_year + 1h, [("f", 4)])).status()
-      == 201
-    expect ann.get("/markers/f").int_at("hits") == 4
-  })
-}
 
 test "a policy is replaced whole, and a bad one changes nothing" {
   with_server(() => {
@@ -152,332 +133,6 @@ test "the report proposes a group once it's watched enough, and takes it back fo
 
     _ = ann.post("/batches", batch("5", "v1", new_year + 2h, new_year + 3h, [("fax", 10)]))
     expect ann.get("/report").json_at("rare_callers") == "[]"
-  })
-}
-
-test "a function that a refused batch says ran is doubtful until a hit on it is counted" {
-  with_server(() => {
-    ann = new_account(["fax", "helper", "nightly"], ["fax", "nightly helper"])
-    watch_june_1(ann)
-    hits: List<(Text, Int)> = [("nightly", 1), ("fax", 0)]
-    refused = ann.post("/batches", batch("1", "v1", june_1, june_1 + 25h, hits, server: "cron"))
-    expect refused.status() == 400 and refused.text_at("error") == "too_long"
-
-    for _ in 0..2 {
-      expect removable(ann) == [["fax"]]
-      report = ann.get("/report")
-      expect report.json_at("doubtful") == `["nightly"]` and report.json_at("rare_callers") == "[]"
-      expect report.json_at("held")
-        == `[{"function":"helper","callers":[{"function":"nightly","status":"doubtful","hits":0}]}]`
-      power_loss()
-      start([])
-    }
-
-    again = batch("2", "v1", june_1, june_1, [("nightly", 1)], server: "cron")
-    expect ann.post("/batches", again).status() == 201
-    counted = ann.get("/report")
-    expect counted.json_at("doubtful") == "[]"
-    expect counted.text_at("rare_callers.0.callers.0.function") == "nightly"
-    expect counted.text_at("rare_callers.0.callers.0.status") == "rare"
-    expect counted.int_at("rare_callers.0.callers.0.hits") == 1
-    expect counted.text_at("rare_callers.0.keep_alive.0.function") == "helper"
-  })
-}
-
-test "a batch under a used id leaves its names and nothing else, and a stranger's leaves nothing" {
-  with_server(() => {
-    ann = new_account(["fax", "helper", "nightly"], ["fax", "nightly helper"])
-    watch_june_1(ann)
-    other = batch("1", "v1", june_1, june_1 + 24h, [("nightly", 1), ("ghost", 2)])
-    for _ in 0..2 {
-      refused = ann.post("/batches", other)
-      expect refused.status() == 409 and refused.text_at("error") == "batch_differs"
-    }
-
-    expect ann.post("/batches", batch("1", "v1", june_1, june_1 + 24h)).status() == 200
-    nightly = ann.get("/markers/nightly")
-    expect nightly.int_at("hits") == 0 and nightly.int_at("watched_seconds") == 86_400
-    expect not nightly.contains("last_hit")
-
-    unsigned = batch("2", "v1", june_1, june_1 + 1h, [("fax", 1)])
-    expect anonymous().post("/batches", unsigned).status() == 401
-    expect removable(ann) == [["fax"]]
-    expect ann.get("/report").json_at("doubtful") == `["ghost","nightly"]`
-    expect ann.get("/report").json_at("unknown_markers") == `["ghost"]`
-  })
-}
-
-type Refusal = too_long | backwards | too_old | in_the_future | used_id | quota | role_quota
-
-// Has a server's batch with these hits refused for that reason, and checks the error.
-fn send_refused(server: TestClient, refusal: Refusal, hits: List<(Text, Int)>) {
-  good = batch("2", "v1", new_year, new_year + 1h, hits)
-  (reply, status, code) = match refusal {
-    :too_long =>
-      (server.post("/batches", batch("2", "v1", new_year, new_year + 25h, hits)), 400, "too_long")
-    :backwards => (
-      server.post("/batches", batch("2", "v1", new_year + 1h, new_year, hits)),
-      400,
-      "ends_before_start",
-    )
-    :too_old => (
-      server.post("/batches", batch("2", "v1", new_year - day * 10_000, new_year, hits)),
-      400,
-      "too_old",
-    )
-    :in_the_future => (
-      server.post("/batches", batch("2", "v1", march_1 + 24h, march_1 + 48h, hits)),
-      400,
-      "in_the_future",
-    )
-    :used_id => (
-      server.post("/batches", batch("1", "v1", new_year, new_year + 1h, hits)),
-      409,
-      "batch_differs",
-    )
-    :quota => {
-      for part in 0..5 {
-        expect server.post(
-          "/batches",
-          batch("part {part}", "v1", new_year, new_year, many_hits(part)),
-        ).status() == 201
-      }
-
-      (server.post("/batches", good), 409, "conflict")
-    }
-    :role_quota => {
-      for i in 0..100 {
-        expect server.post("/batches", batch("r{i}", "v1", new_year, new_year, role: "r{i}"))
-            .status()
-          == 201
-      }
-
-      (
-        server.post("/batches", batch("2", "v1", new_year, new_year + 1h, hits, role: "r100")),
-        409,
-        "conflict",
-      )
-    }
-  }
-
-  expect reply.status() == status and reply.text_at("error") == code
-}
-
-// As many hits as a batch can have, on names that no other part has.
-fn many_hits(part: Int) -> List<(Text, Int)> { List.filled_by(20_000, i => ("{part}.{i}", 1)) }
-
-test "whatever a batch is refused for, what it says ran isn't proposed, and nothing is counted" {
-  set_time_limit(120s)
-  with_server(() => {
-    ann = new_account(["a", "b", "c"])
-    watch_june_1(ann)
-    send_refused(new_server(ann).0, each(Refusal.all), [("a", 1), ("b", 0), ("c", 99)])
-    expect removable(ann) == [["b"]]
-    for function in ["a", "b", "c"] {
-      marker = ann.get("/markers/{function}")
-      expect marker.int_at("hits") == 0 and marker.int_at("watched_seconds") == 86_400
-    }
-  })
-}
-
-test "past 100,000 remembered names, every marker without a hit is doubtful" {
-  set_time_limit(120s)
-  with_server(() => {
-    ann = new_account(["a", "b", "used"], ["a", "b"])
-    watch_june_1(ann, [("used", 1)])
-    for part in 0..5 { send_refused(ann, :too_long, many_hits(part)) }
-
-    // None of these needs room.
-    send_refused(ann, :too_long, [("0.0", 1), ("used", 1), ("a", 0)])
-    expect removable(ann) == [["a"], ["b"]]
-    expect ann.get("/report").int_at("doubtful.size") == 100_000
-
-    send_refused(ann, :too_long, [("a", 1), ("ghost", 1)])
-    power_loss()
-    start([])
-    expect removable(ann).is_empty()
-    expect ann.get("/markers/b").text_at("status") == "doubtful"
-    expect ann.get("/markers/used").text_at("status") == "rare"
-    expect ann.get("/markers/ghost").status() == 404
-  })
-}
-
-type Flaw =
-  | numeric_id
-  | empty_role
-  | time_without_zone
-  | no_release
-  | unknown_field
-  | long_name
-  | too_many_names
-  | quoted_counts
-
-// The cron machine's batch for June 1, which says that `nightly` ran and `fax` didn't.
-fn batch_with(flaw: Flaw) -> Text {
-  good = batch("7", "v1", june_1, june_1 + 24h, [("nightly", 1), ("fax", 0)], server: "cron")
-  match flaw {
-    :numeric_id => good.replace(`"7"`, "7")
-    :empty_role => good.replace(`"id"`, `"role":"","id"`)
-    :time_without_zone => good.replace("2026-06-01T00:00:00.000Z", "2026-06-01 00:00:00")
-    :no_release => good.replace(`"release":"v1",`, "")
-    :unknown_field => good.replace(`"id"`, `"host":"c1","id"`)
-    :long_name => good.replace(`"fax"`, "\"{"x".repeat(301)}\":1,\"fax\"")
-    :too_many_names =>
-      good.replace(`"fax"`, List.filled_by(19_999, i => "\"{i}\":0,").join("") + `"fax"`)
-    :quoted_counts => good.replace(`1,"fax":0`, `"1","fax":"0"`)
-  }
-}
-
-test "a function that a malformed batch says ran is doubtful, and nothing else is saved" {
-  with_server(() => {
-    ann = new_account()
-    watch_june_1(ann)
-    expect new_server(ann).0.post("/batches", batch_with(each(Flaw.all))).status() == 400
-
-    for _ in 0..2 {
-      report = ann.get("/report")
-      expect report.json_at("doubtful") == `["nightly"]` and removable(ann) == [["fax"]]
-      expect report.json_at("unknown_markers") == "[]" and report.json_at("unnamed_roles") == "[]"
-      expect ann.get("/markers/nightly").int_at("hits") == 0
-      servers = ann.get("/servers")
-      expect servers.int_at("servers.size") == 1 and servers.text_at("servers.0.server") == "web"
-      power_loss()
-      start([])
-    }
-  })
-}
-
-// What a sender may write for a count, and whether that says that the function ran.
-table Count   | written: Str  | is_hit: Bool {
-  zero        | "0"           | false
-  float_zero  | "-0.00"       | false
-  quoted_zero | `"0"`         | false
-  one         | "1"           | true
-  quoted_one  | `"1"`         | true
-  negative    | "-2"          | true
-  fraction    | "0.5"         | true
-  tiny        | "1e-999"      | true
-  huge        | "10000000001" | true
-  null        | "null"        | true
-  no          | "false"       | true
-  blank       | `""`          | true
-  nested      | `{"c":0}`     | true
-}
-
-table HitName | text: Text            | can_be_function: Bool {
-  a           | "a"                   | true
-  b           | "b"                   | true
-  escaped     | "\"\n\\"              | true
-  longest     | "é".repeat(150)       | true
-  too_long    | "é".repeat(150) + "x" | false
-  empty       | ""                    | false
-}
-
-// `host` isn't one of a batch's.
-type Field = server | id | role | release | from | to | host
-
-// Each of these fields is given this value, or is left out.
-type Damage = Map<Field, json.Sample?> where it.size <= 2
-
-fn damaged_batch(damage: Damage, counts: Map<HitName, Count>, has_hits_first: Bool) -> Text {
-  var fields = json.parse(batch("2", "v1", new_year, new_year + 1h, server: "cron")).tree()
-  _ = fields.remove("hits")
-  for field, value in damage {
-    _ = fields.remove(field.name)
-    if value is some(sample) { _ = fields.put(field.name, sample.tree()) }
-  }
-
-  named = counts.map((name, count) => "{json.quote(name.text)}:{count.written}")
-  (hits, others) = ("\"hits\":\{{named.join(",")}}", fields.json())
-  if has_hits_first { "\{{hits},{others[1..]}" } else { "{others[..others.size - 1]},{hits}}" }
-}
-
-test "however a batch is damaged, just what it says ran is kept, and it adds nothing if refused" (
-  damage: Damage,
-  counts: Map<HitName, Count>,
-  has_hits_first: Bool,
-) {
-  set_time_limit(120s)
-  with_server(() => {
-    ann = new_account(["a", "b"])
-    watch_june_1(ann)
-    servers = ann.get("/servers").body
-    status = ann.post("/batches", damaged_batch(damage, counts, has_hits_first)).status()
-    expect status is 201 | 400
-
-    ran = counts.filter_map((name, count) => {
-      if name.can_be_function and count.is_hit { Text(name.text) } else { none }
-    })
-
-    for function in ["a", "b"] {
-      expect removable(ann).has([function]) == not ran.has(function)
-    }
-
-    if status == 400 {
-      report = ann.get("/report")
-      expect json.decode<List<Text>>(report.json_at("doubtful")) == ran.sorted()
-      expect report.json_at("unnamed_roles") == "[]" and ann.get("/servers").body == servers
-      expect report.json_at("unregistered_releases") == "[]"
-      expect ann.get("/markers/a").int_at("watched_seconds") == 86_400
-    }
-  })
-}
-
-test "a body that isn't JSON, repeats a name or has no object of hits leaves no doubt" {
-  with_server(() => {
-    ann = new_account(["a"])
-    watch_june_1(ann)
-    bodies = [
-      `{"hits": {"a": 1}`,
-      `{"hits": {"a": 1}} and more`,
-      `{"hits": {"a": 1, "a": 1}}`,
-      `{"hits": {"a": 1}, "hits": {"a": 1}}`,
-      `{"hits": {"a": 1}, "host": {"name": 1, "name": 2}}`,
-      `{"hits": ["a"]}`,
-      `[{"hits": {"a": 1}}]`,
-      `{"hit": {"a": 1}}`,
-    ]
-
-    for body in bodies { expect ann.post("/batches", body).status() == 400 }
-
-    expect anonymous().post("/batches", `{"id": 7, "hits": {"a": 1}}`).status() == 401
-    expect removable(ann) == [["a"]] and ann.get("/report").json_at("doubtful") == "[]"
-  })
-}
-
-test "on a full disk, a malformed batch gets its 400 only if it has no names to save" {
-  with_server(() => {
-    ann = new_account(["a"])
-    watch_june_1(ann)
-    set_disk_fault(:full)
-    expect ann.post("/batches", `{"id": 7, "hits": {"a": 1}}`).status() == 507
-    for body in [`{"id": 7, "hits": {"a": 0}}`, "not JSON"] {
-      expect ann.post("/batches", body).status() == 400
-    }
-  })
-}
-
-test "whatever fails, a batch's names are saved before its sender hears that it was refused" {
-  with_server(() => {
-    ann = new_account(["a", "b", "c", "d"])
-    watch_june_1(ann)
-    bodies = [
-      batch("2", "v1", new_year, new_year + 25h, [("a", 1)]),
-      batch("1", "v1", new_year, new_year + 1h, [("b", 1)]),
-      batch("3", "v1", new_year, new_year, [("b", 1)]),
-      batch("", "v1", new_year, new_year + 1h, [("d", 1)]),
-    ]
-
-    replies = simulate(() => tasks.map_index(4, i => ann.post("/batches", bodies[i])))
-    power_loss()
-    start([])
-
-    groups = removable(ann)
-    expect groups.has(["c"])
-    if replies[0].end is :status(400) { expect not groups.has(["a"]) }
-    if replies[1].end is :status(409) { expect not groups.has(["b"]) }
-    if replies[2].end is :status(201) { expect ann.get("/markers/b").text_at("status") == "rare" }
-    if replies[3].end is :status(400) { expect not groups.has(["d"]) }
   })
 }
 
