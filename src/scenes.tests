@@ -12,6 +12,14 @@ pub fn log_in(name: Str) -> TestClient {
     .with_login(anonymous().post("/login", "name={name}&password={name}+password", :form))
 }
 
+// A server that has a key of this account's, and the key's id.
+pub fn new_server(owner: TestClient) -> (TestClient, Text) {
+  made = owner.post("/keys", "label={owner.name}&password={owner.name}+password", :form)
+  server =
+    as_user("{owner.name}-server").with_header("authorization", "Bearer {made.text_at("key")}")
+  (server, made.text_at("id"))
+}
+
 pub fn register(client: TestClient, release: Str, markers: List<Text>) -> Reply {
   client.put("/releases/{release}", json.object().put("markers", markers).finish())
 }
@@ -83,14 +91,6 @@ pub fn upload_calls(client: TestClient, lines: [Text]) -> Reply {
   client.put("/calls", "\{\"functions\":[{entries.join(",")}]}")
 }
 
-// A server that has a key of this account's, and the key's id.
-pub fn new_server(owner: TestClient) -> (TestClient, Text) {
-  made = owner.post("/keys", "label={owner.name}&password={owner.name}+password", :form)
-  server =
-    as_user("{owner.name}-server").with_header("authorization", "Bearer {made.text_at("key")}")
-  (server, made.text_at("id"))
-}
-
 // A policy as a client writes it, which may be a bad one. Unless a test asks for more, one day of
 // silence is enough. A field that's none is left out.
 pub data SentPolicy is Json {
@@ -133,6 +133,13 @@ pub fn watch_june_1(client: TestClient, hits: [(Text, Int)] = []) {
   expect client.post("/batches", batch("1", "v1", june_1, june_1 + 24h, hits)).status() == 201
 }
 
+// Sends a heartbeat from a server of its own.
+pub fn report_as(client: TestClient, role: Str?, from: Moment, to: Moment, release: Str = "v1") {
+  server = "{role else "no role"} from {from}"
+  sent = batch("1", release, from, to, server: server, role: role)
+  expect client.post("/batches", sent).status() == 201
+}
+
 // Without a prefix, this is the full report.
 pub fn report_path(prefix: Str?) -> Text {
   if prefix is some(start) { "/report?prefix={start.percent_encode()}" } else { "/report" }
@@ -142,22 +149,6 @@ pub fn report_path(prefix: Str?) -> Text {
 pub fn removable(client: TestClient, prefix: Str? = none) -> List<List<Text>> {
   report = json.parse(client.get(report_path(prefix)).body)
   report.at("removable").items().map(group => group.at("functions").decode<List<Text>>())
-}
-
-// Sends a heartbeat from a server of its own.
-pub fn report_as(client: TestClient, role: Str?, from: Moment, to: Moment, release: Str = "v1") {
-  server = "{role else "no role"} from {from}"
-  sent = batch("1", release, from, to, server: server, role: role)
-  expect client.post("/batches", sent).status() == 201
-}
-
-// Checks `fax` and `nightly`, which an account has unless its test gives it other markers.
-pub fn expect_both(client: TestClient, status: Str, watched_seconds: Int) {
-  for function in ["fax", "nightly"] {
-    marker = client.get("/markers/{function}")
-    expect marker.text_at("status") == status
-      and marker.int_at("watched_seconds") == watched_seconds
-  }
 }
 
 pub fn waiting(client: TestClient) -> Text { client.get("/report").json_at("waiting") }
@@ -175,4 +166,13 @@ pub fn rare_callers(client: TestClient, prefix: Str? = none) -> List<Text> {
     )
     sides.join(": ")
   })
+}
+
+// Checks `fax` and `nightly`, which an account has unless its test gives it other markers.
+pub fn expect_both(client: TestClient, status: Str, watched_seconds: Int) {
+  for function in ["fax", "nightly"] {
+    marker = client.get("/markers/{function}")
+    expect marker.text_at("status") == status
+      and marker.int_at("watched_seconds") == watched_seconds
+  }
 }

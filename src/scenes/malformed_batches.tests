@@ -1,4 +1,5 @@
 // Which names are remembered from a body that can't be read as a batch.
+import gzip
 import json
 import server/scenarios { anonymous, power_loss, set_disk_fault, start }
 import ../main { with_server }
@@ -158,5 +159,26 @@ test "on a full disk, a malformed batch gets its 400 only if it has no names to 
     for body in [`{"id": 7, "hits": {"a": 0}}`, "not JSON"] {
       expect ann.post("/batches", body).status() == 400
     }
+  })
+}
+
+test "a body that's compressed or isn't UTF-8 leaves no doubt, but one with a byte order mark does" {
+  with_server(() => {
+    ann = new_account()
+    watch_june_1(ann)
+    body = batch("1", "v1", june_1, june_1 + 24h, [("nightly", 1), ("fax", 0)], server: "cron")
+    sender = ann.with_header("content-type", "application/json")
+
+    compressing = sender.with_header("content-encoding", "gzip")
+    expect compressing.call_with_bytes("POST", "/batches", gzip.compress(body.bytes)).status()
+      == 415
+
+    latin_1 = body.bytes.replace("fax", [u8('f'), 0xE9, 'x'])
+    expect sender.call_with_bytes("POST", "/batches", latin_1).status() == 400
+    expect ann.get("/report").json_at("doubtful") == "[]"
+    expect removable(ann) == [["fax"], ["nightly"]]
+
+    expect ann.post("/batches", "\u{FEFF}{body}").status() == 400
+    expect ann.get("/report").json_at("doubtful") == `["nightly"]` and removable(ann) == [["fax"]]
   })
 }

@@ -169,3 +169,18 @@ test "a part has only its own doubtful and unlisted functions, but every warning
     expect part.text_at("calls_uploaded_at") == ann.get("/report").text_at("calls_uploaded_at")
   })
 }
+
+test "dead functions that call each other across parts can only go by the full report" {
+  with_server(() => {
+    ann = new_account(["bill.a", "shop.b"], ["bill.a shop.b", "shop.b bill.a"])
+    watch_june_1(ann)
+    expect ann.get("/report").json_at("removable")
+      == `[{"functions":["bill.a","shop.b"],"watched_seconds":86400}]`
+
+    expect removable(ann, "bill.").is_empty() and removable(ann, "shop.").is_empty()
+    expect ann.get(report_path("bill.")).json_at("held")
+      == `[{"function":"bill.a","callers":[{"function":"shop.b","status":"silent","hits":0}]}]`
+    expect ann.get(report_path("shop.")).json_at("held")
+      == `[{"function":"shop.b","callers":[{"function":"bill.a","status":"silent","hits":0}]}]`
+  })
+}

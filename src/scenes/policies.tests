@@ -1,7 +1,10 @@
 // Saving and showing a policy.
 import server/scenarios
 import ../main { with_server }
-import ../scenes { cron, june_1, put_policy, SentPolicy, SentRole, sign_up, web }
+import ../scenes {
+  cron, june_1, new_account, put_policy, removable, report_as, SentPolicy, SentRole, sign_up,
+  waiting, web,
+}
 
 with scenarios
 
@@ -41,5 +44,16 @@ test "a policy's roles are kept as they were sent, and bad ones change nothing" 
 
     expect ann.get("/policy").json_at("roles")
       == `[{"name":"web"},{"name":"cron","from":"2026-06-01T00:00:00.000Z","until":"2026-06-01T00:00:00.000001Z"}]`
+  })
+}
+
+test "a policy that leaves out its roles drops them" {
+  with_server(() => {
+    ann = new_account(policy: SentPolicy { roles: [cron] })
+    report_as(ann, "web", june_1, june_1 + 24h)
+    expect waiting(ann) == `["fax","nightly"]`
+
+    expect ann.put("/policy", `{"days": 1, "month_ends": 0}`).status() == 200
+    expect ann.get("/policy").json_at("roles") == "[]" and removable(ann) == [["fax"], ["nightly"]]
   })
 }

@@ -2,7 +2,7 @@
 import server/scenarios { power_loss, start }
 import ../main { with_server }
 import ../scenes {
-  batch, january_31, new_account, new_year, put_policy, rare_callers, register, removable,
+  batch, january_31, june_1, new_account, new_year, put_policy, rare_callers, register, removable,
   SentPolicy, sign_up, upload_calls, watch_june_1,
 }
 
@@ -110,5 +110,51 @@ test "an entry point isn't put down to a rare caller, but can still be removed" 
 
     expect upload_calls(ann, ["*main restart serve", "restart main flush", "*old"]).status() == 204
     expect rare_callers(ann) == ["restart: flush"] and removable(ann) == [["old"]]
+  })
+}
+
+test "a marker in a long-running `main` swallows the other rare callers" {
+  with_server(() => {
+    calls: List<Text> = ["*main serve", "serve export", "export row"]
+    markers: List<Text> = ["serve", "export", "row"]
+    hits: List<(Text, Int)> = [("serve", 5000), ("export", 2)]
+    if each(true, false) {
+      ann = new_account(markers + ["main"], calls)
+      watch_june_1(ann, hits + [("main", 1)])
+      expect rare_callers(ann) == ["export main: export row serve"]
+    } else {
+      ann = new_account(markers, calls)
+      watch_june_1(ann, hits)
+      expect rare_callers(ann) == ["export: row"]
+    }
+  })
+}
+
+test "a new function inherits the silence of a deleted one with the same name" {
+  with_server(() => {
+    ann = new_account()
+    watch_june_1(ann)
+    _ = register(ann, "v2", ["nightly"])
+    _ = upload_calls(ann, ["nightly"])
+    expect ann.post("/batches", batch("2", "v2", june_1 + 24h, june_1 + 48h)).status() == 201
+    report = ann.get("/report")
+    expect report.json_at("removable") == `[{"functions":["nightly"],"watched_seconds":172800}]`
+    expect report.json_at("unlisted") == `["fax"]`
+
+    _ = register(ann, "v3", ["fax", "nightly"])
+    _ = upload_calls(ann, ["fax", "nightly"])
+    expect ann.get("/report").json_at("removable.0")
+      == `{"functions":["fax"],"watched_seconds":86400}`
+  })
+}
+
+test "nothing warns that the call list is older than the code" {
+  with_server(() => {
+    ann = new_account()
+    _ = register(ann, "v2", ["fax", "nightly", "fresh"])
+    sent = batch("1", "v2", june_1, june_1 + 24h, [("fresh", 5000)])
+    expect ann.post("/batches", sent).status() == 201
+    expect ann.get("/markers/fresh").text_at("status") == "busy"
+    expect not ann.get("/report").contains("fresh") and removable(ann) == [["fax"], ["nightly"]]
   })
 }

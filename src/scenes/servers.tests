@@ -54,3 +54,19 @@ test "a batch with no time doesn't make a server look up to date" {
     }
   })
 }
+
+test "of two batches that end together, a server is listed with the one that was counted last" {
+  with_server(() => {
+    ann = new_account()
+    first = batch("1", "v1", june_1, june_1 + 24h)
+    expect ann.post("/batches", first.replace(`"id"`, `"role":null,"id"`)).status() == 201
+    expect ann.post("/batches", first).status() == 200
+
+    second = batch("2", "v2", june_1, june_1 + 24h, role: "cron")
+    for (body, status) in [(second, 201), (first, 200)] {
+      expect ann.post("/batches", body).status() == status
+      expect ann.get("/servers").json_at("servers")
+        == `[{"server":"web","role":"cron","release":"v2","reported_until":"2026-06-02T00:00:00.000Z"}]`
+    }
+  })
+}
