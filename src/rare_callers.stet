@@ -6,9 +6,8 @@ import ./call_graph { CallGraph }
 // A rare function in the middle of a chain is in both lists.
 pub data Dependents { callers: List<Text>, kept_alive: List<Text> }
 
-pub fn Dependents.names_any_with(self, prefix: Str) -> Bool {
-  @callers.any(name => name.starts_with(prefix))
-    or @kept_alive.any(name => name.starts_with(prefix))
+pub fn Dependents.names_any(self, is_wanted: fn(Text) -> Bool) -> Bool {
+  @callers.any(is_wanted) or @kept_alive.any(is_wanted)
 }
 
 // `going` is the functions that are proposed for removal, whose calls keep nothing alive.

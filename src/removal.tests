@@ -1,7 +1,8 @@
 import ./call_graph { Entry }
 
 fn groups_among(entries: [Entry], silent: [Text]) -> List<List<Text>> {
-  removable_groups(CallGraph(entries), Set.of(silent))
+  calls = CallGraph(entries)
+  calls.groups(removable(calls, Set.of(silent)))
 }
 
 test "functions that only call each other go together, until something else calls one" {

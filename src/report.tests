@@ -7,7 +7,7 @@ import ./report_model { Codebase }
 
 // Expects the model's report when the functions, in order, have these statuses, and returns it.
 fn expect_agreement(statuses: [model.Status], entries: Entries, part: Part) -> report_model.Report {
-  var markers = List<Marker>(), found = Findings()
+  var markers = List<Marker>(), findings = Findings()
   for at, function in Function.all {
     status = statuses[at]
     if status is :unmarked { continue }
@@ -16,7 +16,7 @@ fn expect_agreement(statuses: [model.Status], entries: Entries, part: Part) -> r
     (hits, seconds) = (if status is :rare | :busy { 1 + at } else { 0 }, [7, 5, 9, 6, 8][at])
     last_hit: Moment? = if hits > 0 { model.time_at(at) } else { none }
     markers.push(Marker { function, status, hits, last_hit, watched_seconds: seconds })
-    found[function.name] = Finding {
+    findings[function.name] = Finding {
       status: Status.from_name(status.name) else panic("both have the same statuses"),
       hits,
       last_hit,
@@ -34,10 +34,17 @@ fn expect_agreement(statuses: [model.Status], entries: Entries, part: Part) -> r
     entry: entry.is_entry_point,
   })
 
-  list = CallList { entries: listed, uploaded_at: Moment.epoch() }
-  made = report_on(list, found, part.prefix, [], [], [], [])
-  shown = json.decode<report_model.Report>(json.encode(made))
-  expect shown == Codebase { markers, entries }.report(part)
+  decided = verdict.on_part(listed, findings, part.prefix)
+  made = json.object()
+    .put("removable", view_groups(decided, findings))
+    .put("held", view_held(decided, findings))
+    .put("rare_callers", view_leads(decided, findings))
+    .put("doubtful", decided.doubtful)
+    .put("unlisted", decided.unlisted())
+
+  // Repeating the prefix is left to `report_for`, which the scenes compare with the model.
+  shown = json.decode<report_model.Report>(made.finish())
+  expect shown == report_model.Report { ..Codebase { markers, entries }.report(part), prefix: none }
   shown
 }
 

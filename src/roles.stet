@@ -1,6 +1,6 @@
 // What the report says of the policy's roles, and of the roles that it doesn't name.
 import ./access { Viewer }
-import ./evidence { Findings }
+import ./coverage { Waiting }
 import ./policy { Role }
 import ./state { State }
 import ./timeline
@@ -9,18 +9,9 @@ import ./timeline
 // `waiting`.
 pub data Progress { role: Text, reported_until: Moment?, missed_seconds: Int }
 
-pub fn progress(
-  state: State,
-  viewer: Viewer,
-  roles: [Role],
-  found: Findings,
-  prefix: Str,
-) -> List<Progress> {
+pub fn progress(state: State, viewer: Viewer, roles: [Role], waiting: [Waiting]) -> List<Progress> {
   List.filled_by(roles.size, at => {
-    missed = found.filter_map((function, finding) => {
-      if function.starts_with(prefix) { (try finding.waiting).missed[at] } else { none }
-    })
-
+    missed = waiting.map(function => function.missed[at])
     Progress {
       role: roles[at].name,
       reported_until: reported_until(state, viewer, roles[at].name),
