@@ -83,19 +83,19 @@ pub fn Batch.refusal(self, now: Moment) -> BadPeriod? {
 // Tells a resent batch from another with the same name, however its JSON was laid out. A count of 0
 // is the same as leaving the name out.
 pub fn Batch.digest(self) -> [u8; 32] {
-  @digest_with(@hits.counts.filter_map((marker, count) => if count > 0 {
+  @digest_of(@hits.counts.filter_map((marker, count) => if count > 0 {
     (marker, count)
   } else {
     none
   }))
 }
 
-// What earlier versions saved, which covers the counts of 0 too.
-pub fn Batch.old_digest(self) -> [u8; 32] {
-  @digest_with(@hits.counts.map((marker, count) => (marker, count)))
+// What was saved while a count of 0 was part of a batch's contents.
+pub fn Batch.digest_with_zero_counts(self) -> [u8; 32] {
+  @digest_of(@hits.counts.map((marker, count) => (marker, count)))
 }
 
-fn Batch.digest_with(self, take hits: List<(FunctionName, HitCount)>) -> [u8; 32] {
+fn Batch.digest_of(self, take hits: List<(FunctionName, HitCount)>) -> [u8; 32] {
   hits.sort()
   contents = (@release, @from.micros(), @to.micros(), hits)
 
@@ -103,4 +103,15 @@ fn Batch.digest_with(self, take hits: List<(FunctionName, HitCount)>) -> [u8; 32
   sha256.sha256(
     if @role is some(role) { json.encode((role, contents)) } else { json.encode(contents) }
   )
+}
+
+// A batch and its digest, which is slow to work out for a large one.
+pub type Digested { pub readonly batch: read Batch, pub readonly digest: [u8; 32] }
+  claim @digest == @batch.digest()
+
+pub fn Digested.new(batch: Batch) -> Digested { Digested { batch, digest: batch.digest() } }
+
+// Whether a saved digest is this batch's. The earlier form is only worked out if today's differs.
+pub fn Digested.matches(self, saved: [u8; 32]) -> Bool {
+  saved == @digest or saved == @batch.digest_with_zero_counts()
 }

@@ -1,4 +1,5 @@
 import codec
+import server/saved_state
 import ./batch { SentHits }
 import ./names { Label }
 
@@ -28,6 +29,6 @@ test "a batch with a count of 0 that an earlier version saved is a resend if it'
   }
 
   viewer = access.writer_for(saved_state.fake_tx("ann", noon))
-  expect record(edit state, viewer, sent, sent.digest(), noon)
+  expect record(edit state, viewer, Digested(sent), noon)
     == if fax == 2 { :resent } else { :name_taken }
 }
