@@ -41,6 +41,11 @@ pub data Batch is Json {
   hits: SentHits = SentHits {},
 }
 
+// Whether the batch says that its server ran this release at this moment.
+pub spec fn Batch.reports(self, release: Str, moment: Int) -> Bool {
+  release == @release and @from.micros() <= moment < @to.micros()
+}
+
 // The functions that the batch says ran.
 pub fn Batch.ran(self) -> List<FunctionName> {
   claim every function: FunctionName {

@@ -8,7 +8,8 @@ import ./observation { Observation, Status }
 import ./policies
 import ./policy { Calendar, Policy, Role }
 import ./state { Hits, State }
-import ./timeline { covers, Span, Timeline }
+import ./timeline { covers, Timeline }
+import ./uptime
 import ./watches { Reported, Watches }
 
 // For the routes that gather evidence. An account near its quotas needs more than the defaults.
@@ -118,10 +119,11 @@ fn hits_of(state: State, viewer: Viewer) -> Map<Text, Hits> {
 fn watches_of(state: State, viewer: Viewer, roles: [Role]) -> Watches {
   claim every marker: Text {
     every moment: Int {
-      result.is_watched(marker, none, moment) == facts.was_watched(state, viewer, marker, moment)
+      result.is_watched(marker, none, moment)
+          == facts.was_reported(state, viewer, none, marker, moment)
         and every role in roles {
           result.is_watched(marker, role.name, moment)
-            == facts.role_covers(state, viewer, role.name, marker, moment)
+            == facts.was_reported(state, viewer, role.name, marker, moment)
         }
     }
   }
@@ -133,7 +135,7 @@ fn watches_of(state: State, viewer: Viewer, roles: [Role]) -> Watches {
         watches.is_watched(marker, none, moment) == any release: Text {
           not _rest.rows_left().has((viewer.account(), release))
             and facts.contains(state, viewer, release, marker)
-            and facts.was_reporting(state, viewer, release, moment)
+            and facts.was_reporting(state, viewer, none, release, moment)
         }
       }
     }
@@ -144,7 +146,7 @@ fn watches_of(state: State, viewer: Viewer, roles: [Role]) -> Watches {
           watches.is_watched(marker, role.name, moment) == any release: Text {
             not _rest.rows_left().has((viewer.account(), release))
               and facts.contains(state, viewer, release, marker)
-              and facts.role_was_reporting(state, viewer, role.name, release, moment)
+              and facts.was_reporting(state, viewer, role.name, release, moment)
           }
         }
       }
@@ -159,10 +161,10 @@ fn watches_of(state: State, viewer: Viewer, roles: [Role]) -> Watches {
 
 fn reports_of(state: State, viewer: Viewer, release: Str, roles: [Role]) -> Reported {
   claim every moment: Int {
-    result.has(none, moment) == facts.was_reporting(state, viewer, release, moment)
+    result.has(none, moment) == facts.was_reporting(state, viewer, none, release, moment)
       and every role in roles {
         result.has(role.name, moment)
-          == facts.role_was_reporting(state, viewer, role.name, release, moment)
+          == facts.was_reporting(state, viewer, role.name, release, moment)
       }
   }
 
@@ -171,58 +173,14 @@ fn reports_of(state: State, viewer: Viewer, release: Str, roles: [Role]) -> Repo
     invariant every done in roles[..at] {
       by_role.get(done.name) is some(reported) and every moment: Int {
         covers(reported.spans, moment)
-          == facts.role_was_reporting(state, viewer, done.name, release, moment)
+          == facts.was_reporting(state, viewer, done.name, release, moment)
       }
     }
 
-    by_role[role.name] = timeline.union_of(role_periods(state, viewer, role.name, release))
+    by_role[role.name] = uptime.timeline_of(state, viewer, role.name, release)
   }
 
-  Reported { by_anyone: timeline.union_of(reported_periods(state, viewer, release)), by_role }
-}
-
-// When servers reported that they ran the release. The periods may overlap.
-fn reported_periods(state: State, viewer: Viewer, release: Str) -> List<Span> {
-  claim every moment: Int {
-    covers(result, moment) == facts.was_reporting(state, viewer, release, moment)
-  }
-
-  var periods = List<Span>()
-  for row in state.uptime.all().under((viewer.account(), release)) {
-    invariant every moment: Int {
-      covers(periods, moment) == any date: time.Date {
-        not _rest.rows_left().has((viewer.account(), release, date))
-          and facts.reported_on(state, viewer, release, date, moment)
-      }
-    }
-
-    stored = row.value()
-    periods.extend(viewer.open(stored).periods)
-  }
-
-  periods
-}
-
-// The same, of just the batches with this role.
-fn role_periods(state: State, viewer: Viewer, role: Str, release: Str) -> List<Span> {
-  claim every moment: Int {
-    covers(result, moment) == facts.role_was_reporting(state, viewer, role, release, moment)
-  }
-
-  var periods = List<Span>()
-  for row in state.role_uptime.all().under((viewer.account(), role, release)) {
-    invariant every moment: Int {
-      covers(periods, moment) == any date: time.Date {
-        not _rest.rows_left().has((viewer.account(), role, release, date))
-          and facts.role_reported_on(state, viewer, role, release, date, moment)
-      }
-    }
-
-    stored = row.value()
-    periods.extend(viewer.open(stored).periods)
-  }
-
-  periods
+  Reported { by_anyone: uptime.timeline_of(state, viewer, none, release), by_role }
 }
 
 // Whether a release contains the marker, or a server has reported a hit on it, counted or not.

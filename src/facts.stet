@@ -1,10 +1,11 @@
 // What an account's saved rows say, in the spec's own terms. Claims use these, and none of them
 // runs. They read the rows directly, and must call none of the code that they judge.
 import time { Date }
+import server/private_rows { Private }
 import ./access { Viewer }
 import ./observation { day_counts, time_watched }
 import ./policy { Calendar, Day, Policy, Role }
-import ./state { State }
+import ./state { State, Uptime }
 import ./timeline { all_time, covers }
 
 // Whether no server has said that the marker was hit, and it has been watched for all that the
@@ -56,25 +57,25 @@ pub spec fn is_doubted(state: State, viewer: Viewer, marker: Str) -> Bool {
     or state.lost_doubts.row(viewer.account()) is not none
 }
 
-// Whether the marker was watched at this moment, and every role that's required then covers it.
+// Whether the marker was reported at this moment, and by every role that's required then.
 pub spec fn counts(state: State, viewer: Viewer, marker: Str, moment: Int) -> Bool {
-  was_watched(state, viewer, marker, moment) and every role in saved_policy(state, viewer).roles {
-    if role.is_required(moment) { role_covers(state, viewer, role.name, marker, moment) }
-  }
+  was_reported(state, viewer, none, marker, moment)
+    and every role in saved_policy(state, viewer).roles {
+      if role.is_required(moment) { was_reported(state, viewer, role.name, marker, moment) }
+    }
 }
 
-// Whether a batch with this role reported a release containing the marker at this moment.
-pub spec fn role_covers(state: State, viewer: Viewer, role: Str, marker: Str, moment: Int) -> Bool {
+// Whether the role was running and reporting a release that contains the marker at this moment.
+// Here and below, a `role` of none stands for any server, with a role or without.
+pub spec fn was_reported(
+  state: State,
+  viewer: Viewer,
+  role: Str?,
+  marker: Str,
+  moment: Int,
+) -> Bool {
   any release: Text {
-    contains(state, viewer, release, marker)
-      and role_was_reporting(state, viewer, role, release, moment)
-  }
-}
-
-// Whether a release containing the marker was running and reporting at this moment.
-pub spec fn was_watched(state: State, viewer: Viewer, marker: Str, moment: Int) -> Bool {
-  any release: Text {
-    contains(state, viewer, release, marker) and was_reporting(state, viewer, release, moment)
+    contains(state, viewer, release, marker) and was_reporting(state, viewer, role, release, moment)
   }
 }
 
@@ -83,44 +84,35 @@ pub spec fn contains(state: State, viewer: Viewer, release: Str, marker: Str) ->
     and any listed in registered.markers { listed == marker }
 }
 
-// Whether a server has reported that it ran the release at this moment.
-pub spec fn was_reporting(state: State, viewer: Viewer, release: Str, moment: Int) -> Bool {
-  any date: Date { reported_on(state, viewer, release, date, moment) }
+// Whether the role has reported that it ran the release at this moment.
+pub spec fn was_reporting(
+  state: State,
+  viewer: Viewer,
+  role: Str?,
+  release: Str,
+  moment: Int,
+) -> Bool {
+  any date: Date { reported_on(state, viewer, role, release, date, moment) }
 }
 
 // The same, of just the batches that began on one date.
 pub spec fn reported_on(
   state: State,
   viewer: Viewer,
+  role: Str?,
   release: Str,
   date: Date,
   moment: Int,
 ) -> Bool {
-  viewer.sees(state.uptime.row((viewer.account(), release, date))) is some(uptime)
-    and covers(uptime.periods, moment)
+  if role is some(name) {
+    row_covers(viewer, state.role_uptime.row((viewer.account(), name, release, date)), moment)
+  } else {
+    row_covers(viewer, state.uptime.row((viewer.account(), release, date)), moment)
+  }
 }
 
-// Whether a batch with this role has reported that it ran the release at this moment.
-pub spec fn role_was_reporting(
-  state: State,
-  viewer: Viewer,
-  role: Str,
-  release: Str,
-  moment: Int,
-) -> Bool {
-  any date: Date { role_reported_on(state, viewer, role, release, date, moment) }
-}
-
-pub spec fn role_reported_on(
-  state: State,
-  viewer: Viewer,
-  role: Str,
-  release: Str,
-  date: Date,
-  moment: Int,
-) -> Bool {
-  viewer.sees(state.role_uptime.row((viewer.account(), role, release, date))) is some(uptime)
-    and covers(uptime.periods, moment)
+pub spec fn row_covers(viewer: Viewer, row: Private<Uptime>?, moment: Int) -> Bool {
+  viewer.sees(row) is some(uptime) and covers(uptime.periods, moment)
 }
 
 // Whether the server is listed as having reported until after this moment.

@@ -1,14 +1,11 @@
 // Writes a new batch into an account's rows, and leaves them alone for any other.
-import time
 import server/private_rows { Private }
 import ./access { Viewer }
 import ./batch { BadPeriod, Batch, Digested }
-import ./facts {
-  has_reported_past, hit_count, reported_on, role_reported_on, role_was_reporting, was_reporting,
-}
-import ./state { Hits, LastReport, Receipt, RoleDay, SeenRole, State, Uptime }
-import ./timeline { covers, Span }
+import ./facts { has_reported_past, hit_count, was_reporting }
 import ./names { FunctionName }
+import ./state { Hits, LastReport, Receipt, SeenRole, State }
+import ./uptime
 
 pub type Outcome = recorded | resent | name_taken | refused(BadPeriod)
 
@@ -37,7 +34,6 @@ pub fn record(edit state: State, viewer: Viewer, sent: Digested, now: Moment) ->
   }
 
   claim if result is :recorded { has_added_period(old state, state, viewer, sent.batch) }
-  claim if result is :recorded { has_added_role_period(old state, state, viewer, sent.batch) }
   claim if result is :recorded { has_moved_server(old state, state, viewer, sent.batch) }
 
   batch = sent.batch
@@ -55,33 +51,23 @@ pub fn record(edit state: State, viewer: Viewer, sent: Digested, now: Moment) ->
     }
   }
 
-  add_uptime(edit state, viewer, batch)
-  add_role_uptime(edit state, viewer, batch)
-  if batch.role is some(role) { note_role(edit state, viewer, role) }
+  uptime.add(edit state, viewer, none, batch)
+  if batch.role is some(role) {
+    uptime.add(edit state, viewer, role, batch)
+    note_role(edit state, viewer, role)
+  }
+
   note_server(edit state, viewer, batch)
   :recorded
 }
 
 spec fn has_added_period(before: State, after: State, viewer: Viewer, batch: Batch) -> Bool {
-  every release: Text {
-    every moment: Int {
-      was_reporting(after, viewer, release, moment)
-        == (was_reporting(before, viewer, release, moment)
-          or (release == batch.release and batch.from.micros() <= moment < batch.to.micros()))
-    }
-  }
-}
-
-spec fn has_added_role_period(before: State, after: State, viewer: Viewer, batch: Batch) -> Bool {
-  every role: Text {
+  every role: Text? {
     every release: Text {
       every moment: Int {
-        role_was_reporting(after, viewer, role, release, moment)
-          == (role_was_reporting(before, viewer, role, release, moment)
-            or (batch.role is some(own)
-              and role == own
-              and release == batch.release
-              and batch.from.micros() <= moment < batch.to.micros()))
+        was_reporting(after, viewer, role, release, moment)
+          == (was_reporting(before, viewer, role, release, moment)
+            or ((role is none or role == batch.role) and batch.reports(release, moment)))
       }
     }
   }
@@ -107,47 +93,6 @@ fn add_hits(edit state: State, viewer: Viewer, marker: Str, take hits: Hits) {
   }
 
   state.hits.put(viewer.key(marker), Private(viewer.account(), hits))
-}
-
-fn add_uptime(edit state: State, viewer: Viewer, batch: Batch) {
-  claim has_added_period(old state, state, viewer, batch)
-
-  period = timeline.between(batch.from, batch.to) else return
-  key: (Text, Text, time.Date) = (viewer.account(), batch.release, time.date(batch.from))
-  merged = with_period(viewer, state.uptime.get(key), period)
-  state.uptime.put(key, Private(viewer.account(), merged))
-  prove every moment: Int {
-    reported_on(state, viewer, batch.release, key.2, moment)
-      == (period.has(moment) or reported_on(old state, viewer, batch.release, key.2, moment))
-  }
-}
-
-fn add_role_uptime(edit state: State, viewer: Viewer, batch: Batch) {
-  claim has_added_role_period(old state, state, viewer, batch)
-
-  role = batch.role else return
-  period = timeline.between(batch.from, batch.to) else return
-  key: RoleDay = (viewer.account(), role, batch.release, time.date(batch.from))
-  merged = with_period(viewer, state.role_uptime.get(key), period)
-  state.role_uptime.put(key, Private(viewer.account(), merged))
-  prove every moment: Int {
-    role_reported_on(state, viewer, role, batch.release, key.3, moment)
-      == (period.has(moment)
-        or role_reported_on(old state, viewer, role, batch.release, key.3, moment))
-  }
-}
-
-// A day's periods, with one more merged in.
-fn with_period(viewer: Viewer, row: read Private<Uptime>?, period: Span) -> Uptime {
-  claim every moment: Int {
-    covers(result.periods, moment)
-      == (period.has(moment)
-        or (viewer.sees(row) is some(earlier) and covers(earlier.periods, moment)))
-  }
-
-  var periods = if row is some(stored) { copy viewer.open(stored).periods } else { [] }
-  periods.push(period)
-  Uptime { periods: timeline.union_of(periods).spans }
 }
 
 // A role counts toward the account's quota even if its batch has no time.

@@ -2,6 +2,7 @@ import codec
 import server/saved_state
 import ./batch { SentHits }
 import ./names { Label }
+import ./state
 
 const noon = Moment.from_seconds(1_800_014_400)
 
@@ -14,10 +15,10 @@ table Earlier  | role: Label? | digest: Str {
 test "a batch with a count of 0 that an earlier version saved is a resend if it's unchanged" {
   (earlier, fax) = (each(Earlier.all), each(2, 3))
   saved = codec.from_hex(earlier.digest) else panic("that's hex")
-  var state = State {}, digest = [u8(0); 32]
+  var state = state.State {}, digest = [u8(0); 32]
   for at, byte in saved { digest[at] = byte }
 
-  state.receipts.put(("ann", "web", "1"), Private("ann", Receipt { digest }))
+  state.receipts.put(("ann", "web", "1"), Private("ann", state.Receipt { digest }))
   sent = Batch {
     server: "web",
     id: "1",

@@ -37,7 +37,10 @@ pub data LastReport { release: Text, until: Moment?, role: Text? = none }
 
 pub data CallList { entries: List<Entry>, uploaded_at: Moment }
 
-pub type RoleDay = (Text, Text, Text, Date)
+// The keys of the periods. The date is the one in UTC on which they began, so that a heartbeat
+// rewrites one small row. The release needn't be registered yet.
+pub type ReleaseDay = (Text, Text, Date)     // account, release, date
+pub type RoleDay = (Text, Text, Text, Date)  // account, role, release, date
 
 pub type State {
   // By account and name.
@@ -59,16 +62,15 @@ pub type State {
   // By account, once `doubts` has had no room for a name. Any function may then have been the one.
   pub lost_doubts: store.Table<Text, Private<Doubt>> = store.Table(),
 
-  // By account, release and the UTC date on which the periods began, so that a heartbeat rewrites
-  // one small row. The release needn't be registered yet.
-  pub uptime: store.Table<(Text, Text, Date), Private<Uptime>, store.InMemory, UptimeIndexes> =
+  // Every batch adds its period here.
+  pub uptime: store.Table<ReleaseDay, Private<Uptime>, store.InMemory, UptimeIndexes> =
     store.Table(),
 
   // By account and role.
   pub roles: store.Table<(Text, Text), Private<SeenRole>> = store.Table(),
 
-  // By account, role, release and date. A batch with a role adds its period here and to `uptime`.
-  pub role_uptime: store.Table<RoleDay, Private<Uptime>, store.InMemory, RoleUptimeIndexes> =
+  // A batch with a role adds its period here too.
+  pub role_uptime: store.Table<RoleDay, Private<Uptime>, store.InMemory, UptimeIndexes> =
     store.Table(),
 
   // By account and server.
@@ -93,15 +95,13 @@ ReleaseIndexes is store.Indexes<(Text, Text), Private<Release>> {
 
 pub data UptimeIndexes { periods: store.Index<Text> }
 
-UptimeIndexes is store.Indexes<(Text, Text, Date), Private<Uptime>> {
-  fn add_keys(edit self, key: (Text, Text, Date), stored: Private<Uptime>) {
+UptimeIndexes is store.Indexes<ReleaseDay, Private<Uptime>> {
+  fn add_keys(edit self, key: ReleaseDay, stored: Private<Uptime>) {
     @periods.add_amount(key.0, stored.read_for_index(@periods).periods.size)
   }
 }
 
-pub data RoleUptimeIndexes { periods: store.Index<Text> }
-
-RoleUptimeIndexes is store.Indexes<RoleDay, Private<Uptime>> {
+UptimeIndexes is store.Indexes<RoleDay, Private<Uptime>> {
   fn add_keys(edit self, key: RoleDay, stored: Private<Uptime>) {
     @periods.add_amount(key.0, stored.read_for_index(@periods).periods.size)
   }
