@@ -3,6 +3,7 @@ import server/private_rows { Private }
 import ./access { Viewer }
 import ./facts { is_doubted }
 import ./names { FunctionName }
+import ./quotas
 import ./state { Doubt, State }
 
 pub fn remember(edit state: State, viewer: Viewer, ran: [FunctionName]) {
@@ -11,7 +12,8 @@ pub fn remember(edit state: State, viewer: Viewer, ran: [FunctionName]) {
     state.hits.row((viewer.account(), function)) is not none or is_doubted(state, viewer, function)
   }
 
-  // No other is doubted, unless the account has run out of room.
+  // No other is doubted, unless the account has run out of room. The number is README.md's, so that
+  // a slip in the quota can't change this claim too.
   claim every function: Text {
     if is_doubted(state, viewer, function) and not is_doubted(old state, viewer, function) {
       (any named in ran { named == function })
@@ -36,7 +38,7 @@ pub fn remember(edit state: State, viewer: Viewer, ran: [FunctionName]) {
     key = viewer.key(function)
     if state.hits.has(key) or state.doubts.has(key) { continue }
 
-    if remembered >= 100_000 {
+    if remembered >= quotas.doubtful_names {
       state.lost_doubts.insert(viewer.account(), Private(viewer.account(), Doubt {}))
       return
     }

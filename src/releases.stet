@@ -7,6 +7,7 @@ import server/verbs { Verbs }
 import ./access { Viewer }
 import ./names { FunctionName, Label }
 import ./paging { Wanted }
+import ./quotas
 import ./state { database, Past, Release, State }
 
 pub fn add_routes(edit router: http.Router<Text>) {
@@ -70,7 +71,7 @@ fn register(caller: SignedIn<Text>, request: Request, label: Label, new: NewRele
     }
 
     add(edit state, viewer, label, Release { markers }, new.correction)
-    if different_markers(state, viewer) > 100_000 {
+    if different_markers(state, viewer) > quotas.different_markers {
       fail error.conflict(
         "an account has at most 100,000 different markers",
         code: "too_many_markers",

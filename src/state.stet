@@ -3,11 +3,12 @@
 import time { Date }
 import server/private_rows { Private }
 import server/saved_state { Tx }
-import server/store
-import ./access
+import server/store { Indexes, Place, SavedKey }
+import ./access { Viewer }
 import ./call_graph { Entry }
 import ./names { FunctionName }
 import ./policy { Policy }
+import ./quotas
 import ./timeline { Span }
 
 // The functions that have a marker in one release, sorted and without repeats.
@@ -112,128 +113,168 @@ pub State is saved_state.Stored {
 
   // This runs after every change, whichever route made it. If a rule is broken, nothing is saved.
   fn rules(before: State, after: State, edit tx: Tx) {
-    // A new table won't compile until it's listed here.
-    State {
-      releases,
-      pasts,
-      receipts,
-      hits,
-      doubts,
-      lost_doubts,
-      uptime,
-      roles,
-      role_uptime,
-      servers,
-      policies,
-      call_lists,
-    } = after
-
-    user = tx.user_id
-    only_own_rows = releases.all_changes(before.releases, (key, _, row) => is_own(user, key.0, row))
-      and pasts.all_changes(before.pasts, (key, _, row) => is_own(user, key.0, row))
-      and receipts.all_changes(before.receipts, (key, _, row) => is_own(user, key.0, row))
-      and hits.all_changes(before.hits, (key, _, row) => is_own(user, key.0, row))
-      and doubts.all_changes(before.doubts, (key, _, row) => is_own(user, key.0, row))
-      and lost_doubts.all_changes(before.lost_doubts, (key, _, row) => is_own(user, key, row))
-      and uptime.all_changes(before.uptime, (key, _, row) => is_own(user, key.0, row))
-      and roles.all_changes(before.roles, (key, _, row) => is_own(user, key.0, row))
-      and role_uptime.all_changes(before.role_uptime, (key, _, row) => is_own(user, key.0, row))
-      and servers.all_changes(before.servers, (key, _, row) => is_own(user, key.0, row))
-      and policies.all_changes(before.policies, (key, _, row) => is_own(user, key, row))
-      and call_lists.all_changes(before.call_lists, (key, _, row) => is_own(user, key, row))
-
+    only_own_rows = changes_only_own_rows(before, after, tx.user_id)
     kept_only_own_rows = tx.keeps_rule("an account changes only its own rows", only_own_rows)
     proved require kept_only_own_rows
     if not only_own_rows { return }  // The rules below open rows as the user.
 
-    // Otherwise a marker that's added today would be credited with the release's whole past.
-    releases_fixed = releases.all_changes(before.releases, (_, old_row, new_row) => {
-      old_row is none or new_row is none
-    })
-
+    releases_fixed = edits_no_release(before, after)
     kept_releases_fixed = tx.keeps_rule("a release's markers are never edited", releases_fixed)
     proved require kept_releases_fixed
 
-    // Nor may that happen by deleting a release and registering it again, which looks for this row.
-    // One that hasn't reported needs it too, since a batch can arrive at any time.
-    pasts_noted = pasts.all_old_rows(before.pasts, _ => false)
-      and releases.all_changes(before.releases, (key, _, row) => row is not none or pasts.has(key))
-
+    pasts_noted = notes_every_past(before, after)
     kept_pasts_noted = tx.keeps_rule("a deleted release's past is noted for ever", pasts_noted)
     proved require kept_pasts_noted
 
     // Together, these two keep a resent batch from counting, since it has its receipt already.
-    receipts_fixed = receipts.all_old_rows(before.receipts, _ => false)
+    receipts_fixed = keeps_every_row(before.receipts, after.receipts)
     kept_receipts_fixed = tx.keeps_rule("a receipt is kept for ever", receipts_fixed)
     proved require kept_receipts_fixed
 
-    has_new_receipt = not receipts.all_changes(before.receipts, (_, _, _) => false)
-    same_evidence = hits.all_changes(before.hits, (_, _, _) => false)
-      and uptime.all_changes(before.uptime, (_, _, _) => false)
-      and roles.all_changes(before.roles, (_, _, _) => false)
-      and role_uptime.all_changes(before.role_uptime, (_, _, _) => false)
-
-    from_new_batch = has_new_receipt or same_evidence
+    from_new_batch =
+      not is_unchanged(before.receipts, after.receipts) or has_same_evidence(before, after)
     kept_from_new_batch = tx.keeps_rule("evidence only comes with a new batch", from_new_batch)
     proved require kept_from_new_batch
 
     viewer = access.writer_for(tx)
-    hits_only_grow = hits.all_changes(before.hits, (_, old_row, new_row) => {
-      earlier = old_row else return true
-      new_row is some(later) and viewer.open(later).count >= viewer.open(earlier).count
-    })
-
+    hits_only_grow = forgets_no_hit(before, after, viewer)
     kept_hits_only_grow = tx.keeps_rule("a hit is never forgotten", hits_only_grow)
     proved require kept_hits_only_grow
 
-    doubts_fixed = doubts.all_old_rows(before.doubts, _ => false)
-      and lost_doubts.all_old_rows(before.lost_doubts, _ => false)
-
+    doubts_fixed = keeps_every_row(before.doubts, after.doubts)
+      and keeps_every_row(before.lost_doubts, after.lost_doubts)
     kept_doubts_fixed = tx.keeps_rule("a doubt is kept for ever", doubts_fixed)
     proved require kept_doubts_fixed
 
-    // A request may run into the quotas, so each has a message, which it gets with a 409.
-    tx.guard_rule(
-      "an account's batches are within its quota",
-      receipts.count_under(user) <= 100_000_000
-        and hits.count_under(user) <= 100_000
-        and servers.count_under(user) <= 1_000_000,
-      message: "An account has at most 100,000,000 batches, 1,000,000 servers and 100,000 hit markers.",
-    )
-
-    tx.guard_rule(
-      "an account's roles are within its quota",
-      roles.count_under(user) <= 100,
-      message: "An account's batches have at most 100 different roles.",
-    )
-
-    days_are_small = uptime.all_new_values(
-      before.uptime,
-      row => viewer.open(row).periods.size,
-      count => count <= 20_000,
-    )
-      and role_uptime.all_new_values(
-        before.role_uptime,
-        row => viewer.open(row).periods.size,
-        count => count <= 20_000,
-      )
-    tx.guard_rule(
-      "an account's periods are within its quota",
-      days_are_small
-        and uptime.sum_by(it => it.periods, user) <= 500_000
-        and role_uptime.sum_by(it => it.periods, user) <= 500_000,
-      message: "There are too many gaps between batches. Begin each where the last one ended.",
-    )
-
-    tx.guard_rule(
-      "an account's releases are within its quota",
-      releases.count_under(user) <= 10_000 and releases.sum_by(it => it.markers, user) <= 2_000_000,
-      message: "An account has at most 10,000 releases, with 2,000,000 markers among them.",
-    )
+    guard_quotas(before, after, viewer, edit tx)
   }
+}
+
+fn changes_only_own_rows(before: State, after: State, user: Str) -> Bool {
+  // A new table won't compile until it's listed here.
+  State {
+    releases,
+    pasts,
+    receipts,
+    hits,
+    doubts,
+    lost_doubts,
+    uptime,
+    roles,
+    role_uptime,
+    servers,
+    policies,
+    call_lists,
+  } = after
+
+  releases.all_changes(before.releases, (key, _, row) => is_own(user, key.0, row))
+    and pasts.all_changes(before.pasts, (key, _, row) => is_own(user, key.0, row))
+    and receipts.all_changes(before.receipts, (key, _, row) => is_own(user, key.0, row))
+    and hits.all_changes(before.hits, (key, _, row) => is_own(user, key.0, row))
+    and doubts.all_changes(before.doubts, (key, _, row) => is_own(user, key.0, row))
+    and lost_doubts.all_changes(before.lost_doubts, (key, _, row) => is_own(user, key, row))
+    and uptime.all_changes(before.uptime, (key, _, row) => is_own(user, key.0, row))
+    and roles.all_changes(before.roles, (key, _, row) => is_own(user, key.0, row))
+    and role_uptime.all_changes(before.role_uptime, (key, _, row) => is_own(user, key.0, row))
+    and servers.all_changes(before.servers, (key, _, row) => is_own(user, key.0, row))
+    and policies.all_changes(before.policies, (key, _, row) => is_own(user, key, row))
+    and call_lists.all_changes(before.call_lists, (key, _, row) => is_own(user, key, row))
 }
 
 // Whether a row that was saved or removed under `account` belongs to the user.
 fn is_own<T>(user_id: Str, account: Str, row: Private<T>?) -> Bool {
   account == user_id and (row is none or row?.owner == user_id)
+}
+
+// Otherwise a marker that's added today would be credited with the release's whole past.
+fn edits_no_release(before: State, after: State) -> Bool {
+  after.releases.all_changes(before.releases, (_, old_row, new_row) => {
+    old_row is none or new_row is none
+  })
+}
+
+// Nor may that happen by deleting a release and registering it again, which looks for its past. One
+// that hasn't reported needs that row too, since a batch can arrive at any time.
+fn notes_every_past(before: State, after: State) -> Bool {
+  keeps_every_row(before.pasts, after.pasts)
+    and after.releases.all_changes(before.releases, (key, _, row) => {
+      row is not none or after.pasts.has(key)
+    })
+}
+
+fn has_same_evidence(before: State, after: State) -> Bool {
+  is_unchanged(before.hits, after.hits)
+    and is_unchanged(before.uptime, after.uptime)
+    and is_unchanged(before.roles, after.roles)
+    and is_unchanged(before.role_uptime, after.role_uptime)
+}
+
+// The rule's proof needs this to be inline.
+inline fn forgets_no_hit(before: State, after: State, viewer: Viewer) -> Bool {
+  after.hits.all_changes(before.hits, (_, old_row, new_row) => {
+    earlier = old_row else return true
+    new_row is some(later) and viewer.open(later).count >= viewer.open(earlier).count
+  })
+}
+
+// Whether no row was added, edited or removed.
+fn is_unchanged<K: SavedKey, V: Copy + Owned + Equal, In: Place<V>, By: Indexes<K, V>>(
+  before: store.Table<K, V, In, By>,
+  after: store.Table<K, V, In, By>,
+) -> Bool {
+  after.all_changes(before, (_, _, _) => false)
+}
+
+// Whether no row was edited or removed. There may be new ones.
+fn keeps_every_row<K: SavedKey, V: Copy + Owned + Equal, In: Place<V>, By: Indexes<K, V>>(
+  before: store.Table<K, V, In, By>,
+  after: store.Table<K, V, In, By>,
+) -> Bool {
+  after.all_old_rows(before, _ => false)
+}
+
+// A request may run into the quotas, so each has a message, which it gets with a 409.
+fn guard_quotas(before: State, after: State, viewer: Viewer, edit tx: Tx) {
+  user = viewer.account()
+  tx.guard_rule(
+    "an account's batches are within its quota",
+    after.receipts.count_under(user) <= quotas.batches
+      and after.hits.count_under(user) <= quotas.hit_markers
+      and after.servers.count_under(user) <= quotas.servers,
+    message: "An account has at most 100,000,000 batches, 1,000,000 servers and 100,000 hit markers.",
+  )
+
+  tx.guard_rule(
+    "an account's roles are within its quota",
+    after.roles.count_under(user) <= quotas.roles,
+    message: "An account's batches have at most 100 different roles.",
+  )
+
+  tx.guard_rule(
+    "an account's periods are within its quota",
+    has_small_days(before.uptime, after.uptime, viewer)
+      and has_small_days(before.role_uptime, after.role_uptime, viewer)
+      and after.uptime.sum_by(it => it.periods, user) <= quotas.periods
+      and after.role_uptime.sum_by(it => it.periods, user) <= quotas.periods,
+    message: "There are too many gaps between batches. Begin each where the last one ended.",
+  )
+
+  tx.guard_rule(
+    "an account's releases are within its quota",
+    after.releases.count_under(user) <= quotas.releases
+      and after.releases.sum_by(it => it.markers, user) <= quotas.listed_markers,
+    message: "An account has at most 10,000 releases, with 2,000,000 markers among them.",
+  )
+}
+
+fn has_small_days<K: SavedKey, By: Indexes<K, Private<Uptime>>>(
+  before: store.Table<K, Private<Uptime>, store.InMemory, By>,
+  after: store.Table<K, Private<Uptime>, store.InMemory, By>,
+  viewer: Viewer,
+) -> Bool {
+  after.all_new_values(
+    before,
+    row => viewer.open(row).periods.size,
+    count => count <= quotas.periods_in_a_day,
+  )
 }
