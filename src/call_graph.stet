@@ -143,15 +143,15 @@ pub fn CallGraph.groups(self, members: Set<Text>) -> List<List<Text>> {
     any group in result { group.has(member) }
   }
 
-  var found = List<List<Text>>(), placed = Set<Text>()
+  var groups = List<List<Text>>(), placed = Set<Text>()
   for member in members.keys().sorted() {
     if placed.has(member) { continue }
     group = @group_of(member, members)
     placed.extend(group)
-    found.push(group)
+    groups.push(group)
   }
 
-  found
+  groups
 }
 
 // The group has only members, and has every member that calls into it.

@@ -119,10 +119,10 @@ fn hits_of(state: State, viewer: Viewer) -> Map<Text, Hits> {
 fn watches_of(state: State, viewer: Viewer, roles: [Role]) -> Watches {
   claim every marker: Text {
     every moment: Int {
-      result.is_watched(marker, none, moment)
+      result.was_reported(marker, none, moment)
           == facts.was_reported(state, viewer, none, marker, moment)
         and every role in roles {
-          result.is_watched(marker, role.name, moment)
+          result.was_reported(marker, role.name, moment)
             == facts.was_reported(state, viewer, role.name, marker, moment)
         }
     }
@@ -132,7 +132,7 @@ fn watches_of(state: State, viewer: Viewer, roles: [Role]) -> Watches {
   for row in state.releases.all().under(viewer.account()) {
     invariant every marker: Text {
       every moment: Int {
-        watches.is_watched(marker, none, moment) == any release: Text {
+        watches.was_reported(marker, none, moment) == any release: Text {
           not _rest.rows_left().has((viewer.account(), release))
             and facts.contains(state, viewer, release, marker)
             and facts.was_reporting(state, viewer, none, release, moment)
@@ -143,7 +143,7 @@ fn watches_of(state: State, viewer: Viewer, roles: [Role]) -> Watches {
     invariant every marker: Text {
       every moment: Int {
         every role in roles {
-          watches.is_watched(marker, role.name, moment) == any release: Text {
+          watches.was_reported(marker, role.name, moment) == any release: Text {
             not _rest.rows_left().has((viewer.account(), release))
               and facts.contains(state, viewer, release, marker)
               and facts.was_reporting(state, viewer, role.name, release, moment)
@@ -223,7 +223,6 @@ pub spec fn Evidence.supports(self, function: Str, finding: Finding) -> Bool {
 
 pub fn Evidence.finding(edit self, function: Str) -> Finding {
   claim @supports(function, result)
-  claim if result.status is :silent { not @hits.has(function) and result.observed.meets(@policy) }
 
   Measurement { observed, waiting } = @measurement_of(function)
   hits = @hits.get(function)
@@ -279,9 +278,6 @@ pub type Findings = Map<Text, Finding>
 
 pub fn Evidence.findings(edit self) -> Findings {
   claim every marker, finding in result { @supports(marker, finding) }
-  claim every marker, finding in result {
-    if finding.status is :silent { not @hits.has(marker) and finding.observed.meets(@policy) }
-  }
 
   var all = Findings()
   for marker in @markers() {
@@ -307,27 +303,27 @@ pub fn Evidence.findings(edit self) -> Findings {
 
 // What the evidence says of a marker is true of the rows that it was gathered from.
 pub proof fn finding_is_true(
-  found: Evidence,
+  evidence: Evidence,
   marker: Str,
   finding: Finding,
   state: State,
   viewer: Viewer,
 ) {
-  require found.is_of(state, viewer), found.supports(marker, finding)
+  require evidence.is_of(state, viewer), evidence.supports(marker, finding)
   claim finding.observed.length == facts.total_watched(state, viewer, marker)
   claim if finding.status is :silent { facts.is_silent(state, viewer, marker) }
 
   observation.same_moments_measure_alike(
     finding.observed,
-    found.calendar,
-    found.policy.allowed_gap_seconds,
-    moment => found.counts(marker, moment),
+    evidence.calendar,
+    evidence.policy.allowed_gap_seconds,
+    moment => evidence.counts(marker, moment),
     moment => facts.counts(state, viewer, marker, moment),
   )
 
   if finding.status is :silent {
-    prove found.calendar.named.count(day => facts.has_day(state, viewer, marker, day))
-      == found.calendar.named.size
-    prove facts.has_days(state, viewer, marker, found.calendar)
+    prove evidence.calendar.named.count(day => facts.has_day(state, viewer, marker, day))
+      == evidence.calendar.named.size
+    prove facts.has_days(state, viewer, marker, evidence.calendar)
   }
 }

@@ -33,13 +33,13 @@ data Summary is Json {
   lacks: List<Requirement>,
 }
 
-fn summarize(edit found: Evidence, function: Str) -> Summary {
-  claim result.hits == found.hit_count(function)
+fn summarize(edit evidence: Evidence, function: Str) -> Summary {
+  claim result.hits == evidence.hit_count(function)
   claim result.watched_seconds
-    == observation.time_watched(timeline.all_time, moment => found.counts(function, moment))
+    == observation.time_watched(timeline.all_time, moment => evidence.counts(function, moment))
       / 1_000_000
 
-  finding = found.finding(function)
+  finding = evidence.finding(function)
   Summary {
     function,
     status: finding.status,
@@ -48,7 +48,7 @@ fn summarize(edit found: Evidence, function: Str) -> Summary {
     watched_seconds: timeline.whole_seconds(finding.observed.length),
     month_ends_watched: finding.observed.month_ends,
     dates_watched: finding.observed.named_dates,
-    lacks: finding.observed.lacks(found.policy),
+    lacks: finding.observed.lacks(evidence.policy),
   }
 }
 
@@ -58,9 +58,9 @@ data Markers is Json { markers: List<Summary>, next: Text? }
 fn list(caller: SignedIn<Text>, request: Request, wanted: Wanted) -> Markers {
   now = Clock.now()
   database.read(request, state => {
-    var found = evidence.gather(state, access.viewer_for(caller), now)
-    names = found.markers().filter(name => name >= wanted.from)
-    markers = names.first_items(wanted.limit).map(name => summarize(edit found, name))
+    var evidence = evidence.gather(state, access.viewer_for(caller), now)
+    names = evidence.markers().filter(name => name >= wanted.from)
+    markers = names.first_items(wanted.limit).map(name => summarize(edit evidence, name))
     Markers { markers, next: names.get(wanted.limit) }
   })
 }
@@ -71,7 +71,7 @@ fn view_day(day: Day, watched: Timeline, allowed_gap: GapSeconds) -> DayView {
   DayView {
     date: day.date,
     watched_seconds: timeline.whole_seconds(watched.length_within(day.span)),
-    counts: observation.is_watched(day, watched, allowed_gap),
+    counts: observation.has_watched_day(day, watched, allowed_gap),
   }
 }
 
@@ -111,23 +111,23 @@ fn show_by_query(caller: SignedIn<Text>, request: Request, named: Named) -> Deta
 fn show(caller: SignedIn<Text>, request: Request, function: Str) -> Detail {
   now = Clock.now()
   database.read(request, state => {
-    var found = evidence.gather(state, access.viewer_for(caller), now)
-    if not found.has_marker(function) { fail error.not_found() }
+    var evidence = evidence.gather(state, access.viewer_for(caller), now)
+    if not evidence.has_marker(function) { fail error.not_found() }
 
-    summary = summarize(edit found, function)
-    coverage = found.watches.coverage_of(function, found.policy.roles)
-    (watched, gap) = (coverage.counted(), found.policy.allowed_gap_seconds)
-    month_ends = found.calendar.month_ends.filter(day => watched.length_within(day.span) > 0)
+    summary = summarize(edit evidence, function)
+    coverage = evidence.watches.coverage_of(function, evidence.policy.roles)
+    (watched, gap) = (coverage.counted(), evidence.policy.allowed_gap_seconds)
+    month_ends = evidence.calendar.month_ends.filter(day => watched.length_within(day.span) > 0)
     Detail {
       summary: format.Flat { value: summary },
       month_ends: month_ends.map(day => view_day(day, watched, gap)),
-      dates: List.filled_by(found.policy.dates.size, at => DayView {
-        ..view_day(found.calendar.named[at], watched, gap),
-        name: found.policy.dates[at].name,
+      dates: List.filled_by(evidence.policy.dates.size, at => DayView {
+        ..view_day(evidence.calendar.named[at], watched, gap),
+        name: evidence.policy.dates[at].name,
       }),
       roles: List.filled_by(
-        found.policy.roles.size,
-        at => view_role(found.policy.roles[at].name, coverage.missed(at)),
+        evidence.policy.roles.size,
+        at => view_role(evidence.policy.roles[at].name, coverage.missed(at)),
       ),
     }
   })

@@ -211,18 +211,18 @@ table status_of(was_hit: Bool, often: Bool, is_planted: Bool, watched_enough: Bo
   false | _     | true  | true  => :silent
 }
 
-// The watched ticks that no role missed.
+// The reported ticks that no role missed.
 fn Model.counted(self, function: Function) -> Set<Int> {
-  var ticks = @watched(function, @batches)
+  var ticks = @reported(function, @batches)
   for need in @wishes.needs { ticks = ticks.difference(Set.of(@missed(function, need))) }
 
   ticks
 }
 
-// The watched ticks in which the role was required, but didn't cover the function, in order.
+// The reported ticks in which the role was required, but didn't cover the function, in order.
 fn Model.missed(self, function: Function, need: Need) -> List<Int> {
-  covered = @watched(function, @batches.filter(sent => sent.role == some(need.role)))
-  @watched(function, @batches).keys().sorted().filter(tick => {
+  covered = @reported(function, @batches.filter(sent => sent.role == some(need.role)))
+  @reported(function, @batches).keys().sorted().filter(tick => {
     is_early = need.from is some(from) and tick < from
     is_late = need.until is some(until) and tick >= until
     not is_early and not is_late and not covered.has(tick)
@@ -230,7 +230,7 @@ fn Model.missed(self, function: Function, need: Need) -> List<Int> {
 }
 
 // The ticks in which one of these batches reported a release that has the function's marker.
-fn Model.watched(self, function: Function, batches: [Sent]) -> Set<Int> {
+fn Model.reported(self, function: Function, batches: [Sent]) -> Set<Int> {
   var ticks = Set<Int>()
   for sent in batches {
     if @releases.get(sent.release) is some(markers) and markers.has(function) {

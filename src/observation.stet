@@ -6,7 +6,7 @@ const second = 1_000_000
 
 // Whether the day is over, and was watched from end to end, apart from the gap that the client
 // allows.
-pub fn is_watched(day: Day, watched: Timeline, allowed_gap: GapSeconds) -> Bool {
+pub fn has_watched_day(day: Day, watched: Timeline, allowed_gap: GapSeconds) -> Bool {
   claim result == day_counts(day, allowed_gap, moment => covers(watched.spans, moment))
 
   // Whatever gap is allowed, what's still to come of a day is never taken for a part of it.
@@ -72,15 +72,16 @@ pub proof fn same_moments_measure_alike(
 pub fn observe(watched: Timeline, calendar: Calendar, allowed_gap: GapSeconds) -> Observation {
   claim result.measures(calendar, allowed_gap, moment => covers(watched.spans, moment))
   claim result.length == watched.length()
-  claim result.month_ends == calendar.month_ends.count(day => is_watched(day, watched, allowed_gap))
+  claim result.month_ends
+    == calendar.month_ends.count(day => has_watched_day(day, watched, allowed_gap))
   claim if result.named_dates == calendar.named.size {
-    every day in calendar.named { is_watched(day, watched, allowed_gap) }
+    every day in calendar.named { has_watched_day(day, watched, allowed_gap) }
   }
 
   Observation {
     length: watched.length(),
-    month_ends: calendar.month_ends.count(day => is_watched(day, watched, allowed_gap)),
-    named_dates: calendar.named.count(day => is_watched(day, watched, allowed_gap)),
+    month_ends: calendar.month_ends.count(day => has_watched_day(day, watched, allowed_gap)),
+    named_dates: calendar.named.count(day => has_watched_day(day, watched, allowed_gap)),
   }
 }
 

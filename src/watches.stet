@@ -43,7 +43,7 @@ pub spec fn Watches.any_reported(self, releases: [Int], role: Str?, moment: Int)
   }
 }
 
-pub spec fn Watches.is_watched(self, marker: Str, role: Str?, moment: Int) -> Bool {
+pub spec fn Watches.was_reported(self, marker: Str, role: Str?, moment: Int) -> Bool {
   @any_reported(@containing(marker), role, moment)
 }
 
@@ -65,8 +65,8 @@ pub fn Watches.add_release(edit self, markers: [FunctionName], take reported: Re
   claim every marker: Text {
     every role: Text? {
       every moment: Int {
-        @is_watched(marker, role, moment)
-          == ((old self).is_watched(marker, role, moment)
+        @was_reported(marker, role, moment)
+          == ((old self).was_reported(marker, role, moment)
             or (markers.any(listed => listed == marker) and (old reported).has(role, moment)))
       }
     }
@@ -89,7 +89,7 @@ pub fn Watches.releases_with(self, marker: Str) -> List<Int> {
 // When the role reported a release that contains the marker.
 fn Watches.timeline_of(self, marker: Str, role: Str? = none) -> Timeline {
   claim every moment: Int {
-    covers(result.spans, moment) == @is_watched(marker, role, moment)
+    covers(result.spans, moment) == @was_reported(marker, role, moment)
   }
 
   var spans = List<Span>()
@@ -111,7 +111,7 @@ pub fn Watches.coverage_of(self, marker: Str, roles: [Role]) -> Coverage {
   }
 
   Coverage {
-    watched: @timeline_of(marker),
+    reported: @timeline_of(marker),
     absences: roles.map(role => role.required().without(@timeline_of(marker, role.name))),
   }
 }
