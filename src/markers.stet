@@ -7,6 +7,7 @@ import server/http { Request, SignedIn, WithSlashes }
 import server/verbs { Verbs }
 import ./access
 import ./evidence { Evidence }
+import ./gathering
 import ./names { FunctionName }
 import ./observation { Requirement, Status }
 import ./paging { Wanted }
@@ -15,7 +16,7 @@ import ./state { database }
 import ./timeline { Timeline }
 
 pub fn add_routes(edit router: http.Router<Text>) {
-  router.with(evidence.route_options, group => {
+  router.with(gathering.route_options, group => {
     group.read("GET /markers", list)
     group.read("GET /markers/:function*", show_by_path)
     group.read("GET /marker", show_by_query)
@@ -58,7 +59,7 @@ data Markers is Json { markers: List<Summary>, next: Text? }
 fn list(caller: SignedIn<Text>, request: Request, wanted: Wanted) -> Markers {
   now = Clock.now()
   database.read(request, state => {
-    var evidence = evidence.gather(state, access.viewer_for(caller), now)
+    var evidence = gathering.gather(state, access.viewer_for(caller), now)
     names = evidence.markers().filter(name => name >= wanted.from)
     markers = names.first_items(wanted.limit).map(name => summarize(edit evidence, name))
     Markers { markers, next: names.get(wanted.limit) }
@@ -111,7 +112,7 @@ fn show_by_query(caller: SignedIn<Text>, request: Request, named: Named) -> Deta
 fn show(caller: SignedIn<Text>, request: Request, function: Str) -> Detail {
   now = Clock.now()
   database.read(request, state => {
-    var evidence = evidence.gather(state, access.viewer_for(caller), now)
+    var evidence = gathering.gather(state, access.viewer_for(caller), now)
     if not evidence.has_marker(function) { fail error.not_found() }
 
     summary = summarize(edit evidence, function)

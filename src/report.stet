@@ -7,6 +7,7 @@ import ./access { Viewer }
 import ./calls
 import ./evidence { Findings }
 import ./facts
+import ./gathering
 import ./names { Prefix }
 import ./observation { Status }
 import ./releases
@@ -16,7 +17,7 @@ import ./timeline
 import ./verdict { Verdict }
 
 pub fn add_routes(edit router: http.Router<Text>) {
-  router.with(evidence.route_options, group => group.read("GET /report", show))
+  router.with(gathering.route_options, group => group.read("GET /report", show))
 }
 
 data Report is Json {
@@ -96,17 +97,17 @@ fn report_for(state: State, viewer: Viewer, now: Moment, prefix: Str) -> Report 
 
   list = calls.list_of(state, viewer)
     else fail error.conflict("upload a call list first", code: "no_call_list")
-  var gathered = evidence.gather(state, viewer, now)
-  findings = gathered.findings()
+  var evidence = gathering.gather(state, viewer, now)
+  findings = evidence.findings()
   prove every marker, finding in findings {
     finding.observed.length == facts.total_watched(state, viewer, marker)
       and if finding.status is :silent { facts.is_silent(state, viewer, marker) }
   } by {
-    evidence.finding_is_true(gathered, marker, finding, state, viewer)
+    gathering.finding_is_true(evidence, marker, finding, state, viewer)
   }
 
   decided = verdict.on_part(list.entries, findings, prefix)
-  named = gathered.policy.roles
+  named = evidence.policy.roles
   Report {
     prefix: if prefix.is_empty() { none } else { prefix },
     calls_uploaded_at: list.uploaded_at,
@@ -117,7 +118,7 @@ fn report_for(state: State, viewer: Viewer, now: Moment, prefix: Str) -> Report 
     roles: roles.progress(state, viewer, named, decided.waiting.values()),
     unlisted: decided.unlisted(),
     doubtful: decided.doubtful,
-    unknown_markers: gathered.unknown_markers(),
+    unknown_markers: evidence.unknown_markers(),
     unregistered_releases: releases.unregistered(state, viewer),
     unnamed_roles: roles.unnamed(state, viewer, named),
   }
