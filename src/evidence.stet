@@ -144,8 +144,6 @@ pub fn Evidence.findings(edit self) -> Findings {
 
   var all = Findings()
   for marker in @markers() {
-    invariant every done, earlier in all { @supports(done, earlier) }
-
     spec before = self
     finding = @finding(marker)
     prove every done, earlier in all { @supports(done, earlier) } by {
