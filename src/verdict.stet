@@ -79,27 +79,23 @@ fn Verdict.narrow_to(edit self, prefix: Str) {
 
   // A pull request for the part can't remove a function outside it, so that one keeps its callees.
   outside = @going.filter(function => not function.starts_with(prefix)).keys()
-  prove every function: Text {
-    outside.has(function) == (@going.has(function) and not function.starts_with(prefix))
-  }
-
   @going = removal.sparing(@calls, @going, outside)
-  prove every function in @going { (old @going).has(function) and function.starts_with(prefix) }
-
   @silent.retain(function => function.starts_with(prefix))
-  prove every function: Text {
-    @silent.has(function) == ((old @silent).has(function) and function.starts_with(prefix))
-  }
-
-  prove if (old self).is_settled() {
-    every function in @going { @silent.has(function) }
-  }
-
-  prove if (old self).is_settled() { removal.can_go(@calls, @silent, @going) }
   @doubtful.retain(function => function.starts_with(prefix))
   @waiting.retain((function, _) => function.starts_with(prefix))
   @leads.retain(lead => lead.names_any(function => function.starts_with(prefix)))
 
+  // What still goes can go, and whatever can go within the part wasn't spared.
+  prove every function: Text {
+    outside.has(function) == ((old @going).has(function) and not function.starts_with(prefix))
+  }
+
+  prove every function in @going { (old @going).has(function) and function.starts_with(prefix) }
+  prove every function: Text {
+    @silent.has(function) == ((old @silent).has(function) and function.starts_with(prefix))
+  }
+
+  prove if (old self).is_settled() { removal.can_go(@calls, @silent, @going) }
   prove every chosen: Set<Text> {
     if removal.can_go(@calls, @silent, chosen) {
       removal.can_go(@calls, old @silent, chosen)
