@@ -16,12 +16,14 @@ None.
 6. A function that a signed-in server said had run is never proposed, even if its batch was refused or
    malformed, so long as that's an uncompressed JSON object of up to 8 MiB that repeats no name, and
    its `hits` is an object.
-7. Time never counts for a deleted release's new list unless the freelancer says that it's a correction.
+7. Time never counts for a deleted release's new list unless the freelancer says that it's a
+   correction.
 8. Nobody sees or changes another account's evidence, and a server's key can only send batches.
 9. Naming a role never adds time to a marker, and never gets a function proposed that otherwise
    wouldn't be.
 10. A report for a part never proposes a function that's outside it, or that the full report doesn't
-    propose. Each of the part's silent functions is in exactly one of `removable`, `held` and `unlisted`.
+    propose. Each of the part's silent functions is in exactly one of `removable`, `held` and
+    `unlisted`.
 
 ## Other rules
 ### Batches
@@ -38,7 +40,8 @@ None.
 - A batch whose `from` equals its `to` adds hits and no time, and moves no `reported_until`. Its role
   is still among the account's 100, and can be in `unnamed_roles`.
 - `GET /servers` shows the batch with time that ends latest, or of two that end together, the one that
-  was counted last. A server with no time has its last batch's release and role, and no `reported_until`.
+  was counted last. A server with no time has its last batch's release and role, and no
+  `reported_until`.
 
 ### Refused batches
 - If a batch is refused for its period, a used id or a quota, each function with a count above 0 is
@@ -56,7 +59,8 @@ None.
 - Registering a name again with other markers gets 409 `release_differs`. A deleted name gets 409
   `release_has_past` without a correction, whatever the markers, and whether or not it has reported.
 - Deleting never fails for a quota, since the owner has accepted that deleted names have none.
-- A release can be registered after it has reported, and its earlier time then counts.
+- A release can be registered after it has reported, and its earlier time then counts. Time that was
+  watched still counts after a marker has left the current release.
 
 ### Days and roles
 - A month end is the whole last calendar day, in the client's time zone. A client who closes the books
@@ -77,17 +81,17 @@ None.
 - A function may have several entries, and one with `"entry": true` makes it an entry point.
   `GET /calls` shows each `entry` as it was sent, and leaves it out where it wasn't.
 - A marker stands for its whole function. A function without one keeps all that it calls.
-- The report's lists of names are sorted. A group's `watched_seconds` is the least among its functions,
-  and every `watched_seconds` is rounded down.
+- The report's lists of names are sorted. A group's `watched_seconds` is the least among its
+  functions, and every `watched_seconds` is rounded down.
 - `waiting` includes functions that the call list doesn't name, or that a caller would hold anyway.
-- The call list alone decides what a rare caller keeps alive, so that code may be busy. Rare callers are
-  reported together if any call joins them or the code that they keep alive.
+- The call list alone decides what a rare caller keeps alive, so that code may be busy. Rare callers
+  are reported together if any call joins them or the code that they keep alive.
 
 ### A report on one part
 - The prefix has no wildcards, and isn't saved. One that matches nothing gets 200, and an empty one is
   the same as none. A `+` in one is a space.
-- A prefix gets 400 if it's over 300 bytes, isn't UTF-8 once it's decoded, or is sent twice, even before
-  the first call list.
+- A prefix gets 400 if it's over 300 bytes, isn't UTF-8 once it's decoded, or is sent twice, even
+  before the first call list.
 - The report repeats it as `prefix`, which the full report doesn't have.
 - `removable`, `held`, `doubtful`, `waiting` and `unlisted` have only the part's functions. Only
   calls within the part join them into a group. A held one's callers are shown wherever they are, each
@@ -98,8 +102,8 @@ None.
 ### Accounts and names
 - An empty `JOIN_CODE` is the same as none, and logging in needs no code. A missing or wrong one gets
   403 `wrong_join_code` before the name or the password is looked at.
-- Names and prefixes are compared exactly. A path can't carry a name that has a control character, or a
-  `.` or `..` between slashes.
+- Names and prefixes are compared exactly. A path can't carry a name that has a control character, or
+  a `.` or `..` between slashes.
 - Hits, doubts, batches, roles and accounts can't be deleted.
 
 ### Data from earlier versions
